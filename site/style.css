@@ -27,6 +27,11 @@ h1 { font-size: 1.9rem; overflow-wrap: anywhere }
 }
 .seal svg { width: 2rem; height: 2rem }
 
+/* Setup */
+.detail { display: flex; flex: 1; align-items: center; gap: .5rem; min-width: 0 }
+.detail > div { display: grid; flex: 1; min-width: 0; overflow-wrap: anywhere }
+.detail-editor { width: 34rem }
+
 /* Signing in */
 .lobby { padding-top: 10vh }
 .sign-in { width: 100%; max-width: 26rem; margin-inline: auto; padding: 2rem }

@@ -1,5 +1,5 @@
 // The list of details that the club keeps, which only a secretary may change.
-import calls
+import calls { Edit, Seen }
 import unicode
 import server/backend { Staff, Tx }
 import ../share/questions { Question }
@@ -21,6 +21,36 @@ export mutation add(_: Staff, edit db: State, edit tx: Tx, question: Question) -
   last_position = db.details.all().values().map(detail => detail.position).max() else 0
   db.details.insert(id, Detail { question, position: last_position + 1 })
   id
+}
+
+// Answers keep their dates, so a new shelf life applies to them at once.
+export mutation update(_: Staff, edit db: State, id: Text, change: Edit<Question>) -> Question {
+  saved = find(db, id)
+  question = change.over(saved.question)
+  check_label_is_free(db, id, question.label)
+  db.details.put(id, Detail { ..saved, question })
+  question
+}
+
+// Puts a detail just before another, or at the end if `before` is none or has been removed.
+export mutation move(_: Staff, edit db: State, id: Text, before: Text?) {
+  _ = find(db, id)
+  var ids = in_order(db).map(detail => detail.id).filter(other => other != id)
+  ids.insert(ids.find_where(other => other == before) else ids.size, id)
+  for position, other in ids {
+    _ = db.details.update(other, detail => { detail.position = position })
+  }
+}
+
+export mutation remove(_: Staff, edit db: State, seen: Seen<ListedDetail>) {
+  id = seen.value.id
+  saved = db.details.get(id) else return
+  seen.check_unchanged(ListedDetail { id, question: saved.question })
+  db.details.remove(id)
+}
+
+pub fn find(db: State, id: Str) -> Detail {
+  db.details.get(id) else fail calls.not_found("The club no longer keeps that detail.")
 }
 
 fn check_label_is_free(db: State, id: Str, label: Str) {

@@ -1,4 +1,4 @@
-import test_tabs { css }
+import test_tabs { css, role }
 import server/scenarios
 import ./account { signed_in }
 import ./main { play }
@@ -32,5 +32,74 @@ test "a member isn't offered the list, and can't add to it" with test_tabs {
     expect signed_in("admin").open_tab("/").is_visible("Setup")
     expect not ann.open_tab("/").is_visible("Setup")
     expect ann.send(Server.details.add(Question { label: "Age" })) fails e and e.kind is :forbidden
+  })
+}
+
+test "a secretary adds a multiple choice, and is told what's wrong with it" with test_tabs {
+  play(() => {
+    (sam, _) = invited("sam", :secretary)
+    tab = sam.open_tab("/details")
+    tab.click("Add a detail")
+    tab.type(css("#detail-label"), "Boat")
+    tab.type("Kind of answer", "choice")
+    tab.type("Options, one on each line", "Canoe\nCanoe")
+    tab.type(css("#shelf-life"), "0")
+    tab.click("Save detail")
+    expect tab.is_visible("List at least two different options, in up to 1,000 characters.")
+    expect tab.is_visible("Choose from 1 to 120 months.")
+
+    tab.type("Options, one on each line", "Canoe\nKayak")
+    tab.type(css("#shelf-life"), "18")
+    tab.click("Save detail")
+    expected = Question { label: "Boat", format: :choice("Canoe\nKayak"), shelf_life: 18 }
+    expect sam.send(Server.details.list()).map(it => it.question) == [expected]
+    expect not tab.is_visible("Save detail")
+  })
+}
+
+test "a secretary takes a suggestion, edits it and removes it" with test_tabs {
+  play(() => {
+    tab = signed_in("admin").open_tab("/details")
+    tab.click("Add Emergency contact")
+    expect tab.texts(css(".detail .badge")) == ["6 months"]
+    expect not tab.is_visible("Add Emergency contact")
+
+    tab.click("Edit Emergency contact")
+    tab.type(css("#shelf-life"), "24")
+    tab.click("Save detail")
+    expect tab.texts(css(".detail .badge")) == ["2 years"]
+
+    tab.click("Remove Emergency contact")
+    tab.click("Cancel")
+    expect tab.count(css(".detail")) == 1
+    tab.click("Remove Emergency contact")
+    tab.click(role(:button, "Remove and erase"))
+    expect tab.count(css(".detail")) == 0
+  })
+}
+
+test "a detail can be moved before another, or to the end" {
+  play(() => {
+    admin = signed_in("admin")
+    labels: List<questions.Label> = ["A", "B", "C"]
+    ids = labels.map(label => admin.send(Server.details.add(Question { label })))
+    admin.send(Server.details.move(ids[2], ids[0]))
+    expect admin.send(Server.details.list()).map(it => it.question.label) == ["C", "A", "B"]
+    admin.send(Server.details.move(ids[0], none))
+    expect admin.send(Server.details.list()).map(it => it.question.label) == ["C", "B", "A"]
+  })
+}
+
+test "a secretary's old screen can't undo or remove what another has changed" {
+  play(() => {
+    (admin, (sam, _)) = (signed_in("admin"), invited("sam", :secretary))
+    question = Question { label: "Address" }
+    id = admin.send(Server.details.add(question))
+    _ = admin.send(Server.details.update(id, Edit.of(question, Question { label: "Town" })))
+
+    late_edit = Server.details.update(id, Edit.of(question, Question { label: "Street" }))
+    expect sam.send(late_edit) fails e and e.code == "changed_elsewhere"
+    late_removal = Server.details.remove(Seen.of(ListedDetail { id, question }))
+    expect sam.send(late_removal) fails e and e.code == "changed_elsewhere"
   })
 }
