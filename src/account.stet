@@ -8,11 +8,12 @@ pub type UserName = state.UserName
 pub fn name_of(db: State, user_id: Str) -> Text { db.names.get(user_id) else "" }
 
 // What the page needs to know about whoever is signed in.
-pub data Me { name: Text, is_secretary: Bool, is_admin: Bool }
+pub data Me { name: Text, club_name: Text, is_secretary: Bool, is_admin: Bool }
 
 export query me(user: User, db: State) -> Me {
   Me {
     name: name_of(db, user.id),
+    club_name: db.club.name,
     is_secretary: user.role >= Role.secretary.rank(),
     is_admin: user.role >= Role.admin.rank(),
   }

@@ -11,7 +11,7 @@ test "details are listed in the order that they were added, with their shelf liv
     admin = signed_in("admin")
     _ = admin.send(Server.details.add(Question { label: "Emergency contact", shelf_life: 6 }))
     _ = admin.send(Server.details.add(Question { label: "Address", shelf_life: 36 }))
-    tab = admin.open_tab("/details")
+    tab = admin.open_tab("/setup")
     expect tab.texts(css(".detail strong")) == ["Emergency contact", "Address"]
     expect tab.texts(css(".detail .badge")) == ["6 months", "3 years"]
   })
@@ -38,7 +38,7 @@ test "a member isn't offered the list, and can't add to it" with test_tabs {
 test "a secretary adds a multiple choice, and is told what's wrong with it" with test_tabs {
   play(() => {
     (sam, _) = invited("sam", :secretary)
-    tab = sam.open_tab("/details")
+    tab = sam.open_tab("/setup")
     tab.click("Add a detail")
     tab.type(css("#detail-label"), "Boat")
     tab.type("Kind of answer", "choice")
@@ -59,7 +59,7 @@ test "a secretary adds a multiple choice, and is told what's wrong with it" with
 
 test "a secretary takes a suggestion, edits it and removes it" with test_tabs {
   play(() => {
-    tab = signed_in("admin").open_tab("/details")
+    tab = signed_in("admin").open_tab("/setup")
     tab.click("Add Emergency contact")
     expect tab.texts(css(".detail .badge")) == ["6 months"]
     expect not tab.is_visible("Add Emergency contact")

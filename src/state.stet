@@ -1,5 +1,7 @@
 // What the server saves, and the rules that it follows. Rows are held in memory, and each change is
 // synced to a log on disk before the reply is sent.
+import time { Date }
+import tzdata
 import server/members
 import server/saved_state
 import server/store
@@ -10,10 +12,25 @@ import ./roles { Role }
 pub type UserName = Text
   where not it.is_blank() and it.char_count() <= 100, "Enter a name of up to 100 characters."
 
+pub type ClubName = Text
+  where not it.is_blank() and it.char_count() <= 60, "Enter a name of up to 60 characters."
+
+// With no time zone, the club's days are UTC's.
+pub data Club { name: ClubName = "Our club", time_zone: Text? = none }
+
+// Dates are the club's own, so an answer expires at the same moment for everyone.
+pub fn Club.today(self, now: Moment) -> Date {
+  name = @time_zone else return time.date(now)
+  zone = tzdata.load(name) else panic("a time zone is checked before it's saved")
+  zone.to_local(now).date
+}
+
 // Something that the club keeps about each member. Forms list the details by `position`.
 pub data Detail { question: Question, position: Int }
 
 pub type State {
+  pub club: Club = Club {},
+
   // By user id. Show these to others, and not email addresses.
   pub names: store.Table<Text, UserName> = store.Table(),
   pub details: store.Table<Text, Detail> = store.Table(),  // by id
@@ -41,13 +58,13 @@ pub State is saved_state.Stored {
   // This runs after every change, whichever mutation or job made it. If a rule is broken, nothing
   // is saved. Each `proved require` has `stet prove` show that no change can break that rule.
   fn rules(before: State, after: State, edit tx: saved_state.Tx) {
-    State { names, details } = after
+    State { club, names, details } = after
     is_secretary = tx.role >= Role.secretary.rank()
 
     only_own_name = names.all_changes(before.names, (member_id, _, _) => member_id == tx.user_id)
     tx.guard_rule("only a secretary can set someone else's name", only_own_name or is_secretary)
 
-    same_setup = details.all_changes(before.details, (_, _, _) => false)
+    same_setup = club == before.club and details.all_changes(before.details, (_, _, _) => false)
     kept_setup = tx.keeps_rule("only a secretary sets up the club", is_secretary or same_setup)
     proved require kept_setup
   }

@@ -3,10 +3,10 @@ import calls { CallError }
 import site
 import ./layout { Plain }
 import ./account_screen
-import ./details_screen
 import ./form_screen
 import ./people_screen
 import ./reset_screens
+import ./setup_screen
 import ./sign_in { SignInForm }
 
 const config = site.Config {}

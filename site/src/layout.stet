@@ -34,12 +34,12 @@ pub view Shell(children: view()) in Layout {
 
   <div class="shell">
     <header>
-      <a class="brand" href="/"><Icon name={icons.badge_check}/><span>"Still Correct"</span></a>
+      <a class="brand" href="/"><Icon name={icons.badge_check}/><span>{@me.club_name}</span></a>
       <nav>
         <NavLink section=""><Icon name={icons.list_checks}/>"To check"</NavLink>
         if @me.is_secretary {
           <NavLink section="people"><Icon name={icons.users}/>"People"</NavLink>
-          <NavLink section="details"><Icon name={icons.sliders_horizontal}/>"Setup"</NavLink>
+          <NavLink section="setup"><Icon name={icons.sliders_horizontal}/>"Setup"</NavLink>
         }
       </nav>
       <div class="row">

@@ -1,16 +1,19 @@
-// Where a secretary lists the details that the club keeps.
+// Where a secretary lists the details that the club keeps, and names the club.
 import calls
 import icons { Icon }
 import extra/sortable { Sortable }
 import widgets/dialog
 import ../../share/questions { shelf_life_text }
 import ../../src/details { ListedDetail }
+import ./club_form { ClubForm }
 import ./detail_editor { EditDetailDialog, NewDetailDialog }
 import ./layout { Shell }
 import ./suggestions { suggestions }
+import ../../src/club
 
-view DetailsScreen() at "/details" in Shell {
+view SetupScreen() at "/setup" in Shell {
   live listed = await Server.details.list()
+  live club = await Server.club.settings()
   var is_adding = false
   var editing_id: Text? = none
 
@@ -30,6 +33,7 @@ view DetailsScreen() at "/details" in Shell {
     <DetailList listed={@listed} on.edit={@editing_id = value}/>
   }
   <Suggestions listed={@listed}/>
+  <ClubForm saved={@club}/>
 
   if @is_adding { <NewDetailDialog on.close={@is_adding = false}/> }
   if @listed.first_where(it => it.id == @editing_id) is some(detail) {
