@@ -1,0 +1,53 @@
+// When an answer has grown too old to trust.
+import time { Date }
+import ./questions { ShelfLife }
+
+// Returns the first day on which an answer is stale.
+pub fn expiry(confirmed_on: Date, shelf_life: ShelfLife) -> Date {
+  // It's the same day of a later month, or that month's last day if it's too short.
+  claim result.year * 12 + result.month == confirmed_on.year * 12 + confirmed_on.month + shelf_life
+  claim result.day == min(confirmed_on.day, time.month_length(result.year, result.month))
+
+  // Nobody is asked again on the day that they answered.
+  claim result > confirmed_on
+
+  confirmed_on.plus_months(shelf_life) else panic("dates come from the clock, long before 9999")
+}
+
+// How an answer stands, looking from today to a chosen day.
+pub type Standing =
+  | blank
+  | expired   // It's stale already.
+  | expiring  // It's good today, but will be stale on the day.
+  | fresh
+
+// `expires_on` is none if there's no answer.
+pub fn standing(expires_on: Date?, today: Date, day: Date) -> Standing {
+  claim (result is :blank) == (expires_on is none)
+  claim if expires_on is some(end) {
+    (result is :expired) == (end <= today) and (result is :fresh) == (today < end and day < end)
+  }
+
+  first_stale_day = expires_on else return :blank
+  if first_stale_day <= today { return :expired }
+  if first_stale_day <= day { :expiring } else { :fresh }
+}
+
+// Whether a form asks about a detail, so that it's good on `day`. For a member's ordinary form,
+// that's today. Before an event it asks early, unless even today's answer would run out by then.
+pub fn is_due(confirmed_on: Date?, shelf_life: ShelfLife, today: Date, day: Date) -> Bool {
+  // The ordinary form holds the blank and expired details, and no others.
+  claim if day == today {
+    result
+      == (confirmed_on is none or (confirmed_on is some(on) and expiry(on, shelf_life) <= today))
+  }
+
+  // Every form can be finished, however far off the day is.
+  claim if confirmed_on == today { not result }
+
+  match standing(confirmed_on.map(on => expiry(on, shelf_life)), today, day) {
+    :blank | :expired => true
+    :expiring => day < expiry(today, shelf_life)
+    :fresh => false
+  }
+}
