@@ -1,7 +1,11 @@
+import calls { Seen }
 import server/access_test { Customer }
 import server/scenarios { anonymous }
 import server/two_worlds
+import ../share/replies { ReplyText }
 import ./account { signed_in }
+import ./answers
+import ./helpers { answer, entry_for, keep }
 import ./main { play }
 import ./people { invited }
 
@@ -9,12 +13,12 @@ import ./people { invited }
 // what's only for secretaries.
 test "each route keeps users apart" with scenarios {
   set_time_limit(5m)
-  access_test.run(play, set_up_users, [:shared("/_calls/reset/*")])
+  access_test.run(play_in_club, set_up_users, [:shared("/_calls/reset/*")])
 }
 
 // The test above lets a `:shared` route send anything. This one plays a scene twice, changing only
 // a secret, and fails if any route then sends an outsider something different.
-test "only staff can tell what a member's email address is" with scenarios {
+test "only a secretary can tell what a member's email address is" with scenarios {
   set_time_limit(5m)
   two_worlds.run(play, worlds => {
     (admin, (bo, _)) = (signed_in("admin"), invited("bo"))
@@ -27,11 +31,33 @@ test "only staff can tell what a member's email address is" with scenarios {
   })
 }
 
+test "another member can't tell what I've answered, or whether I have" with scenarios {
+  set_time_limit(5m)
+  two_worlds.run(play, worlds => {
+    keep("Town", 6)
+    ((ann, _), (bo, _)) = (invited("ann"), invited("bo"))
+    answer(bo, "Town", "York")
+    blank = Seen.of(entry_for(ann, "Town").snapshot)
+    _ = worlds.secretly(
+      owner: ann,
+      outsiders: [bo, anonymous()],
+      () => ann.post_call(Server.answers.correct(blank, :given("Hull"))),
+    )
+  })
+}
+
 // List what a lower role may use after `except`, so that a route that's added later is refused too.
 const only_for_admins = """
   /_calls/people/* except /_calls/people/list /_calls/people/invite /_calls/people/withdraw
   /_calls/people/set_disabled
   """
+
+fn play_in_club(scene: fn()) {
+  play(() => {
+    keep("Town", 6) catch _ { panic("a new club can keep a detail") }
+    scene()
+  })
+}
 
 // This is called for each of two users, on one server. If the test can't make an export work, it
 // prints a line to add here, and a release waits for that.
@@ -40,6 +66,8 @@ fn set_up_users(name: Str) -> Customer {
   expect signed_out.post("/_calls/sign_out", "").status() == 204
   ((clerk, _), (leaver, leaver_id)) =
     (invited("clerk-{name}", :secretary), invited("left-{name}", :secretary))
+  answer(user, "Town", ReplyText.of("{name} town") else panic("that's short enough"))
+  answer(leaver, "Town", "York")
   Customer {
     people: [user],
     staff: [copy admin, copy clerk],  // They may see every user's data.

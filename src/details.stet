@@ -42,11 +42,15 @@ export mutation move(_: Staff, edit db: State, id: Text, before: Text?) {
   }
 }
 
+// The club has no more use for the answers, so they go too.
 export mutation remove(_: Staff, edit db: State, seen: Seen<ListedDetail>) {
   id = seen.value.id
   saved = db.details.get(id) else return
   seen.check_unchanged(ListedDetail { id, question: saved.question })
   db.details.remove(id)
+  for key in db.answers.all().keys() {
+    if key.1 == id { db.answers.remove(key) }
+  }
 }
 
 pub fn find(db: State, id: Str) -> Detail {

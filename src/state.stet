@@ -3,9 +3,11 @@
 import time { Date }
 import tzdata
 import server/members
+import server/private_rows { Private }
 import server/saved_state
 import server/store
 import ../share/questions { Question }
+import ../share/replies { Reply }
 import ./roles { Role }
 
 // A form shows the message that follows each `where`.
@@ -28,12 +30,17 @@ pub fn Club.today(self, now: Moment) -> Date {
 // Something that the club keeps about each member. Forms list the details by `position`.
 pub data Detail { question: Question, position: Int }
 
+// Only what an answer says is private, so reports and reminders can use its date and can't leak it.
+// `revision` goes up with each correction, which is how an old screen is noticed.
+pub data Answer { reply: Private<Reply>, confirmed_on: Date, revision: Int }
+
 pub type State {
   pub club: Club = Club {},
 
   // By user id. Show these to others, and not email addresses.
   pub names: store.Table<Text, UserName> = store.Table(),
-  pub details: store.Table<Text, Detail> = store.Table(),  // by id
+  pub details: store.Table<Text, Detail> = store.Table(),          // by id
+  pub answers: store.Table<(Text, Text), Answer> = store.Table(),  // by member and detail
 }
 
 pub State is store.Tables
@@ -58,7 +65,7 @@ pub State is saved_state.Stored {
   // This runs after every change, whichever mutation or job made it. If a rule is broken, nothing
   // is saved. Each `proved require` has `stet prove` show that no change can break that rule.
   fn rules(before: State, after: State, edit tx: saved_state.Tx) {
-    State { club, names, details } = after
+    State { club, names, details, answers } = after
     is_secretary = tx.role >= Role.secretary.rank()
 
     only_own_name = names.all_changes(before.names, (member_id, _, _) => member_id == tx.user_id)
@@ -67,5 +74,53 @@ pub State is saved_state.Stored {
     same_setup = club == before.club and details.all_changes(before.details, (_, _, _) => false)
     kept_setup = tx.keeps_rule("only a secretary sets up the club", is_secretary or same_setup)
     proved require kept_setup
+
+    only_own = answers.all_changes(before.answers, (key, _, answer) => {
+      if answer is none { is_secretary } else { key.0 == tx.user_id }
+    })
+
+    kept_own = tx.keeps_rule("only I save my answers, and only a secretary erases any", only_own)
+    proved require kept_own
+
+    dated_today = answers.all_changes(before.answers, (_, _, answer) => {
+      answer is none or answer?.confirmed_on == club.today(tx.now)
+    })
+
+    kept_dates = tx.keeps_rule("an answer is dated the day that it's saved", dated_today)
+    proved require kept_dates
+
+    only_one = answers.all_changes(before.answers, (key, _, answer) => {
+      answer is none or answers.all_changes(before.answers, (other_key, _, _) => other_key == key)
+    })
+
+    kept_apart = tx.keeps_rule("saving one answer never touches another", only_one)
+    proved require kept_apart
+
+    is_counted = answers.all_changes(before.answers, (_, old_answer, new_answer) => {
+      (some(earlier), some(later)) = (old_answer, new_answer) else return true
+      later.revision > earlier.revision
+        or (later.revision == earlier.revision and later.reply == earlier.reply)
+    })
+
+    kept_revisions = tx.keeps_rule("each correction gets a higher revision", is_counted)
+    proved require kept_revisions
+  }
+
+  // These are true of all the rows, and a new release tests them on the rows that it starts with.
+  fn invariants(before: State, after: State, edit checks: saved_state.Checks) {
+    State { details, answers, .. } = after
+
+    is_filed = answers.all_changes(before.answers, (key, _, answer) => {
+      answer is none or (answer?.reply.owner == key.0 and details.has(key.1))
+    })
+
+    kept_filed = checks.keeps_rule("an answer is its member's, for a detail that's kept", is_filed)
+    proved require kept_filed
+
+    none_left = details.all_changes(before.details, (id, _, detail) => {
+      detail is not none or answers.all().keys().all(key => key.1 != id)
+    })
+
+    checks.guard_rule("a detail's answers are erased with it", none_left)
   }
 }

@@ -1,0 +1,38 @@
+// What a member says in answer to a question.
+import email { Email }
+import unicode
+import ./questions { Format, Question }
+
+pub type ReplyText = Text
+  where not unicode.trim(it).is_empty() and it.char_count() <= 1_000,
+    "Enter an answer of up to 1,000 characters."
+
+// `nothing` is "Nothing to declare". Unlike a blank, it's an answer, and expires like any other.
+pub type Reply = given(ReplyText) | nothing
+
+pub fn Reply.wording(self) -> Text {
+  match self {
+    :given(text) => text
+    :nothing => "Nothing to declare"
+  }
+}
+
+// Returns why a reply doesn't answer the question, or none if it does.
+pub fn problem(question: Question, reply: Reply) -> Text? {
+  match reply {
+    :given(text) => format_problem(question.format, text)
+    :nothing => if question.allows_nothing { none } else { "The club needs an answer to this one." }
+  }
+}
+
+fn format_problem(format: Format, text: Str) -> Text? {
+  match format {
+    :line | :phone | :email if text.has('\n') => "Keep this answer to one line."
+
+    // People write numbers in many ways, and add notes such as "evenings only".
+    :phone if text.bytes.count(byte => byte.is_digit()) < 5 => "Enter a whole phone number."
+    :email if Email.read(text) is none => "Enter an email address, such as ann@example.com."
+    :choice(lines) if not questions.options_in(lines).has(text) => "Choose one of the options."
+    else => none
+  }
+}

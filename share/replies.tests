@@ -1,0 +1,15 @@
+fn fits(format: Format, text: ReplyText) -> Bool {
+  problem(Question { label: "Anything", format }, :given(text)) is none
+}
+
+test "a reply has to be the kind that's asked for" {
+  expect fits(:phone, "+44 (0)20 7946 0000, evenings") and not fits(:phone, "ask me")
+  expect fits(:email, "ann@example.com") and not fits(:email, "ann")
+  expect fits(:paragraph, "1 Quay St\nHull") and not fits(:line, "1 Quay St\nHull")
+  expect fits(:choice(" Yes \nNo"), "Yes") and not fits(:choice("Yes\nNo"), "Ye")
+}
+
+test "there's nothing to declare only where the secretary allows that" {
+  allows_nothing = each(true, false)
+  expect (problem(Question { label: "Diet", allows_nothing }, :nothing) is none) == allows_nothing
+}

@@ -1,0 +1,46 @@
+// Steps that many scenes take. A scene starts on 2027-03-01, just after 09:00 UTC.
+import calls { Seen }
+import time
+import server/scenarios { TestClient, move_clock }
+import ../share/questions { Label, Question, ShelfLife }
+import ../share/replies { ReplyText }
+import ./account { signed_in }
+import ./answers
+import ./details
+import ./entries { Entry }
+
+// Has the club keep a detail, and returns its id.
+pub fn keep(label: Label, shelf_life: ShelfLife) -> ignorable Text {
+  signed_in("admin").send(Server.details.add(Question { label, shelf_life }))
+}
+
+pub fn entry_for(member: TestClient, label: Str) -> Entry {
+  record = member.send(Server.entries.mine())
+  record.entries.first_where(it => it.snapshot.question.label == label) else panic("it isn't kept")
+}
+
+pub fn answer(member: TestClient, label: Str, text: ReplyText) {
+  member.send(Server.answers.correct(Seen.of(entry_for(member, label).snapshot), :given(text)))
+}
+
+pub fn reconfirm(member: TestClient, label: Str) {
+  member.send(Server.answers.confirm(Seen.of(entry_for(member, label).snapshot)))
+}
+
+// Returns what an answer says and when it was confirmed, as in "Hull, 2027-03-01".
+pub fn saved(member: TestClient, label: Str) -> Text {
+  entry = entry_for(member, label)
+  (some(reply), some(on)) = (entry.snapshot.reply, entry.confirmed_on) else return "blank"
+  "{reply.wording()}, {on}"
+}
+
+pub fn due_labels(member: TestClient) -> List<Text> {
+  due = member.send(Server.entries.mine()).entries.filter(it => it.is_due)
+  due.map(it => Text(it.snapshot.question.label))
+}
+
+// A session lasts 30 days, so people have to sign in again after a longer jump.
+pub fn jump_to(date: Str, clock: Str = "09:00") {
+  moment = time.parse("{date}T{clock}:00Z") else panic("that isn't a time")
+  move_clock(moment - Clock.now())
+}
