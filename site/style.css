@@ -14,6 +14,7 @@ body, .shell { background: light-dark(#faf8f3, #161412) }
 .brand { font-family: var(--font-heading); min-width: 0 }
 .brand span { overflow: hidden; text-overflow: ellipsis; white-space: nowrap }
 .account { text-decoration: none }
+h2 { font-family: var(--font-heading); font-size: 1.25rem }
 h1 { font-size: 1.9rem; overflow-wrap: anywhere }
 
 .seal {
@@ -26,6 +27,42 @@ h1 { font-size: 1.9rem; overflow-wrap: anywhere }
   background: var(--primary);
 }
 .seal svg { width: 2rem; height: 2rem }
+
+/* How an answer stands. Its card, badge and bar all take their color from this. */
+.is-fresh { --mark: var(--success-mark); --ink: var(--success); --wash: var(--success-soft) }
+.is-expiring { --mark: var(--warning-mark); --ink: var(--warning); --wash: var(--warning-soft) }
+.is-expired { --mark: #d4644e; --ink: var(--destructive); --wash: var(--destructive-soft) }
+.is-blank { --mark: var(--input); --ink: var(--muted-foreground); --wash: var(--secondary) }
+.standing { color: var(--ink); background: var(--wash) }
+.bar { display: flex; height: 6px; border-radius: 1rem; overflow: hidden; background: var(--accent) }
+.bar > span { background: var(--mark) }
+
+/* A member's details */
+.short-form { --gap: 1.25rem; width: 100%; max-width: 38rem; margin-inline: auto }
+.entries {
+  display: grid;
+  grid-template-columns: repeat(auto-fill, minmax(min(100%, 22rem), 1fr));
+  gap: 1rem;
+  padding: 0;
+  list-style: none;
+}
+.entries:empty { display: none }
+.entry { display: flex; flex-direction: column; gap: .875rem }
+.entry button { min-height: 2.6rem; padding-inline: .9rem }
+.entry > header { display: grid; grid-template-columns: 1fr auto; align-items: start; margin: 0 }
+.entry h2 { overflow-wrap: anywhere }
+.entry hgroup p { font-size: .875rem }
+.reply { flex: 1; font-size: 1.15rem; white-space: pre-line; overflow-wrap: anywhere }
+.reply-field { display: grid; gap: .5rem; padding: 0; border: 0 }
+.shelf-life { display: flex; flex-wrap: wrap; justify-content: space-between; gap: .35rem }
+.shelf-life .bar { width: 100% }
+.shelf-life .bar > span { min-width: 6px }
+.shelf-life small { color: var(--muted-foreground) }
+.progress { text-align: center; font-weight: 600 }
+.privacy { text-align: center; font-size: .875rem }
+.privacy svg { display: inline; margin-inline-end: .4rem; vertical-align: -.15em }
+.all-done { display: grid; justify-items: center; gap: .75rem; padding-block: 2rem; text-align: center }
+.all-done .seal { color: var(--success); background: var(--success-soft); border: 2px solid }
 
 /* Setup */
 .detail { display: flex; flex: 1; align-items: center; gap: .5rem; min-width: 0 }

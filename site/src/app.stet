@@ -4,6 +4,7 @@ import site
 import ./layout { Plain }
 import ./account_screen
 import ./form_screen
+import ./my_details_screen
 import ./people_screen
 import ./reset_screens
 import ./setup_screen

@@ -1,4 +1,67 @@
-// The first screen that a member sees.
+// The short form, which holds only the details that a member has to look at.
+import icons { Icon }
+import locale
+import time { Date }
+import ../../share/freshness
+import ../../src/entries { Record }
+import ./answer_card { AnswerCard }
 import ./layout { Shell }
 
-view FormScreen() at "/" in Shell { <h1>"Nothing to check"</h1> }
+view FormScreen() at "/" in Shell {
+  live record = await Server.entries.mine()
+
+  <title>"To check"</title>
+  <div class="stack short-form">
+    <ShortForm record={@record} reason="These are blank, or have grown too old to trust."/>
+  </div>
+}
+
+view ShortForm(record: Record, reason: Str) {
+  // A card stays once it's done, so that the next one's button doesn't slide under the pointer.
+  var first_asked = record.entries.filter(it => it.is_due).map(it => it.snapshot.id)
+  live shown = record.entries.filter(it => it.is_due or @first_asked.has(it.snapshot.id))
+  live left = @shown.count(it => it.is_due)
+
+  if @left == 0 {
+    <AllDone record={record} has_answered={not @shown.is_empty()}/>
+  } else {
+    <hgroup>
+      <h1>"{@left.with_noun("detail", "details")} to check"</h1>
+      <p>"{reason} Confirm or correct each one."</p>
+    </hgroup>
+  }
+  <ul class="entries">
+    for entry in @shown key entry.snapshot.id { <AnswerCard entry={entry} today={record.today}/> }
+  </ul>
+  if not @shown.is_empty() {
+    <p class="progress" class.success={@left == 0} role="status">
+      "{@shown.size - @left} of {@shown.size} done"
+    </p>
+  }
+  <p class="privacy muted">
+    <Icon name={icons.lock}/>"Only you and the club's secretaries can see your answers."
+  </p>
+}
+
+view AllDone(record: Record, has_answered: Bool) {
+  <div class="all-done">
+    <span class="seal"><Icon name={icons.check}/></span>
+    <h1>
+      if has_answered { "All done. Thank you!" } else { "Nothing to check" }
+    </h1>
+    if next_expiry(record) is some(day) {
+      <p>"Your next check is on {locale.date(day, :long)}."</p>
+      <a class="button" href="/my-details">"See all my details"</a>
+    } else {
+      <p>"The club hasn't listed any details yet."</p>
+    }
+  </div>
+}
+
+fn next_expiry(record: Record) -> Date? {
+  expiries = record.entries.filter_map(entry => {
+    entry.confirmed_on.map(on => freshness.expiry(on, entry.snapshot.question.shelf_life))
+  })
+
+  expiries.min()
+}

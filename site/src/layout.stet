@@ -37,6 +37,7 @@ pub view Shell(children: view()) in Layout {
       <a class="brand" href="/"><Icon name={icons.badge_check}/><span>{@me.club_name}</span></a>
       <nav>
         <NavLink section=""><Icon name={icons.list_checks}/>"To check"</NavLink>
+        <NavLink section="my-details"><Icon name={icons.id_card}/>"My details"</NavLink>
         if @me.is_secretary {
           <NavLink section="people"><Icon name={icons.users}/>"People"</NavLink>
           <NavLink section="setup"><Icon name={icons.sliders_horizontal}/>"Setup"</NavLink>
