@@ -64,6 +64,40 @@ h1 { font-size: 1.9rem; overflow-wrap: anywhere }
 .all-done { display: grid; justify-items: center; gap: .75rem; padding-block: 2rem; text-align: center }
 .all-done .seal { color: var(--success); background: var(--success-soft); border: 2px solid }
 
+/* The overview */
+.event-date { width: 11rem }
+.summary { display: flex; flex-wrap: wrap; align-items: center; gap: 1.25rem 3rem }
+.totals { flex: 0 1 15rem }
+.totals > :first-child { font-family: var(--font-heading); font-size: 1.4rem }
+.totals strong { font-size: 3.5rem; line-height: 1.1 }
+.detail-bars {
+  display: grid;
+  flex: 1 1 20rem;
+  grid-template-columns: fit-content(45%) 1fr;
+  align-items: center;
+  gap: .4rem 1rem;
+  font-size: .9rem;
+  overflow-wrap: anywhere;
+}
+.detail-bars .bar { gap: 2px; height: auto; border-radius: 5px; background: none }
+.detail-bars .bar > span {
+  flex-basis: 0;
+  min-width: fit-content;
+  border-bottom: 3px solid var(--mark);
+  color: var(--ink);
+  background: var(--wash);
+  font-weight: 600;
+  text-align: center;
+  white-space: nowrap;
+}
+.legend { --gap: .25rem 1rem; grid-column: 1 / -1; justify-content: end; margin-top: .25rem }
+.legend small::before { content: "● "; color: var(--mark) }
+.person { display: flex; align-items: center; gap: .6rem; padding-block: .3rem }
+.person > div { display: grid }
+.chips { display: flex; flex-wrap: wrap; gap: .3rem; padding-block: .3rem }
+.chips .badge { display: inline; height: auto; font-weight: 400; white-space: normal }
+.chips b { font-weight: 600 }
+
 /* Setup */
 .detail { display: flex; flex: 1; align-items: center; gap: .5rem; min-width: 0 }
 .detail > div { display: grid; flex: 1; min-width: 0; overflow-wrap: anywhere }

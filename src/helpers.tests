@@ -8,6 +8,7 @@ import ./account { signed_in }
 import ./answers
 import ./details
 import ./entries { Entry }
+import ./people { invited }
 
 // Has the club keep a detail, and returns its id.
 pub fn keep(label: Label, shelf_life: ShelfLife) -> ignorable Text {
@@ -30,12 +31,12 @@ pub fn reconfirm(member: TestClient, label: Str) {
 // Returns what an answer says and when it was confirmed, as in "Hull, 2027-03-01".
 pub fn saved(member: TestClient, label: Str) -> Text {
   entry = entry_for(member, label)
-  (some(reply), some(on)) = (entry.snapshot.reply, entry.confirmed_on) else return "blank"
+  (some(reply), some(on)) = (entry.snapshot.reply, entry.status.confirmed_on) else return "blank"
   "{reply.wording()}, {on}"
 }
 
 pub fn due_labels(member: TestClient) -> List<Text> {
-  due = member.send(Server.entries.mine()).entries.filter(it => it.is_due)
+  due = member.send(Server.entries.mine()).entries.filter(it => it.status.is_due)
   due.map(it => Text(it.snapshot.question.label))
 }
 
@@ -43,4 +44,18 @@ pub fn due_labels(member: TestClient) -> List<Text> {
 pub fn jump_to(date: Str, clock: Str = "09:00") {
   moment = time.parse("{date}T{clock}:00Z") else panic("that isn't a time")
   move_clock(moment - Clock.now())
+}
+
+// Ends on 2027-07-01. The club keeps a contact for 3 months and an address for 36. The admin has
+// answered neither, and the others' contacts expire on June 1 (Ann), August 1 (Bo) and October 1
+// (Cy).
+pub fn club_in_july() {
+  keep("Contact", 3)
+  keep("Address", 36)
+  for (name, date) in [("ann", "2027-03-01"), ("bo", "2027-05-01"), ("cy", "2027-07-01")] {
+    jump_to(date, clock: "10:00")
+    (member, _) = invited(name)
+    answer(member, "Contact", ReplyText.of("{name}'s mum") else panic("that's short enough"))
+    answer(member, "Address", "1 Quay St")
+  }
 }

@@ -7,6 +7,7 @@ import ./answers
 import ./club
 import ./details
 import ./entries
+import ./outlook
 import ./people
 import ./reset
 import ./state { database }
@@ -25,6 +26,7 @@ pub fn add(edit router: backend.Router) {
   club.add_routes(edit router)
   details.add_routes(edit router)
   entries.add_routes(edit router)
+  outlook.add_routes(edit router)
   people.add_routes(edit router)
   reset.add_routes(edit router)
   backend.add_sign_out(edit router, database)

@@ -31,7 +31,7 @@ pub view AnswerCard(entry: Entry, today: Date) {
     @is_changing = false
   }
 
-  <li class="card entry is-{entry.standing.name}" tabindex="-1">
+  <li class="card entry is-{entry.status.standing.name}" tabindex="-1">
     <EntrySummary entry={entry} today={today}/>
     if entry.snapshot.reply is not none and not @fits {
       <p class="alert warning">"The question has changed, so this answer no longer fits."</p>
@@ -58,9 +58,9 @@ pub view AnswerCard(entry: Entry, today: Date) {
       </form>
     } else {
       <div class="row">
-        if entry.confirmed_on != today {
+        if entry.status.confirmed_on != today {
           <button
-            class.primary={entry.is_due}
+            class.primary={entry.status.is_due}
             aria-label="Still correct: {@label}"
             on.click={await Server.answers.confirm(@decision.seen)}
           >

@@ -5,6 +5,7 @@ import ./layout { Plain }
 import ./account_screen
 import ./form_screen
 import ./my_details_screen
+import ./overview_screen
 import ./people_screen
 import ./reset_screens
 import ./setup_screen

@@ -12,13 +12,15 @@ pub view EntrySummary(entry: Entry, today: Date) {
       <h2>{@question.label}</h2>
       if not @question.hint.is_blank() { <p>{@question.hint}</p> }
     </hgroup>
-    <span class="badge standing is-{entry.standing.name}">{standing_text(entry.standing)}</span>
+    <span class="badge standing is-{entry.status.standing.name}">
+      {standing_text(entry.status.standing)}
+    </span>
   </header>
   if entry.snapshot.reply is some(reply) {
     <p class="reply" class.muted={reply is :nothing}>{reply.wording()}</p>
   }
-  if entry.confirmed_on is some(start) {
-    <ShelfLifeBar start={start} end={freshness.expiry(start, @question.shelf_life)} today={today}/>
+  if entry.status.confirmed_on is some(start) and entry.status.expires_on is some(end) {
+    <ShelfLifeBar start={start} end={end} today={today}/>
   }
 }
 

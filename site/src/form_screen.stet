@@ -1,8 +1,6 @@
 // The short form, which holds only the details that a member has to look at.
 import icons { Icon }
 import locale
-import time { Date }
-import ../../share/freshness
 import ../../src/entries { Record }
 import ./answer_card { AnswerCard }
 import ./layout { Shell }
@@ -18,9 +16,9 @@ view FormScreen() at "/" in Shell {
 
 view ShortForm(record: Record, reason: Str) {
   // A card stays once it's done, so that the next one's button doesn't slide under the pointer.
-  var first_asked = record.entries.filter(it => it.is_due).map(it => it.snapshot.id)
-  live shown = record.entries.filter(it => it.is_due or @first_asked.has(it.snapshot.id))
-  live left = @shown.count(it => it.is_due)
+  var first_asked = record.entries.filter(it => it.status.is_due).map(it => it.snapshot.id)
+  live shown = record.entries.filter(it => it.status.is_due or @first_asked.has(it.snapshot.id))
+  live left = @shown.count(it => it.status.is_due)
 
   if @left == 0 {
     <AllDone record={record} has_answered={not @shown.is_empty()}/>
@@ -31,7 +29,9 @@ view ShortForm(record: Record, reason: Str) {
     </hgroup>
   }
   <ul class="entries">
-    for entry in @shown key entry.snapshot.id { <AnswerCard entry={entry} today={record.today}/> }
+    for entry in @shown key entry.snapshot.id {
+      <AnswerCard entry={entry} today={record.period.today}/>
+    }
   </ul>
   if not @shown.is_empty() {
     <p class="progress" class.success={@left == 0} role="status">
@@ -49,19 +49,11 @@ view AllDone(record: Record, has_answered: Bool) {
     <h1>
       if has_answered { "All done. Thank you!" } else { "Nothing to check" }
     </h1>
-    if next_expiry(record) is some(day) {
+    if record.entries.filter_map(it => it.status.expires_on).min() is some(day) {
       <p>"Your next check is on {locale.date(day, :long)}."</p>
       <a class="button" href="/my-details">"See all my details"</a>
     } else {
       <p>"The club hasn't listed any details yet."</p>
     }
   </div>
-}
-
-fn next_expiry(record: Record) -> Date? {
-  expiries = record.entries.filter_map(entry => {
-    entry.confirmed_on.map(on => freshness.expiry(on, entry.snapshot.question.shelf_life))
-  })
-
-  expiries.min()
 }

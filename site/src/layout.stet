@@ -39,6 +39,7 @@ pub view Shell(children: view()) in Layout {
         <NavLink section=""><Icon name={icons.list_checks}/>"To check"</NavLink>
         <NavLink section="my-details"><Icon name={icons.id_card}/>"My details"</NavLink>
         if @me.is_secretary {
+          <NavLink section="overview"><Icon name={icons.calendar_clock}/>"Overview"</NavLink>
           <NavLink section="people"><Icon name={icons.users}/>"People"</NavLink>
           <NavLink section="setup"><Icon name={icons.sliders_horizontal}/>"Setup"</NavLink>
         }

@@ -16,7 +16,7 @@ view MyDetailsScreen() at "/my-details" in Shell {
   }
   <ul class="entries">
     for entry in @record.entries key entry.snapshot.id {
-      <AnswerCard entry={entry} today={@record.today}/>
+      <AnswerCard entry={entry} today={@record.period.today}/>
     }
   </ul>
 }

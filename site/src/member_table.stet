@@ -1,0 +1,67 @@
+// Each member, and which of their details will be stale.
+import avatar { Avatar }
+import fields
+import locale
+import extra/data_table { DataTable }
+import ../../src/outlook { MemberOutlook, Outlook }
+import ../../src/status { Status }
+
+// What the table sorts and searches by.
+data MemberRow { id: Text, name: Text, count: Int, labels: Text }
+
+MemberRow is fields.Fields
+
+pub view MemberTable(report: Outlook) {
+  live by_id = Map.of(report.members, member => (member.id, member))
+  live rows = report.members.map(member => MemberRow {
+    id: member.id,
+    name: member.name,
+    count: member.stale.size,
+    labels: member.stale.map(it => it.label).join(" "),
+  })
+
+  live columns = [
+    data_table.column("name", "Member"),
+    data_table.column("count", "Stale", width: 90, cell_class: "wide-only", searchable: false),
+    data_table.column("labels", "Details", sortable: false, cell_class: "wrap"),
+  ]
+  live table = data_table.table(@rows, row => row.id, @columns, default_sort: "-count,name")
+
+  <DataTable table={@table} label="Members" class="members">
+    view cell(row, field) {
+      member = @by_id.get(row.id) else return
+      match field {
+        "name" => <MemberName member={member}/>
+        "labels" => <StaleDetails stale={member.stale}/>
+        else => "{@table.cell_text(row, field)}"
+      }
+    }
+  </DataTable>
+}
+
+view MemberName(member: MemberOutlook) {
+  <div class="person">
+    <Avatar name={member.name}/>
+    <div>
+      <strong>{member.name}</strong>
+      if member.is_invited { <small class="muted">"Invited, but hasn't joined"</small> }
+    </div>
+  </div>
+}
+
+view StaleDetails(stale: List<Status>) {
+  <div class="chips">
+    for it in stale {
+      <span class="badge standing is-{it.standing.name}"><b>{it.label}</b>" {reason(it)}"</span>
+    }
+    if stale.is_empty() {
+      <span class="badge standing is-fresh">"All up to date"</span>
+    }
+  </div>
+}
+
+fn reason(stale: Status) -> Text {
+  day = locale.date(stale.expires_on else return "is blank")
+  if stale.standing is :expired { return "expired {day}" }
+  if stale.is_due { "expires {day}" } else { "expires {day}, too early to ask" }
+}

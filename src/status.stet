@@ -1,0 +1,68 @@
+// How members' answers stand on some day. This reads their dates, and never what they say.
+import time { Date }
+import ../share/freshness { Standing, expiry }
+import ./details { ListedDetail }
+import ./state { State }
+
+// A look ahead, from today to a day that hasn't passed.
+pub data Period { today: Date, day: Date } where today <= day
+
+// The club keeps no history, so a day that has passed is taken as today, and so is none.
+pub fn period(db: State, now: Moment, day: Date?) -> Period {
+  today = db.club.today(now)
+  Period { today, day: if day is some(chosen) and chosen > today { chosen } else { today } }
+}
+
+// The dates are none for a blank. `is_due` is whether the member's form for that day asks about it.
+pub data Status {
+  key detail_id: Text,
+  label: Text,
+  confirmed_on: Date?,
+  expires_on: Date?,
+  standing: Standing,
+  is_due: Bool,
+}
+
+pub fn of_detail(db: State, member_id: Str, detail: ListedDetail, period: Period) -> Status {
+  claim result.detail_id == detail.id
+  claim (result.standing is :fresh) == is_good_on(db, member_id, detail, period.day)
+  claim if period.day == period.today {
+    result.is_due != is_good_on(db, member_id, detail, period.today)
+  }
+
+  shelf_life = detail.question.shelf_life
+  confirmed_on = db.answers.get((member_id, detail.id))?.confirmed_on
+  expires_on = confirmed_on.map(on => expiry(on, shelf_life))
+  Status {
+    detail_id: detail.id,
+    label: detail.question.label,
+    confirmed_on,
+    expires_on,
+    standing: freshness.standing(expires_on, period.today, period.day),
+    is_due: freshness.is_due(confirmed_on, shelf_life, period.today, period.day),
+  }
+}
+
+// Returns those of a member's details that will be blank or expired on the day.
+pub fn stale(db: State, member_id: Str, kept: [ListedDetail], period: Period) -> List<Status> {
+  // None is missed, and none is there that would still be good.
+  claim every detail in kept {
+    is_good_on(db, member_id, detail, period.day) or any it in result { it.detail_id == detail.id }
+  }
+
+  claim every it in result {
+    any detail in kept {
+      detail.id == it.detail_id and not is_good_on(db, member_id, detail, period.day)
+    }
+  }
+
+  kept
+    .map(detail => of_detail(db, member_id, detail, period))
+    .filter(it => it.standing is not :fresh)
+}
+
+// The brief's rule. An answer is good until one shelf life after its own last confirmation.
+spec fn is_good_on(db: State, member_id: Str, detail: ListedDetail, day: Date) -> Bool {
+  db.answers.row((member_id, detail.id)) is some(answer)
+    and day < expiry(answer.confirmed_on, detail.question.shelf_life)
+}
