@@ -63,8 +63,20 @@ h1 { font-size: 1.9rem; overflow-wrap: anywhere }
 .privacy svg { display: inline; margin-inline-end: .4rem; vertical-align: -.15em }
 .all-done { display: grid; justify-items: center; gap: .75rem; padding-block: 2rem; text-align: center }
 .all-done .seal { color: var(--success); background: var(--success-soft); border: 2px solid }
+.early-check {
+  display: flex;
+  align-items: center;
+  gap: .875rem;
+  padding: .875rem 1.25rem;
+  border-radius: var(--radius);
+  background: var(--wash);
+}
+.early-check > svg { flex: none; width: 1.5rem; height: 1.5rem; color: var(--ink) }
+.early-check > div { display: grid; flex: 1; overflow-wrap: anywhere }
 
 /* The overview */
+.events button { max-width: 100%; border-radius: 2rem; white-space: normal }
+.events [aria-pressed=true] { color: var(--primary-foreground); background: var(--primary) }
 .event-date { width: 11rem }
 .summary { display: flex; flex-wrap: wrap; align-items: center; gap: 1.25rem 3rem }
 .totals { flex: 0 1 15rem }

@@ -71,7 +71,13 @@ fn set_up_users(name: Str) -> Customer {
   Customer {
     people: [user],
     staff: [copy admin, copy clerk],  // They may see every user's data.
-    staff_only: ["/_calls/people/*", "/_calls/details/*", "/_calls/club/*", "/_calls/outlook/*"],
+    staff_only: [
+      "/_calls/club/*",
+      "/_calls/details/*",
+      "/_calls/events/* except /_calls/events/my_early_checks",
+      "/_calls/outlook/*",
+      "/_calls/people/*",
+    ],
     refused: [(signed_out, "/_calls/account/me"), (clerk, only_for_admins)],
     leavers: [(leaver, admin.new_call(Server.people.set_disabled(leaver_id, true)))],
   }

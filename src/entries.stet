@@ -1,4 +1,5 @@
 // A member's details, as the screens show them.
+import time { Date }
 import server/backend { Now, User }
 import ../share/questions { Question }
 import ../share/replies { Reply }
@@ -19,6 +20,11 @@ pub data Record { period: Period, entries: List<Entry> }
 
 export query mine(user: User, db: State, now: Now) -> Record {
   record(db, user, user.id, status.period(db, now, none))
+}
+
+// The same, looking ahead to an event.
+export query mine_before(user: User, db: State, now: Now, day: Date) -> Record {
+  record(db, user, user.id, status.period(db, now, day))
 }
 
 pub fn record(db: State, viewer: User, member_id: Str, period: Period) -> Record {

@@ -7,6 +7,7 @@ import ./answers
 import ./club
 import ./details
 import ./entries
+import ./events
 import ./outlook
 import ./people
 import ./reset
@@ -26,6 +27,7 @@ pub fn add(edit router: backend.Router) {
   club.add_routes(edit router)
   details.add_routes(edit router)
   entries.add_routes(edit router)
+  events.add_routes(edit router)
   outlook.add_routes(edit router)
   people.add_routes(edit router)
   reset.add_routes(edit router)

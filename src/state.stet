@@ -34,6 +34,11 @@ pub data Detail { question: Question, position: Int }
 // `revision` goes up with each correction, which is how an old screen is noticed.
 pub data Answer { reply: Private<Reply>, confirmed_on: Date, revision: Int }
 
+pub type EventName = Text
+  where not it.is_blank() and it.char_count() <= 60, "Name the event, in up to 60 characters."
+
+pub data Event { name: EventName, day: Date }
+
 pub type State {
   pub club: Club = Club {},
 
@@ -41,6 +46,7 @@ pub type State {
   pub names: store.Table<Text, UserName> = store.Table(),
   pub details: store.Table<Text, Detail> = store.Table(),          // by id
   pub answers: store.Table<(Text, Text), Answer> = store.Table(),  // by member and detail
+  pub events: store.Table<Text, Event> = store.Table(),            // by id
 }
 
 pub State is store.Tables
@@ -65,13 +71,15 @@ pub State is saved_state.Stored {
   // This runs after every change, whichever mutation or job made it. If a rule is broken, nothing
   // is saved. Each `proved require` has `stet prove` show that no change can break that rule.
   fn rules(before: State, after: State, edit tx: saved_state.Tx) {
-    State { club, names, details, answers } = after
+    State { club, names, details, answers, events } = after
     is_secretary = tx.role >= Role.secretary.rank()
 
     only_own_name = names.all_changes(before.names, (member_id, _, _) => member_id == tx.user_id)
     tx.guard_rule("only a secretary can set someone else's name", only_own_name or is_secretary)
 
-    same_setup = club == before.club and details.all_changes(before.details, (_, _, _) => false)
+    same_setup = club == before.club
+      and details.all_changes(before.details, (_, _, _) => false)
+      and events.all_changes(before.events, (_, _, _) => false)
     kept_setup = tx.keeps_rule("only a secretary sets up the club", is_secretary or same_setup)
     proved require kept_setup
 

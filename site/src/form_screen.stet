@@ -1,17 +1,44 @@
 // The short form, which holds only the details that a member has to look at.
 import icons { Icon }
 import locale
+import time { Date }
 import ../../src/entries { Record }
+import ../../src/events { EarlyCheck }
 import ./answer_card { AnswerCard }
 import ./layout { Shell }
 
 view FormScreen() at "/" in Shell {
   live record = await Server.entries.mine()
+  live early_checks = await Server.events.my_early_checks()
 
   <title>"To check"</title>
   <div class="stack short-form">
     <ShortForm record={@record} reason="These are blank, or have grown too old to trust."/>
+    for offer in @early_checks { <EarlyCheckOffer offer={offer}/> }
   </div>
+}
+
+view EarlyFormScreen(day: Date) at "/before/{day}" in Shell {
+  live record = await Server.entries.mine_before(day)
+  live reason = "These would be blank or too old by {locale.date(@record.period.day, :long)}."
+
+  <title>"Early check"</title>
+  <div class="stack short-form"><ShortForm record={@record} reason={@reason}/></div>
+}
+
+view EarlyCheckOffer(offer: EarlyCheck) {
+  live plan = offer.plan
+
+  <aside class="early-check is-expiring">
+    <Icon name={icons.calendar_clock}/>
+    <div>
+      <strong>"{@plan.name} · {locale.date(@plan.day)}"</strong>
+      <small>"{offer.count.with_noun("detail", "details")} will expire by then."</small>
+    </div>
+    <a class="button" href="/before/{@plan.day}" aria-label="Check early for {@plan.name}">
+      "Check early"
+    </a>
+  </aside>
 }
 
 view ShortForm(record: Record, reason: Str) {

@@ -36,12 +36,12 @@ pub view Shell(children: view()) in Layout {
     <header>
       <a class="brand" href="/"><Icon name={icons.badge_check}/><span>{@me.club_name}</span></a>
       <nav>
-        <NavLink section=""><Icon name={icons.list_checks}/>"To check"</NavLink>
-        <NavLink section="my-details"><Icon name={icons.id_card}/>"My details"</NavLink>
+        <NavLink to="/"><Icon name={icons.list_checks}/>"To check"</NavLink>
+        <NavLink to="/my-details"><Icon name={icons.id_card}/>"My details"</NavLink>
         if @me.is_secretary {
-          <NavLink section="overview"><Icon name={icons.calendar_clock}/>"Overview"</NavLink>
-          <NavLink section="people"><Icon name={icons.users}/>"People"</NavLink>
-          <NavLink section="setup"><Icon name={icons.sliders_horizontal}/>"Setup"</NavLink>
+          <NavLink to="/overview"><Icon name={icons.calendar_clock}/>"Overview"</NavLink>
+          <NavLink to="/people"><Icon name={icons.users}/>"People"</NavLink>
+          <NavLink to="/setup"><Icon name={icons.sliders_horizontal}/>"Setup"</NavLink>
         }
       </nav>
       <div class="row">
@@ -53,11 +53,10 @@ pub view Shell(children: view()) in Layout {
   </div>
 }
 
-// `section` is the first segment of the addresses that the link stands for.
-view NavLink(section: Str, children: view()) {
-  live is_current = (router.segments().first() else "") == section
+view NavLink(to: Href, children: view()) {
+  live is_current = "/{router.segments().join("/")}" == "{to}"
 
-  <a href="/{section}" aria-current={if @is_current { "page" }}>
+  <a href={to} aria-current={if @is_current { "page" }}>
     children()
   </a>
 }

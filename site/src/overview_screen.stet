@@ -1,13 +1,16 @@
 // Where a secretary picks a date, and sees whose details will be stale by then.
 import locale
 import time { Date }
+import ../../src/events
 import ../../src/outlook { Outlook }
 import ./detail_bars { DetailBars }
+import ./event_picker { EventPicker }
 import ./layout { Shell }
 import ./member_table { MemberTable }
 
 view OverviewScreen(edit day: Date? = none) at "/overview" in Shell {
   live report = await Server.outlook.on_day(@day)
+  live upcoming = await Server.events.list()
   live period = @report.period
 
   <title>"Overview"</title>
@@ -24,6 +27,7 @@ view OverviewScreen(edit day: Date? = none) at "/overview" in Shell {
     </hgroup>
     <label class="event-date">"Event date" <input type="date" value={edit @day}/></label>
   </header>
+  <EventPicker upcoming={@upcoming} period={@period} on.pick={@day = value}/>
   if @day is some(chosen) and chosen < @period.today {
     <p class="alert warning">"That date has passed, so this shows today."</p>
   }
@@ -47,7 +51,9 @@ view Totals(report: Outlook) {
     report.members.count(member => member.stale.any(it => it.standing is not :expiring))
 
   <div class="totals">
-    <p><strong class.success={@stale == 0}>"{@stale}"</strong>" of {report.members.size} to chase"</p>
+    <p>
+      <strong class.success={@stale == 0}>"{@stale}"</strong>" of {report.members.size} to chase"
+    </p>
     if report.period.day != report.period.today {
       <p class="muted">"{@already} already, and {@stale - @already} more by then"</p>
     }

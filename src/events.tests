@@ -1,0 +1,74 @@
+import test_tabs { css }
+import server/scenarios
+import ../share/freshness { date }
+import ./account { signed_in }
+import ./helpers { club_in_july, jump_to, saved }
+import ./main { play }
+
+with scenarios, test_tabs
+
+pub fn plan_event(name: EventName, day: Str) {
+  signed_in("admin").send(Server.events.add(Plan { name, day: date(day) }))
+}
+
+test "a secretary saves an event, but not in the past, and then moves and removes it" {
+  play(() => {
+    club_in_july()
+    tab = signed_in("admin").open_tab("/overview")
+    tab.click("Add an event")
+    tab.type("Name", "Regatta")
+    tab.type("Date", "2027-06-30")
+    tab.click("Save event")
+    expect tab.is_visible("That date has passed.")
+    tab.type("Date", "2027-08-14")
+    tab.click("Save event")
+    expect tab.is_visible("3 of 4 to chase") and not tab.is_visible("Save event")
+
+    tab.click("Today")
+    expect tab.is_visible("2 of 4 to chase")
+    tab.click("Regatta · Aug 14, 2027")
+    tab.click("Edit Regatta")
+    tab.type("Date", "2027-10-01")
+    tab.click("Save event")
+    tab.click("Regatta · Oct 1, 2027")
+    expect tab.is_visible("4 of 4 to chase")
+
+    tab.click("Edit Regatta")
+    tab.click("Remove event")
+    expect tab.count(css(".event")) == 0
+  })
+}
+
+test "events are listed by date, until their day is over" {
+  play(() => {
+    plan_event("Dinner", "2027-03-09")
+    plan_event("Race", "2027-03-01")
+    admin = signed_in("admin")
+    expect admin.send(Server.events.list()).map(it => it.plan.name) == ["Race", "Dinner"]
+    jump_to("2027-03-02", clock: "00:00")
+    expect admin.send(Server.events.list()).map(it => it.plan.name) == ["Dinner"]
+  })
+}
+
+test "a member is offered an early check only for an event that it would cover" {
+  play(() => {
+    club_in_july()
+    plan_event("Picnic", "2027-07-31")
+    plan_event("Regatta", "2027-08-14")
+    plan_event("Dinner", "2027-12-18")
+
+    bo = signed_in("bo")
+    tab = bo.open_tab("/")
+    expect tab.is_visible("Nothing to check") and tab.count(css(".entry")) == 0
+    expect tab.texts(css(".early-check strong")) == ["Regatta · Aug 14, 2027"]
+    expect tab.texts(css(".early-check small")) == ["1 detail will expire by then."]
+
+    tab.click("Check early for Regatta")
+    expect tab.texts(css(".entry h2")) == ["Contact"] and tab.is_visible("Will expire")
+    tab.click("Still correct: Contact")
+    expect tab.is_visible("All done. Thank you!")
+    expect saved(bo, "Address") == "1 Quay St, 2027-05-01"
+    tab.click("To check")
+    expect tab.count(css(".early-check")) == 0
+  })
+}
