@@ -16,6 +16,9 @@ body, .shell { background: light-dark(#faf8f3, #161412) }
 .account { text-decoration: none }
 h2 { font-family: var(--font-heading); font-size: 1.25rem }
 h1 { font-size: 1.9rem; overflow-wrap: anywhere }
+.with-aside { display: flex; flex-wrap: wrap; align-items: start; gap: 2rem }
+.with-aside > :first-child { flex: 99 1 32rem; min-width: 0 }
+.with-aside > :last-child { flex: 1 1 21rem }
 
 .seal {
   display: grid;
@@ -111,7 +114,7 @@ h1 { font-size: 1.9rem; overflow-wrap: anywhere }
 .chips b { font-weight: 600 }
 
 /* Setup */
-.detail { display: flex; flex: 1; align-items: center; gap: .5rem; min-width: 0 }
+.detail { display: flex; flex: 1; align-items: center; gap: .5rem; min-width: 0; min-height: 3.5rem }
 .detail > div { display: grid; flex: 1; min-width: 0; overflow-wrap: anywhere }
 .detail-editor { width: 34rem }
 

@@ -5,19 +5,25 @@ import tzdata
 import server/backend { Staff }
 import ./state { Club, ClubName, State }
 
-pub data Settings { name: ClubName, time_zone: Text? = none }
+pub data Settings { name: ClubName, time_zone: Text? = none, reminds_automatically: Bool = false }
 
-fn settings_of(club: Club) -> Settings { Settings { name: club.name, time_zone: club.time_zone } }
+fn settings_of(club: Club) -> Settings {
+  Settings {
+    name: club.name,
+    time_zone: club.time_zone,
+    reminds_automatically: club.reminds_automatically,
+  }
+}
 
 export query settings(_: Staff, db: State) -> Settings { settings_of(db.club) }
 
 export mutation update(_: Staff, edit db: State, change: Edit<Settings>) -> Settings {
-  Settings { name, time_zone } = change.over(settings_of(db.club))
+  Settings { name, time_zone, reminds_automatically } = change.over(settings_of(db.club))
   if time_zone is some(zone) and tzdata.load(zone) is none {
     fail calls.invalid("Choose a time zone from the list.", field: "time_zone")
   }
 
-  db.club = Club { name, time_zone }
+  db.club = Club { name, time_zone, reminds_automatically }
   settings_of(db.club)
 }
 

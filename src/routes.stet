@@ -1,6 +1,7 @@
 // The server's routes.
 import server/backend
 import server/http
+import server/jobs
 import ./account
 import ./account_mail
 import ./answers
@@ -10,10 +11,11 @@ import ./entries
 import ./events
 import ./outlook
 import ./people
+import ./reminder_mail
+import ./reminders
 import ./reset
 import ./state { database }
 
-// To keep one user from filling the server, add `calls_per_tenant` (`stet doc OVERLOAD`).
 pub fn config() -> http.Config {
   http.Config {
     logged_params: ["id"],  // The log shows each mutation's id, so it mustn't be a secret.
@@ -30,9 +32,12 @@ pub fn add(edit router: backend.Router) {
   events.add_routes(edit router)
   outlook.add_routes(edit router)
   people.add_routes(edit router)
+  reminders.add_routes(edit router)
   reset.add_routes(edit router)
   backend.add_sign_out(edit router, database)
   router.background(() => account_mail.send_links(database))
+  router.background(() => reminder_mail.send_queued())
+  router.background(() => jobs.every(database, "remind", 24h, reminders.send_automatically))
 }
 
 // Says who sent each request.

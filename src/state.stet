@@ -18,7 +18,11 @@ pub type ClubName = Text
   where not it.is_blank() and it.char_count() <= 60, "Enter a name of up to 60 characters."
 
 // With no time zone, the club's days are UTC's.
-pub data Club { name: ClubName = "Our club", time_zone: Text? = none }
+pub data Club {
+  name: ClubName = "Our club",
+  time_zone: Text? = none,
+  reminds_automatically: Bool = false,
+}
 
 // Dates are the club's own, so an answer expires at the same moment for everyone.
 pub fn Club.today(self, now: Moment) -> Date {
@@ -47,6 +51,7 @@ pub type State {
   pub details: store.Table<Text, Detail> = store.Table(),          // by id
   pub answers: store.Table<(Text, Text), Answer> = store.Table(),  // by member and detail
   pub events: store.Table<Text, Event> = store.Table(),            // by id
+  pub reminded_on: store.Table<Text, Date> = store.Table(),        // by member
 }
 
 pub State is store.Tables
@@ -71,7 +76,7 @@ pub State is saved_state.Stored {
   // This runs after every change, whichever mutation or job made it. If a rule is broken, nothing
   // is saved. Each `proved require` has `stet prove` show that no change can break that rule.
   fn rules(before: State, after: State, edit tx: saved_state.Tx) {
-    State { club, names, details, answers, events } = after
+    State { club, names, details, answers, events, reminded_on: _ } = after
     is_secretary = tx.role >= Role.secretary.rank()
 
     only_own_name = names.all_changes(before.names, (member_id, _, _) => member_id == tx.user_id)

@@ -21,22 +21,29 @@ pub view ClubForm(saved: Settings) {
       toasts.show("The club's settings are saved.", kind: :success)
     }
   >
-    <hgroup>
-      <h2>"The club"</h2>
-      <p>"Answers are dated, and expire at midnight, in the club's time zone."</p>
-    </hgroup>
-    <div class="columns">
-      <Field label="Club name" value={edit @draft.name} required/>
+    <h2>"The club"</h2>
+    <Field label="Club name" value={edit @draft.name} required/>
+    <div>
       <label>
         "Time zone"
         <combobox.SelectField
-          placeholder="UTC, until you search for a city"
+          placeholder="UTC. Type a city to change it"
           value={edit @draft.time_zone}
           options={@zones?.map(name => zone_option(name))}
           saved={saved.time_zone.map(name => zone_option(name))}
           on.search={@search = value}
         />
       </label>
+      <small class="muted">"Answers expire at midnight there."</small>
+    </div>
+    <div>
+      <label>
+        <input type="checkbox" role="switch" checked={edit @draft.reminds_automatically}/>
+        "Send reminders automatically"
+      </label>
+      <small class="muted">
+        "Anyone with an expired or blank detail is emailed every two weeks."
+      </small>
     </div>
     <footer><button>"Save club"</button></footer>
   </form>

@@ -5,6 +5,7 @@ import locale
 import extra/data_table { DataTable }
 import ../../src/outlook { MemberOutlook, Outlook }
 import ../../src/status { Status }
+import ./remind_button { RemindButton }
 
 // What the table sorts and searches by.
 data MemberRow { id: Text, name: Text, count: Int, labels: Text }
@@ -28,6 +29,7 @@ pub view MemberTable(report: Outlook) {
   live table = data_table.table(@rows, row => row.id, @columns, default_sort: "-count,name")
 
   <DataTable table={@table} label="Members" class="members">
+    view buttons() { <RemindButton report={report}/> }
     view cell(row, field) {
       member = @by_id.get(row.id) else return
       match field {
@@ -44,7 +46,11 @@ view MemberName(member: MemberOutlook) {
     <Avatar name={member.name}/>
     <div>
       <strong>{member.name}</strong>
-      if member.is_invited { <small class="muted">"Invited, but hasn't joined"</small> }
+      if member.is_invited {
+        <small class="muted">"Invited, but hasn't joined"</small>
+      } else if member.reminded_on is some(day) and not member.stale.is_empty() {
+        <small class="muted">"Reminded {locale.date(day)}"</small>
+      }
     </div>
   </div>
 }

@@ -27,13 +27,19 @@ view SetupScreen() at "/setup" in Shell {
       <Icon name={icons.plus}/>"Add a detail"
     </button>
   </header>
-  if @listed.is_empty() {
-    <p class="empty">"The club keeps no details yet. Add your own, or start from a suggestion."</p>
-  } else {
-    <DetailList listed={@listed} on.edit={@editing_id = value}/>
-  }
-  <Suggestions listed={@listed}/>
-  <ClubForm saved={@club}/>
+  <div class="with-aside">
+    <div class="stack">
+      if @listed.is_empty() {
+        <p class="empty">
+          "The club keeps no details yet. Add your own, or start from a suggestion."
+        </p>
+      } else {
+        <DetailList listed={@listed} on.edit={@editing_id = value}/>
+      }
+      <Suggestions listed={@listed}/>
+    </div>
+    <ClubForm saved={@club}/>
+  </div>
 
   if @is_adding { <NewDetailDialog on.close={@is_adding = false}/> }
   if @listed.first_where(it => it.id == @editing_id) is some(detail) {

@@ -1,0 +1,64 @@
+// Who is reminded to check their details, and when. reminder_mail.stet sends the emails.
+import time { Date }
+import server/backend { After, Staff, Tx }
+import server/members { Member }
+import ./account_mail
+import ./details
+import ./reminder_mail
+import ./state { State }
+import ./status { Period, Status }
+
+const days_between_automatic = 14
+
+// Nobody is emailed twice in a day, or about a form that's empty or that they can't sign in to.
+pub fn may_remind(
+  db: State,
+  member: Member,
+  stale: [Status],
+  today: Date,
+  days_apart: Int = 1,
+) -> Bool {
+  if db.reminded_on.get(member.id) is some(last) {
+    if today.day_number() - last.day_number() < days_apart { return false }
+  }
+
+  not member.disabled and not member.invited and stale.any(it => it.is_due)
+}
+
+// Reminds everyone who has something to check before `day`, and returns how many that was. A
+// transaction can't read the mail settings, so this does that first.
+export mutation send(_: Staff, day: Date?) -> After<Mailing, Int> {
+  account_mail.check_can_send()
+  After(Mailing { day })
+}
+
+data Mailing { day: Date? }
+
+Mailing is backend.Change {
+  fn save(self, _: Staff, edit db: State, edit tx: Tx) -> Int {
+    period = status.period(db, tx.now, @day)
+    remind_all(edit db, edit tx, period, 1)
+  }
+}
+
+// The server runs this once a day.
+pub fn send_automatically(edit db: State, edit tx: Tx) {
+  if not db.club.reminds_automatically { return }
+  period = status.period(db, tx.now, none)
+  _ = remind_all(edit db, edit tx, period, days_between_automatic)
+}
+
+fn remind_all(edit db: State, edit tx: Tx, period: Period, days_apart: Int) -> Int {
+  kept = details.in_order(db)
+  recipients = tx.members.list().items.filter(member => {
+    stale = status.stale(db, member.id, kept, period)
+    may_remind(db, member, stale, period.today, days_apart: days_apart)
+  })
+
+  for member in recipients {
+    db.reminded_on.put(member.id, period.today)
+    reminder_mail.queue(edit tx, member.id, period.day)
+  }
+
+  recipients.size
+}

@@ -1,0 +1,101 @@
+import tasks
+import test_tabs { css }
+import server/scenarios { Checkpoint, checkpoint, kill, last_as_reply, set_peer, start, wait }
+import ../share/freshness { date }
+import ./account { signed_in }
+import ./helpers { club_in_july, jump_to, keep, reconfirm }
+import ./main { play }
+import ./people { invited }
+
+with scenarios, test_tabs
+
+// Returns how many emails Ann, Bo and Cy have each had.
+fn mail_counts(since: Checkpoint) -> List<Int> {
+  wait(20s)
+  ["ann", "bo", "cy"].map(name => Int(since.outgoing_calls("MAIL {name}@example.com").size))
+}
+
+test "a reminder goes to those with something to check, and names it without quoting it" {
+  play(() => {
+    club_in_july()
+    (tab, since) = (signed_in("admin").open_tab("/overview?day=2027-08-14"), checkpoint())
+    tab.click("Remind 3 members")
+    tab.click("Send reminders")
+    expect tab.is_visible("Sending 3 reminders.") and tab.is_disabled("Nobody to remind")
+    expect tab.texts(css(".person small")) == List.filled(3, Text("Reminded Jul 1, 2027"))
+    expect mail_counts(since) == [1, 1, 0]
+    expect last_as_reply(since.outgoing_calls("MAIL bo@example.com")).body.lines() == [
+      "Hello bo,",
+      "",
+      "Please check 1 detail before August 14, 2027:",
+      "- Contact",
+      "",
+      "https://app.example/before/2027-08-14",
+      "",
+      "Thank you,",
+      "Our club",
+    ]
+  })
+}
+
+test "two secretaries who remind at once send one email, and another can go tomorrow" {
+  play(() => {
+    club_in_july()
+    secretaries = [signed_in("admin"), invited("sam", :secretary).0]
+    since = checkpoint()
+    _ = tasks.map_index(2, i => secretaries[i].post_call(Server.reminders.send(none)))
+    expect mail_counts(since) == [1, 0, 0]
+    expect last_as_reply(since.outgoing_calls("MAIL ann")).body.lines().has("https://app.example/")
+    jump_to("2027-07-02")
+    _ = secretaries[0].send(Server.reminders.send(none))
+    expect mail_counts(since) == [2, 0, 0]
+  })
+}
+
+test "nobody is reminded who has left or hasn't joined, and a member can't remind anyone" {
+  play(() => {
+    keep("Town", 6)
+    (admin, (ann, _), (_, bo_id)) = (signed_in("admin"), invited("ann"), invited("bo"))
+    admin.send(Server.people.set_disabled(bo_id, true))
+    admin.send(Server.people.invite("cy", "cy@example.com", :member))
+    wait(20s)
+    since = checkpoint()
+    expect ann.send(Server.reminders.send(none)) fails e and e.kind is :forbidden
+    expect admin.send(Server.reminders.send(none)) == 2
+    expect mail_counts(since) == [1, 0, 0]
+  })
+}
+
+test "a reminder outlasts an outage and a restart, unless it's answered meanwhile" {
+  play(() => {
+    club_in_july()
+    set_peer("smtp", :down)
+    _ = signed_in("admin").send(Server.reminders.send(date("2027-08-14")))
+    wait(5s)
+    reconfirm(signed_in("ann"), "Contact")
+    kill()
+    since = checkpoint()
+    set_peer("smtp", :ok)
+    start([])
+    wait(2m)
+    expect mail_counts(since) == [0, 1, 0]
+  })
+}
+
+test "automatic reminders wait to be switched on, and then repeat every two weeks" {
+  play(() => {
+    club_in_july()
+    since = checkpoint()
+    jump_to("2027-07-02")
+    expect mail_counts(since) == [0, 0, 0]
+
+    tab = signed_in("admin").open_tab("/setup")
+    tab.click("Send reminders automatically")
+    tab.click("Save club")
+    tab.close()
+    for (day, count) in [("2027-07-03", 1), ("2027-07-16", 1), ("2027-07-17", 2)] {
+      jump_to(day)
+      expect mail_counts(since) == [count, 0, 0]
+    }
+  })
+}
