@@ -77,7 +77,9 @@ fn set_up_users(name: Str) -> Customer {
       "/_calls/events/* except /_calls/events/my_early_checks",
       "/_calls/outlook/*",
       "/_calls/people/*",
+      "/_calls/records/*",
       "/_calls/reminders/*",
+      "/member-details.csv",
     ],
     refused: [(signed_out, "/_calls/account/me"), (clerk, only_for_admins)],
     leavers: [(leaver, admin.new_call(Server.people.set_disabled(leaver_id, true)))],

@@ -2,6 +2,7 @@
 import server/backend
 import server/http
 import server/jobs
+import server/verbs { Verbs }
 import ./account
 import ./account_mail
 import ./answers
@@ -11,6 +12,7 @@ import ./entries
 import ./events
 import ./outlook
 import ./people
+import ./records
 import ./reminder_mail
 import ./reminders
 import ./reset
@@ -32,8 +34,10 @@ pub fn add(edit router: backend.Router) {
   events.add_routes(edit router)
   outlook.add_routes(edit router)
   people.add_routes(edit router)
+  records.add_routes(edit router)
   reminders.add_routes(edit router)
   reset.add_routes(edit router)
+  router.read("GET /member-details.csv", records.download)
   backend.add_sign_out(edit router, database)
   router.background(() => account_mail.send_links(database))
   router.background(() => reminder_mail.send_queued())

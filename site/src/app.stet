@@ -4,6 +4,7 @@ import site
 import ./layout { Plain }
 import ./account_screen
 import ./form_screen
+import ./member_screen
 import ./my_details_screen
 import ./overview_screen
 import ./people_screen

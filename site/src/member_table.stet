@@ -1,6 +1,7 @@
 // Each member, and which of their details will be stale.
 import avatar { Avatar }
 import fields
+import icons { Icon }
 import locale
 import extra/data_table { DataTable }
 import ../../src/outlook { MemberOutlook, Outlook }
@@ -29,7 +30,12 @@ pub view MemberTable(report: Outlook) {
   live table = data_table.table(@rows, row => row.id, @columns, default_sort: "-count,name")
 
   <DataTable table={@table} label="Members" class="members">
-    view buttons() { <RemindButton report={report}/> }
+    view buttons() {
+      <a class="button ghost" href="/member-details.csv" download="">
+        <Icon name={icons.download}/>"Spreadsheet"
+      </a>
+      <RemindButton report={report}/>
+    }
     view cell(row, field) {
       member = @by_id.get(row.id) else return
       match field {
@@ -45,7 +51,7 @@ view MemberName(member: MemberOutlook) {
   <div class="person">
     <Avatar name={member.name}/>
     <div>
-      <strong>{member.name}</strong>
+      <a href="/people/{member.id}"><strong>{member.name}</strong></a>
       if member.is_invited {
         <small class="muted">"Invited, but hasn't joined"</small>
       } else if member.reminded_on is some(day) and not member.stale.is_empty() {

@@ -1,0 +1,74 @@
+// A secretary reads what members have answered, and erases what a leaver had.
+import calls
+import csv
+import unicode
+import server/backend { Now, Request, Staff, Tx, User }
+import server/http
+import server/members { Member }
+import server/sheets
+import ./account
+import ./details
+import ./entries { Entry, Record }
+import ./state { State, database }
+import ./status { Period }
+
+pub data MemberRecord { name: Text, email: Text, has_left: Bool, record: Record }
+
+const no_such_member = "There's no such member."
+
+export query of_member(staff: Staff, request: Request, now: Now, id: Text) -> MemberRecord {
+  member = database.members().get(id) else fail calls.not_found(no_such_member)
+  database.read(request, db => MemberRecord {
+    name: account.name_of(db, id),
+    email: member.name,
+    has_left: member.disabled,
+    record: entries.record(db, User.of_staff(staff), id, status.period(db, now, none)),
+  })
+}
+
+export mutation erase(_: Staff, edit db: State, edit tx: Tx, id: Text) {
+  member = tx.members.get(id) else fail calls.not_found(no_such_member)
+  if not member.disabled {
+    fail calls.invalid("They're still a member, so their answers stay.")
+  }
+
+  for key in db.answers.all().under(id).keys() { db.answers.remove(key) }
+}
+
+// Every current member's answers, each beside the day that it expires.
+pub fn download(staff: Staff, request: Request) -> http.Response {
+  (now, accounts) = (Clock.now(), database.members().list().items.filter(it => not it.disabled))
+  database.read(request, db => {
+    period = status.period(db, now, none)
+    sheet = spreadsheet(db, User.of_staff(staff), accounts, period) catch _ {
+      panic("a secretary may read every answer")
+    }
+
+    sheets.download("member-details-{period.today}.csv", sheet)
+  })
+}
+
+fn spreadsheet(db: State, viewer: User, accounts: [Member], period: Period) -> csv.Writer {
+  var headings: List<Text> = ["Name", "Email"]
+  var formats: List<csv.ColumnFormat> = [:words, :words]
+  for detail in details.in_order(db) {
+    headings += ["{detail.question.label}", "{detail.question.label} expires"]
+    formats += [:codes, :general]  // A spreadsheet mustn't take a phone number for a quantity.
+  }
+
+  var sheet = csv.Writer.for_people(',', formats)
+  sheet.write_row(headings)
+  for member in accounts.sorted_by(it => unicode.name_key(account.name_of(db, it.id))) {
+    who: List<Text> = [account.name_of(db, member.id), member.name]
+    sheet.write_row(who + entries.record(db, viewer, member.id, period).entries.flat_map(cells))
+  }
+
+  sheet
+}
+
+fn cells(entry: Entry) -> List<Text> {
+  (some(reply), some(expires_on)) =
+    (entry.snapshot.reply, entry.status.expires_on) else return ["", ""]
+
+  [reply.wording(), "{expires_on}"]
+}
