@@ -49,7 +49,7 @@ test "another member can't tell what I've answered, or whether I have" with scen
 // List what a lower role may use after `except`, so that a route that's added later is refused too.
 const only_for_admins = """
   /_calls/people/* except /_calls/people/list /_calls/people/invite /_calls/people/withdraw
-  /_calls/people/set_disabled
+  /_calls/people/invite_list /_calls/people/set_disabled
   """
 
 fn play_in_club(scene: fn()) {
@@ -68,6 +68,7 @@ fn set_up_users(name: Str) -> Customer {
     (invited("clerk-{name}", :secretary), invited("left-{name}", :secretary))
   answer(user, "Town", ReplyText.of("{name} town") else panic("that's short enough"))
   answer(leaver, "Town", "York")
+  _ = clerk.send(Server.people.invite_list("New, new-{name}@example.com"))
   Customer {
     people: [user],
     staff: [copy admin, copy clerk],  // They may see every user's data.

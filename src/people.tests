@@ -1,4 +1,4 @@
-import test_tabs { open_tab }
+import test_tabs { css }
 import server/scenarios { TestClient, anonymous, checkpoint }
 import ./account { mailed_code, signed_in }
 import ./main { play }
@@ -19,7 +19,7 @@ fn id_of(staff: TestClient, name: Str) -> Text {
   copy (everyone.first_where(it => it.email == "{name}@example.com") else panic("not listed")).id
 }
 
-test "an admin invites someone as staff, demotes them, and disables them"
+test "an admin invites someone as a secretary, demotes them, and disables them"
     with scenarios, test_tabs {
   play(() => {
     (office, since) = (signed_in("admin").open_tab("/account"), checkpoint())
@@ -32,14 +32,16 @@ test "an admin invites someone as staff, demotes them, and disables them"
 
     ann = signed_in("ann")
     expect ann.send(Server.people.list()).size == 2
-    office.click("Make ann@example.com member")
+    office.click("Change ann@example.com")
+    office.click("Make member")
     expect ann.send(Server.people.list()) fails e and e.kind is :forbidden
-    office.click("Disable ann@example.com")
+    office.click("Change ann@example.com")
+    office.click("Mark as left")
     expect ann.send(Server.people.list()) fails e and e.kind is :signed_out
   })
 }
 
-test "staff can't give a role, or change their equals or an admin" with scenarios {
+test "a secretary can't give a role, or change their equals or an admin" with scenarios {
   play(() => {
     ((ann, _), _) = (invited("ann", :secretary), invited("bo", :secretary))
     inviting = Server.people.invite("cy", "cy@example.com", :secretary)
@@ -56,5 +58,39 @@ test "an admin can disable another, even the first, but not themselves" with sce
     ann.send(Server.people.set_disabled(id_of(ann, "admin"), true))
     expect first.send(Server.people.list()) fails e and e.kind is :signed_out
     expect ann.send(Server.people.set_disabled(ann_id, true)) fails e and e.kind is :forbidden
+  })
+}
+
+test "a pasted list invites only newcomers, and nobody if a line is wrong"
+    with scenarios, test_tabs {
+  play(() => {
+    tab = invited("sam", :secretary).0.open_tab("/people")
+    field = "A name and an email on each line"
+    tab.click("Paste a list")
+    tab.type(field, "Ann, ann@example.com\n\nBo, bo")
+    tab.click("Invite them all")
+    expect tab.is_visible("Line 3 needs a name, a comma and an email.")
+
+    newcomers = "Lee, Ann, ann@example.com\nBo\tbo@example.com\nBo again, bo@example.com"
+    tab.type(field, "{newcomers}\nSamuel, SAM@example.com\nBoss, admin@example.com")
+    tab.click("Invite them all")
+    expect tab.is_visible("Invited 2 new members.")
+    expect tab.texts(css(".person strong")) == ["Admin", "Bo", "Lee, Ann", "sam"]
+  })
+}
+
+test "an invitation can be sent again, and withdrawn" with scenarios, test_tabs {
+  play(() => {
+    (admin, at_first) = (signed_in("admin"), checkpoint())
+    admin.send(Server.people.invite("Bo", "bo@example.com", :member))
+    _ = mailed_code("bo", at_first)
+    (tab, since) = (admin.open_tab("/people"), checkpoint())
+    tab.click("Change bo@example.com")
+    tab.click("Invite again")
+    code = mailed_code("bo", since)
+    tab.click("Change bo@example.com")
+    tab.click("Withdraw invitation")
+    expect tab.texts(css(".person strong")) == ["Admin"]
+    expect anonymous().send(Server.reset.set_password(code, "a-password")) fails _
   })
 }

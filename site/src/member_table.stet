@@ -1,11 +1,11 @@
 // Each member, and which of their details will be stale.
-import avatar { Avatar }
 import fields
 import icons { Icon }
 import locale
 import extra/data_table { DataTable }
 import ../../src/outlook { MemberOutlook, Outlook }
 import ../../src/status { Status }
+import ./person_link { PersonLink }
 import ./remind_button { RemindButton }
 
 // What the table sorts and searches by.
@@ -39,7 +39,7 @@ pub view MemberTable(report: Outlook) {
     view cell(row, field) {
       member = @by_id.get(row.id) else return
       match field {
-        "name" => <MemberName member={member}/>
+        "name" => <PersonLink id={member.id} name={member.name} note={note_about(member)}/>
         "labels" => <StaleDetails stale={member.stale}/>
         else => "{@table.cell_text(row, field)}"
       }
@@ -47,18 +47,10 @@ pub view MemberTable(report: Outlook) {
   </DataTable>
 }
 
-view MemberName(member: MemberOutlook) {
-  <div class="person">
-    <Avatar name={member.name}/>
-    <div>
-      <a href="/people/{member.id}"><strong>{member.name}</strong></a>
-      if member.is_invited {
-        <small class="muted">"Invited, but hasn't joined"</small>
-      } else if member.reminded_on is some(day) and not member.stale.is_empty() {
-        <small class="muted">"Reminded {locale.date(day)}"</small>
-      }
-    </div>
-  </div>
+fn note_about(member: MemberOutlook) -> Text {
+  if member.is_invited { return "Invited, but hasn't joined" }
+  if member.stale.is_empty() { return "" }
+  member.reminded_on.map(day => "Reminded {locale.date(day)}") else ""
 }
 
 view StaleDetails(stale: List<Status>) {

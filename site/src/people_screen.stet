@@ -1,76 +1,88 @@
-// The staff's list of accounts. For anyone else the query is refused, and they get the error page.
+// The secretary's list of accounts.
+import fields
+import icons { Icon }
+import extra/data_table { DataTable }
+import widgets/menus { Menu, MenuItem }
+import widgets/toasts
 import ../../src/account
 import ../../src/people { Person }
 import ../../src/roles { Role }
-import ./layout { Field, Shell }
+import ./invite_forms { InviteForm, role_title }
+import ./layout { Shell }
+import ./person_link { PersonLink }
+
+// What the table sorts and searches by.
+data PersonRow { id: Text, name: Text, email: Text, role: Text, status: Text }
+
+PersonRow is fields.Fields
+
+fn row_for(person: Person) -> PersonRow {
+  Person { id, name, email, role, is_invited, is_disabled, .. } = person
+  status = if is_disabled { "Left" } else if is_invited { "Invited" } else { "Joined" }
+  PersonRow { id, name, email, role: role_title(role), status }
+}
 
 view PeopleScreen() at "/people" in Shell {
   live everyone = await Server.people.list()
   live me = await Server.account.me()
+  live rows = @everyone.map(row_for)
+  live columns = [
+    data_table.column("name", "Name", also_shows: ["email"]),
+    data_table.column("role", "Role"),
+    data_table.column("status", "Status", filter: true),
+    data_table.actions_column("Actions"),
+  ]
+  live table = data_table.table(@rows, row => row.id, @columns, default_sort: "name")
 
   <title>"People"</title>
-  <h1>"People"</h1>
-  <ul class="list">
-    for person in @everyone { <PersonRow person={person} is_admin={@me.is_admin}/> }
-  </ul>
-  <h2>"Invite someone"</h2>
-  <form
-    class="card"
-    on.submit={
-      await Server.people.invite(form)
-      form.reset()
-    }
-  >
-    <Field label="Their name" name="name" required autocomplete="off"/>
-    <Field label="Their email" name="email" type="email" required autocomplete="off"/>
-    <label>
-      "Their role"
-      <select name="role">
-        for role in Role.all.filter(it => @me.is_admin or it is :member) key role {
-          <option value={role}>{role.name}</option>
+  <hgroup>
+    <h1>"People"</h1>
+    <p>"Invite members, and open a name to read their details."</p>
+  </hgroup>
+  <div class="with-aside">
+    <div>
+      <DataTable table={@table} label="People">
+        view cell(row, field) {
+          person = @everyone.first_where(it => it.id == row.id) else return
+          match field {
+            "name" => <PersonLink id={row.id} name={row.name} note={row.email}/>
+            "actions" => <PersonMenu person={person} is_admin={@me.is_admin}/>
+            else => "{@table.cell_text(row, field)}"
+          }
         }
-      </select>
-    </label>
-    if @me.is_admin {
-      <p class="muted">"An admin can demote or disable any other admin, including you."</p>
-    }
-    <button class="primary">"Invite"</button>
-  </form>
+      </DataTable>
+    </div>
+    <InviteForm is_admin={@me.is_admin}/>
+  </div>
 }
 
-view PersonRow(person: Person, is_admin: Bool) {
-  <li tabindex="-1">
-    <div>
-      "{person.name} ({person.email})"
-      <small>
-        {person.role.name}
-        if person.is_invited { ", invited" }
-      </small>
-    </div>
-    if person.may_change {
+view PersonMenu(person: Person, is_admin: Bool) {
+  action invite_again() {
+    skip if running
+
+    name = account.UserName.of(person.name) else panic("everyone is invited by name")
+    await Server.people.invite(name, person.email, person.role)
+    toasts.show("A new invitation is on its way.", kind: :success)
+  }
+
+  if person.may_change {
+    <Menu class="ghost icon" aria-label="Change {person.email}">
+      view label() { <Icon name={icons.ellipsis}/> }
       for role in Role.all.filter(it => is_admin and it != person.role) key role {
-        <button
-          aria-label="Make {person.email} {role.name}"
-          on.click={await Server.people.set_role(person.id, role)}
-        >
+        <MenuItem on.click={await Server.people.set_role(person.id, role)}>
           "Make {role.name}"
-        </button>
+        </MenuItem>
       }
-      verb = if person.is_disabled { "Enable" } else { "Disable" }
-      <button
-        aria-label="{verb} {person.email}"
-        on.click={await Server.people.set_disabled(person.id, not person.is_disabled)}
-      >
-        {verb}
-      </button>
       if person.is_invited {
-        <button
-          aria-label="Delete {person.email}"
-          on.click={await Server.people.withdraw(person.id)}
-        >
-          "Delete"
-        </button>
+        <MenuItem on.click={invite_again()}>"Invite again"</MenuItem>
+        <MenuItem on.click={await Server.people.withdraw(person.id)}>
+          "Withdraw invitation"
+        </MenuItem>
+      } else {
+        <MenuItem on.click={await Server.people.set_disabled(person.id, not person.is_disabled)}>
+          if person.is_disabled { "Let back in" } else { "Mark as left" }
+        </MenuItem>
       }
-    }
-  </li>
+    </Menu>
+  }
 }
