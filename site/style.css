@@ -42,6 +42,7 @@ h1 { font-size: 1.9rem; overflow-wrap: anywhere }
 
 /* A member's details */
 .short-form { --gap: 1.25rem; width: 100%; max-width: 38rem; margin-inline: auto }
+.short-form form { max-width: none }
 .entries {
   display: grid;
   grid-template-columns: repeat(auto-fill, minmax(min(100%, 22rem), 1fr));

@@ -40,3 +40,16 @@ test "signing in takes the right password, which its owner can change" with scen
     expect tab.is_visible("Your password has been changed.")
   })
 }
+
+test "someone can change their own name, but not to a blank" with scenarios, test_tabs {
+  play(() => {
+    (ann, _) = invited("ann")
+    tab = ann.open_tab("/account")
+    tab.type("Your name", " ")
+    tab.click("Save name")
+    expect tab.is_visible("Enter a name of up to 100 characters.")
+    tab.type("Your name", "Ann Lee")
+    tab.click("Save name")
+    expect ann.send(Server.account.me()).name == "Ann Lee"
+  })
+}

@@ -60,8 +60,7 @@ view PersonMenu(person: Person, is_admin: Bool) {
   action invite_again() {
     skip if running
 
-    name = account.UserName.of(person.name) else panic("everyone is invited by name")
-    await Server.people.invite(name, person.email, person.role)
+    await Server.people.invite(person.name, person.email, person.role)
     toasts.show("A new invitation is on its way.", kind: :success)
   }
 
