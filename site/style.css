@@ -10,9 +10,9 @@
 }
 
 /* The frame */
-body, .shell { background: light-dark(#faf8f3, #161412) }
 .brand { font-family: var(--font-heading); min-width: 0 }
 .brand span { overflow: hidden; text-overflow: ellipsis; white-space: nowrap }
+@media (48rem < width < 66rem) { .shell > header > nav svg { display: none } }
 .account { text-decoration: none }
 h2 { font-family: var(--font-heading); font-size: 1.25rem }
 h1 { font-size: 1.9rem; overflow-wrap: anywhere }
@@ -66,6 +66,7 @@ h1 { font-size: 1.9rem; overflow-wrap: anywhere }
 .privacy { text-align: center; font-size: .875rem }
 .privacy svg { display: inline; margin-inline-end: .4rem; vertical-align: -.15em }
 .all-done { display: grid; justify-items: center; gap: .75rem; padding-block: 2rem; text-align: center }
+.all-done > *, .totals > * { margin: 0 }
 .all-done .seal { color: var(--success); background: var(--success-soft); border: 2px solid }
 .early-check {
   display: flex;
@@ -83,7 +84,7 @@ h1 { font-size: 1.9rem; overflow-wrap: anywhere }
 .events [aria-pressed=true] { color: var(--primary-foreground); background: var(--primary) }
 .event-date { width: 11rem }
 .summary { display: flex; flex-wrap: wrap; align-items: center; gap: 1.25rem 3rem }
-.totals { flex: 0 1 15rem }
+.totals { display: grid; gap: .25rem; flex: 0 1 15rem }
 .totals > :first-child { font-family: var(--font-heading); font-size: 1.4rem }
 .totals strong { font-size: 3.5rem; line-height: 1.1 }
 .detail-bars {
@@ -106,10 +107,12 @@ h1 { font-size: 1.9rem; overflow-wrap: anywhere }
   text-align: center;
   white-space: nowrap;
 }
-.legend { --gap: .25rem 1rem; grid-column: 1 / -1; justify-content: end; margin-top: .25rem }
+.legend { --gap: .25rem .75rem; grid-column: 1 / -1; justify-content: end; margin-top: .25rem }
+.legend small { font-size: .8rem }
 .legend small::before { content: "● "; color: var(--mark) }
 .person { display: flex; align-items: center; gap: .6rem; padding-block: .3rem }
-.person > div { display: grid }
+.person > div { display: grid; white-space: normal }
+.person a:not(:hover) { text-decoration: none }
 .chips { display: flex; flex-wrap: wrap; gap: .3rem; padding-block: .3rem }
 .chips .badge { display: inline; height: auto; font-weight: 400; white-space: normal }
 .chips b { font-weight: 600 }
@@ -117,10 +120,11 @@ h1 { font-size: 1.9rem; overflow-wrap: anywhere }
 /* Setup */
 .detail { display: flex; flex: 1; align-items: center; gap: .5rem; min-width: 0; min-height: 3.5rem }
 .detail > div { display: grid; flex: 1; min-width: 0; overflow-wrap: anywhere }
+[role=combobox] { width: 100% }
 .detail-editor { width: 34rem }
 
 /* Signing in */
-.lobby { padding-top: 10vh }
+.lobby { width: 100%; max-width: 28rem; margin-inline: auto; padding: 10vh 1rem }
 .sign-in { width: 100%; max-width: 26rem; margin-inline: auto; padding: 2rem }
 .signed-out { visibility: hidden }
 .sign-in-again { width: 28rem; border: 0; background: none; box-shadow: none }

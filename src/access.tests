@@ -5,7 +5,8 @@ import server/two_worlds
 import ../share/replies { ReplyText }
 import ./account { signed_in }
 import ./answers
-import ./helpers { answer, entry_for, keep }
+import ./events { plan_event }
+import ./helpers { answer, entry_for, jump_to, keep }
 import ./main { play }
 import ./people { invited }
 
@@ -28,6 +29,10 @@ test "only a secretary can tell what a member's email address is" with scenarios
       () => admin.post_call(Server.people.invite("Ann", "ann@example.com", :member)),
       () => admin.post_call(Server.people.invite("Ann", "amy@example.com", :member)),
     )
+
+    for outsider in [bo, anonymous()] {
+      _ = outsider.post_call(Server.people.invite_list("Ann, ann@example.com"))
+    }
   })
 }
 
@@ -37,12 +42,15 @@ test "another member can't tell what I've answered, or whether I have" with scen
     keep("Town", 6)
     ((ann, _), (bo, _)) = (invited("ann"), invited("bo"))
     answer(bo, "Town", "York")
+    plan_event("Regatta", "2027-09-03")
     blank = Seen.of(entry_for(ann, "Town").snapshot)
     _ = worlds.secretly(
       owner: ann,
       outsiders: [bo, anonymous()],
       () => ann.post_call(Server.answers.correct(blank, :given("Hull"))),
     )
+
+    jump_to("2027-03-09")  // By now an early check would cover the regatta, so one is offered.
   })
 }
 

@@ -103,3 +103,18 @@ test "a secretary's old screen can't undo or remove what another has changed" {
     expect sam.send(late_removal) fails e and e.code == "changed_elsewhere"
   })
 }
+
+test "a secretary reorders the details with the keys" with test_tabs {
+  play(() => {
+    admin = signed_in("admin")
+    _ = admin.send(Server.details.add(Question { label: "Town" }))
+    _ = admin.send(Server.details.add(Question { label: "Boat" }))
+    tab = admin.open_tab("/setup")
+    tab.press_in("Move Town", "space")
+    tab.press("down")
+    tab.press("space")
+    expect tab.texts(css(".detail strong")) == ["Boat", "Town"]
+    tab.click("To check")
+    expect tab.texts(css(".entry h2")) == ["Boat", "Town"]
+  })
+}

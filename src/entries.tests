@@ -35,7 +35,7 @@ test "the form holds only what's expired or blank, and each card is saved by its
     ]
 
     tab.click("Change Doctor")
-    expect tab.value("Doctor") == "Dr Shah"
+    expect tab.value("Doctor") == "Dr Shah" and tab.is_focused("Doctor")
     tab.type("Doctor", "Dr Roy")
     tab.click("Save Doctor")
     tab.type("Diet", "Vegan")
@@ -47,7 +47,7 @@ test "the form holds only what's expired or blank, and each card is saved by its
     kill()
     start([])
     tab.reload()
-    expect tab.is_visible("Nothing to check") and tab.count(css(".entry")) == 0
+    expect tab.is_visible("You're up to date") and tab.count(css(".entry")) == 0
   })
 }
 

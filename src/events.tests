@@ -59,7 +59,7 @@ test "a member is offered an early check only for an event that it would cover" 
 
     bo = signed_in("bo")
     tab = bo.open_tab("/")
-    expect tab.is_visible("Nothing to check") and tab.count(css(".entry")) == 0
+    expect tab.is_visible("You're up to date") and tab.count(css(".entry")) == 0
     expect tab.texts(css(".early-check strong")) == ["Regatta · Aug 14, 2027"]
     expect tab.texts(css(".early-check small")) == ["1 detail will expire by then."]
 

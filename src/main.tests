@@ -1,5 +1,8 @@
 // Scenes run the real main on a simulated network, disk and clock.
+import test_tabs
 import server/scenarios
+import ./account { signed_in }
+import ./helpers { club_in_july }
 
 // Starts the server and runs a scene.
 pub fn play(scene: fn()) {
@@ -12,4 +15,12 @@ pub fn play(scene: fn()) {
   ]
 
   scenarios.run(main, settings: settings, scene)
+}
+
+test "no screen panics at random presses" with scenarios, test_tabs {
+  set_time_limit(3m)
+  play(() => {
+    club_in_july()
+    signed_in("admin").open_tab(each("/", "/overview", "/people", "/setup")).run_random_steps(40)
+  })
 }

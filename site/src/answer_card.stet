@@ -39,7 +39,7 @@ pub view AnswerCard(entry: Entry, today: Date) {
     if @is_changing or not @fits {
       // Answers can be sensitive, and a club's computer may be shared.
       <form key={entry.snapshot.id} data-never-store="" on.submit={save(form)}>
-        <ReplyField question={@question} saved={entry.snapshot.reply}/>
+        <ReplyField question={@question} saved={entry.snapshot.reply} autofocus={@is_changing}/>
         <div class="row">
           <button class="primary" aria-label="Save {@label}">"Save"</button>
           if @question.allows_nothing {

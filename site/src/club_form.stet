@@ -27,7 +27,7 @@ pub view ClubForm(saved: Settings) {
       <label>
         "Time zone"
         <combobox.SelectField
-          placeholder="UTC. Type a city to change it"
+          placeholder="UTC, or type a city"
           value={edit @draft.time_zone}
           options={@zones?.map(name => zone_option(name))}
           saved={saved.time_zone.map(name => zone_option(name))}

@@ -2,6 +2,7 @@
 import icons { Icon }
 import locale
 import time { Date }
+import ../../src/account
 import ../../src/entries { Record }
 import ../../src/events { EarlyCheck }
 import ./answer_card { AnswerCard }
@@ -15,6 +16,7 @@ view FormScreen() at "/" in Shell {
   <div class="stack short-form">
     <ShortForm record={@record} reason="These are blank, or have grown too old to trust."/>
     for offer in @early_checks { <EarlyCheckOffer offer={offer}/> }
+    <PrivacyNote/>
   </div>
 }
 
@@ -23,7 +25,7 @@ view EarlyFormScreen(day: Date) at "/before/{day}" in Shell {
   live reason = "These would be blank or too old by {locale.date(@record.period.day, :long)}."
 
   <title>"Early check"</title>
-  <div class="stack short-form"><ShortForm record={@record} reason={@reason}/></div>
+  <div class="stack short-form"><ShortForm record={@record} reason={@reason}/><PrivacyNote/></div>
 }
 
 view EarlyCheckOffer(offer: EarlyCheck) {
@@ -35,7 +37,7 @@ view EarlyCheckOffer(offer: EarlyCheck) {
       <strong>"{@plan.name} · {locale.date(@plan.day)}"</strong>
       <small>"{offer.count.with_noun("detail", "details")} will expire by then."</small>
     </div>
-    <a class="button" href="/before/{@plan.day}" aria-label="Check early for {@plan.name}">
+    <a class="button primary" href="/before/{@plan.day}" aria-label="Check early for {@plan.name}">
       "Check early"
     </a>
   </aside>
@@ -65,22 +67,30 @@ view ShortForm(record: Record, reason: Str) {
       "{@shown.size - @left} of {@shown.size} done"
     </p>
   }
+}
+
+view PrivacyNote() {
   <p class="privacy muted">
     <Icon name={icons.lock}/>"Only you and the club's secretaries can see your answers."
   </p>
 }
 
 view AllDone(record: Record, has_answered: Bool) {
+  live me = Server.account.me()
+
   <div class="all-done">
     <span class="seal"><Icon name={icons.check}/></span>
     <h1>
-      if has_answered { "All done. Thank you!" } else { "Nothing to check" }
+      if has_answered { "All done. Thank you!" } else { "You're up to date" }
     </h1>
     if record.entries.filter_map(it => it.status.expires_on).min() is some(day) {
       <p>"Your next check is on {locale.date(day, :long)}."</p>
       <a class="button" href="/my-details">"See all my details"</a>
     } else {
       <p>"The club hasn't listed any details yet."</p>
+      if @me?.is_secretary == true {
+        <a class="button primary" href="/setup">"Set up the club"</a>
+      }
     }
   </div>
 }

@@ -14,7 +14,7 @@ pub table role_title(role: Role) -> Str {
 pub view InviteForm(is_admin: Bool) {
   var is_pasting = false
 
-  <div>
+  <div id="invite">
     <form
       class="card"
       on.submit={

@@ -15,7 +15,7 @@ MemberRow is fields.Fields
 
 pub view MemberTable(report: Outlook) {
   live by_id = Map.of(report.members, member => (member.id, member))
-  live rows = report.members.map(member => MemberRow {
+  live rows = by_name(report.members).map(member => MemberRow {
     id: member.id,
     name: member.name,
     count: member.stale.size,
@@ -27,7 +27,7 @@ pub view MemberTable(report: Outlook) {
     data_table.column("count", "Stale", width: 90, cell_class: "wide-only", searchable: false),
     data_table.column("labels", "Details", sortable: false, cell_class: "wrap"),
   ]
-  live table = data_table.table(@rows, row => row.id, @columns, default_sort: "-count,name")
+  live table = data_table.table(@rows, row => row.id, @columns, default_sort: "-count")
 
   <DataTable table={@table} label="Members" class="members">
     view buttons() {
@@ -45,6 +45,11 @@ pub view MemberTable(report: Outlook) {
       }
     }
   </DataTable>
+}
+
+fn by_name(take members: List<MemberOutlook>) -> List<MemberOutlook> {
+  locale.sort_by(edit members, member => member.name)
+  members
 }
 
 fn note_about(member: MemberOutlook) -> Text {

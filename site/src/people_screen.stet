@@ -39,6 +39,7 @@ view PeopleScreen() at "/people" in Shell {
     <h1>"People"</h1>
     <p>"Invite members, and open a name to read their details."</p>
   </hgroup>
+  <a class="button narrow-only" href="#invite">"Invite someone"</a>
   <div class="with-aside">
     <div>
       <DataTable table={@table} label="People">

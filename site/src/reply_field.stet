@@ -2,22 +2,21 @@
 import ../../share/questions { Question, options_in }
 import ../../share/replies { Reply }
 
-pub view ReplyField(question: Question, saved: Reply?) {
+pub view ReplyField(question: Question, saved: Reply?, autofocus: Bool) {
   live text: Text = if saved is some(:given(words)) { words } else { "" }
   live label = question.label
 
   <fieldset name="text" class="reply-field">
     match question.format {
-      :line => <input name="text" aria-label={@label} value={@text} autocomplete="off"/>
-      :paragraph => <textarea name="text" aria-label={@label} value={@text}></textarea>
-      :phone => <input name="text" type="tel" aria-label={@label} value={@text} autocomplete="off"/>
-      :email => <input
+      :line => <Line type="text" aria-label={@label} value={@text} autofocus={autofocus}/>
+      :phone => <Line type="tel" aria-label={@label} value={@text} autofocus={autofocus}/>
+      :email => <Line type="email" aria-label={@label} value={@text} autofocus={autofocus}/>
+      :paragraph => <textarea
         name="text"
-        type="email"
         aria-label={@label}
         value={@text}
-        autocomplete="off"
-      />
+        autofocus={autofocus}
+      ></textarea>
       :choice(lines) => {
         <legend class="sr-only">{@label}</legend>
         for option in options_in(lines) {
@@ -30,3 +29,5 @@ pub view ReplyField(question: Question, saved: Reply?) {
     }
   </fieldset>
 }
+
+view Line(...input) {<input name="text" autocomplete="off" .../>}
