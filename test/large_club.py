@@ -1,0 +1,64 @@
+#!/usr/bin/env python3
+"""Runs the built server for a club of 1,000 members and 20 details, and then restarts it."""
+import contextlib
+import json
+import os
+import subprocess
+import time
+import urllib.error
+import urllib.request
+import uuid
+
+URL = os.environ["URL"]
+MEMBERS, DETAILS = 1000, 20
+ADMIN = {"email": "admin@example.com", "password": "a-long-enough-password"}
+browser = urllib.request.build_opener(
+    urllib.request.HTTPCookieProcessor(), urllib.request.ProxyHandler({})
+)
+
+
+def call(export, **arguments):
+    headers = {"Content-Type": "application/json", "Idempotency-Key": str(uuid.uuid4()), "Origin": URL}
+    request = urllib.request.Request(f"{URL}/_calls/{export}", json.dumps(arguments).encode(), headers)
+    try:
+        return json.loads(browser.open(request, timeout=60).read() or "null")
+    except urllib.error.HTTPError as refusal:
+        raise SystemExit(f"{export} got {refusal.code}: {refusal.read().decode()}")
+
+
+def wait_until_serving():
+    for _ in range(300):
+        with contextlib.suppress(OSError):
+            return browser.open(f"{URL}/healthz", timeout=5).read()
+        time.sleep(0.1)
+    raise SystemExit("The server didn't start.")
+
+
+@contextlib.contextmanager
+def server():
+    settings = {"ADMIN_EMAIL": ADMIN["email"], "ADMIN_PASSWORD": ADMIN["password"], "SMTP": "log"}
+    with open("server.log", "a") as log:
+        process = subprocess.Popen([os.environ["PROGRAM"]], env=os.environ | settings, stdout=log, stderr=log)
+        try:
+            wait_until_serving()
+            yield
+        finally:
+            process.kill()
+            process.wait()
+
+
+with server():
+    call("account/sign_in", **ADMIN)
+    for number in range(DETAILS):
+        call("details/add", question={"label": f"Detail {number}"})
+    lines = "\n".join(f"Member {number}, member{number}@example.com" for number in range(MEMBERS))
+    assert call("people/invite_list", lines=lines) == MEMBERS
+    for entry in call("entries/mine")["entries"]:
+        call("answers/correct", seen=entry["snapshot"], reply={"given": "é" * 1000})
+
+with server():
+    stale_counts = [len(member["stale"]) for member in call("outlook/on_day")["members"]]
+    assert stale_counts == [0] + [DETAILS] * MEMBERS
+    sheet = browser.open(f"{URL}/member-details.csv", timeout=60).read().decode()
+    assert sheet.startswith("\ufeff"), "Excel needs a byte-order mark to read accents."
+    assert len(sheet.splitlines()) == MEMBERS + 2 and sheet.count("é") == DETAILS * 1000
