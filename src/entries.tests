@@ -1,4 +1,5 @@
 // A member's form and their list of details, through the page.
+import calls { Edit }
 import test_tabs { css }
 import server/scenarios { kill, start, wait }
 import ./account { signed_in }
@@ -149,5 +150,20 @@ test "a club with no details says so" {
   play(() => {
     tab = invited("ann").0.open_tab(each("/", "/my-details"))
     expect tab.is_visible("The club hasn't listed any details yet.")
+  })
+}
+
+test "an answer that no longer fits its question has to be replaced" {
+  play(() => {
+    id = keep("Boat", 12)
+    answer(invited("ann").0, "Boat", "Raft")
+    jump_to("2028-03-01")
+    edited = Question { label: "Boat", format: :choice("Canoe\nKayak") }
+    _ = signed_in("admin")
+      .send(Server.details.update(id, Edit.of(Question { label: "Boat" }, edited)))
+
+    tab = signed_in("ann").open_tab("/")
+    expect tab.is_visible("The question has changed, so this answer no longer fits.")
+    expect tab.texts(css(".entry button")) == ["Save"]
   })
 }

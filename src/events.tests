@@ -57,11 +57,14 @@ test "a member is offered an early check only for an event that it would cover" 
     plan_event("Regatta", "2027-08-14")
     plan_event("Dinner", "2027-12-18")
 
+    // Ann's contact has expired already, so it's on her ordinary form.
+    expect signed_in("ann").send(Server.events.my_early_checks()).is_empty()
+
     bo = signed_in("bo")
     tab = bo.open_tab("/")
     expect tab.is_visible("You're up to date") and tab.count(css(".entry")) == 0
     expect tab.texts(css(".early-check strong")) == ["Regatta · Aug 14, 2027"]
-    expect tab.texts(css(".early-check small")) == ["1 detail will expire by then."]
+    expect tab.texts(css(".early-check small")) == ["1 detail to confirm before then."]
 
     tab.click("Check early for Regatta")
     expect tab.texts(css(".entry h2")) == ["Contact"] and tab.is_visible("Will expire")

@@ -99,3 +99,12 @@ test "automatic reminders wait to be switched on, and then repeat every two week
     }
   })
 }
+
+test "nobody is reminded about a detail that it's too early to ask for" {
+  play(() => {
+    club_in_july()
+    since = checkpoint()
+    _ = signed_in("admin").send(Server.reminders.send(date("2028-07-01")))
+    expect mail_counts(since) == [1, 0, 0]
+  })
+}

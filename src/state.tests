@@ -31,6 +31,8 @@ test "only a secretary can set someone else's name" {
 
 test "only a secretary sets up the club" {
   who = each("ann", "sam")
+  race = Event { name: "Race", day: time.date(Moment.epoch()) }
+  expect is_allowed(who, db => db.events.put("race", race)) == (who == "sam")
   expect is_allowed(who, db => db.club.name = "Otters") == (who == "sam")
   expect is_allowed(who, db => db.details.put("diet", detail("Diet"))) == (who == "sam")
   expect is_allowed(who, db => db.details.put("phone", detail("Mobile"))) == (who == "sam")

@@ -35,7 +35,7 @@ view EarlyCheckOffer(offer: EarlyCheck) {
     <Icon name={icons.calendar_clock}/>
     <div>
       <strong>"{@plan.name} · {locale.date(@plan.day)}"</strong>
-      <small>"{offer.count.with_noun("detail", "details")} will expire by then."</small>
+      <small>"{offer.count.with_noun("detail", "details")} to confirm before then."</small>
     </div>
     <a class="button primary" href="/before/{@plan.day}" aria-label="Check early for {@plan.name}">
       "Check early"
