@@ -23,3 +23,19 @@ Answers:
 - For any coming date, a secretary sees every member who has a detail that will be expired or blank by then, and nobody else is counted as stale.
 
 ## Other rules
+- A shelf life is 1 to 120 calendar months. One that ends in a shorter month ends on its last day, so six months from August 31 is the end of February.
+- Days go by the club's time zone, which is UTC until a secretary sets it.
+- Editing a detail keeps its answers and their dates, and a new shelf life applies to them at once. An answer that no longer fits its question stays good until it expires, and can be replaced but not confirmed.
+- A screen from before a question was edited can't confirm or correct its answer either.
+- Removing a detail erases everyone's answers to it. No two details have the same name.
+- "Nothing to declare" is an answer where the secretary allows it, and expires like any other. An answer can't be made blank again.
+- An answer has up to 1,000 characters, and a phone number at least five digits.
+- I can confirm or correct any of my details early, under My details.
+- Before a saved event, I'm offered a second form, which adds the details that would expire by then. It leaves out any that would expire again before the day, and the secretary sees those as "too early to ask".
+- An event is for the whole club. It can't be dated in the past, and is hidden once its day is over.
+- Earlier answers aren't shown, so the overview of a date that has passed is today's, and says so.
+- The overview counts secretaries, admins and people who haven't yet accepted their invitation. It and the spreadsheet leave out those who have left.
+- Someone who has left can't sign in. Their answers stay until a secretary erases them, which can't be done to a current member.
+- A reminder names the details to check, and never quotes an answer. A member is reminded at most once a day, and only if they've joined and have something to check.
+- Automatic reminders are off at first. They cover what's expired or blank, and go out at midnight UTC to those who haven't been reminded for 14 days.
+- A pasted list of invitations skips anyone who has an account. If a line can't be read, nobody is invited.
