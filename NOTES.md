@@ -18,7 +18,7 @@ Answers:
 - Each answer expires one shelf life after the day that I last confirmed or corrected it.
 - Confirming or correcting one detail never refreshes another, whether mine or someone else's.
 - Confirming never changes what an answer says.
-- A screen that's older than a correction can neither confirm nor overwrite that answer.
+- A screen that's older than a correction or an erasure can neither confirm nor overwrite that answer.
 - An answer's date is the day that it was saved. Nobody can choose it.
 - For any coming date, a secretary sees every member who has a detail that will be expired or blank by then, and nobody else is counted as stale.
 
@@ -35,7 +35,7 @@ Answers:
 - An event is for the whole club. It can't be dated in the past, and is hidden once its day is over.
 - Earlier answers aren't shown, so the overview of a date that has passed is today's, and says so.
 - The overview counts secretaries, admins and people who haven't yet accepted their invitation. It and the spreadsheet leave out those who have left.
-- Someone who has left can't sign in. Their answers stay until a secretary erases them, which can't be done to a current member.
+- Someone who has left can't sign in. Their answers stay until a secretary erases them, which can't be done to a current member. If they come back after that, their form is blank. One number is kept about the erased answers, so that their old screens are still refused.
 - A reminder names the details to check, and never quotes an answer. A member is reminded at most once a day, and only if they've joined and have something to check.
 - Automatic reminders are off at first. They cover what's expired or blank, and go out at midnight UTC to those who haven't been reminded for 14 days.
 - A pasted list of invitations skips anyone who has an account. If a line can't be read, nobody is invited.

@@ -49,7 +49,8 @@ export mutation correct(
 
   // The screen showed the latest correction, and every screen like it is now out of date.
   claim if succeeds {
-    ((old db.answers).row(mine)?.revision else 0) == seen.value.revision
+    ((old db.answers).row(mine)?.revision else (old db).blank_revision(mine.0))
+        == seen.value.revision
       and db.answers.row(mine)?.revision == seen.value.revision + 1
   }
 

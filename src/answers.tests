@@ -8,6 +8,7 @@ import ./details { ListedDetail }
 import ./helpers { answer, due_labels, entry_for, jump_to, keep, reconfirm, saved }
 import ./main { play }
 import ./people { invited }
+import ./records
 
 with scenarios
 
@@ -69,6 +70,38 @@ test "an old screen can't confirm or overwrite a correction, even one that was c
     }
 
     expect saved(ann, "Town") == "{latest}, 2027-03-01"
+  })
+}
+
+test "a screen from before an erasure stays old, even if I give the same answers again" {
+  play(() => {
+    keep("Town", 6)
+    (admin, (ann, ann_id)) = (signed_in("admin"), invited("ann"))
+    towns: List<ReplyText> = ["Hull", "York"]
+    var old_screens: List<Snapshot> = [entry_for(ann, "Town").snapshot]
+    for town in towns {
+      answer(ann, "Town", town)
+      old_screens.push(entry_for(ann, "Town").snapshot)
+    }
+
+    // The second erasure finds nothing, and mustn't forget the first.
+    admin.send(Server.people.set_disabled(ann_id, true))
+    for _ in 0..each(1, 2) { admin.send(Server.records.erase(ann_id)) }
+    admin.send(Server.people.set_disabled(ann_id, false))
+
+    returned = signed_in("ann")
+    for town in towns {
+      answer(returned, "Town", town)
+      for snapshot in old_screens {
+        old_screen = Seen.of(snapshot)
+        expect returned.send(Server.answers.correct(old_screen, :given("Bath"))) fails e
+          and e.message == out_of_date
+        expect returned.send(Server.answers.confirm(old_screen)) fails e
+          and e.message == out_of_date
+      }
+
+      expect saved(returned, "Town") == "{town}, 2027-03-01"
+    }
   })
 }
 

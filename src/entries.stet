@@ -10,7 +10,7 @@ import ./status { Period, Status }
 
 // A question and its answer as a member saw them. The page sends this back with a confirmation or a
 // correction, which is refused if any of it has changed since. It leaves out the date, because a
-// confirmation from another screen does no harm. A blank has no reply, and revision 0.
+// confirmation from another screen does no harm. A blank has no reply.
 pub data Snapshot { key id: Text, question: Question, reply: Reply?, revision: Int }
 
 pub data Entry { snapshot: Snapshot, status: Status }
@@ -39,7 +39,7 @@ pub fn record(db: State, viewer: User, member_id: Str, period: Period) -> Record
 pub fn snapshot(db: State, viewer: User, member_id: Str, id: Str) -> Snapshot {
   question = details.find(db, id).question
   answer = db.answers.get((member_id, id))
-    else return Snapshot { id, question, reply: none, revision: 0 }
+    else return Snapshot { id, question, reply: none, revision: db.blank_revision(member_id) }
 
   Snapshot { id, question, reply: access.reply(viewer, answer), revision: answer.revision }
 }

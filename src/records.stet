@@ -32,7 +32,12 @@ export mutation erase(_: Staff, edit db: State, edit tx: Tx, id: Text) {
     fail calls.invalid("They're still a member, so their answers stay.")
   }
 
-  for key in db.answers.all().under(id).keys() { db.answers.remove(key) }
+  for key in db.answers.all().under(id).keys() {
+    // If they come back, no new answer may have a revision that one of their old screens has.
+    answer = db.answers.get(key) else continue
+    db.blank_revisions.put(id, max(db.blank_revision(id), answer.revision + 1))
+    db.answers.remove(key)
+  }
 }
 
 // Every current member's answers, each beside the day that it expires.

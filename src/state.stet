@@ -52,9 +52,15 @@ pub type State {
   pub answers: store.Table<(Text, Text), Answer> = store.Table(),  // by member and detail
   pub events: store.Table<Text, Event> = store.Table(),            // by id
   pub reminded_on: store.Table<Text, Date> = store.Table(),        // by member
+
+  // By member. Once their answers have been erased, their blanks have this revision, which is above
+  // any that those answers had. It's one number, so it doesn't show which details they'd answered.
+  pub blank_revisions: store.Table<Text, Int> = store.Table(),
 }
 
 pub State is store.Tables
+
+pub fn State.blank_revision(self, member_id: Str) -> Int { @blank_revisions.get(member_id) else 0 }
 
 pub const database = saved_state.Database<State>.new()
 
@@ -76,7 +82,7 @@ pub State is saved_state.Stored {
   // This runs after every change, whichever mutation or job made it. If a rule is broken, nothing
   // is saved. Each `proved require` has `stet prove` show that no change can break that rule.
   fn rules(before: State, after: State, edit tx: saved_state.Tx) {
-    State { club, names, details, answers, events, reminded_on: _ } = after
+    State { club, names, details, answers, events, reminded_on: _, blank_revisions } = after
     is_secretary = tx.role >= Role.secretary.rank()
 
     only_own_name = names.all_changes(before.names, (member_id, _, _) => member_id == tx.user_id)
@@ -109,14 +115,22 @@ pub State is saved_state.Stored {
     kept_apart = tx.keeps_rule("saving one answer never touches another", only_one)
     proved require kept_apart
 
-    is_counted = answers.all_changes(before.answers, (_, old_answer, new_answer) => {
-      (some(earlier), some(later)) = (old_answer, new_answer) else return true
-      later.revision > earlier.revision
-        or (later.revision == earlier.revision and later.reply == earlier.reply)
+    is_counted = answers.all_changes(before.answers, (key, old_answer, new_answer) => {
+      if not details.has(key.1) { return true }  // A removed detail's id is never used again.
+      earlier = old_answer?.revision else before.blank_revision(key.0)
+      later = new_answer?.revision else after.blank_revision(key.0)
+      later > earlier or (later == earlier and new_answer?.reply == old_answer?.reply)
     })
 
-    kept_revisions = tx.keeps_rule("each correction gets a higher revision", is_counted)
+    kept_revisions = tx.keeps_rule("each correction or erasure gets a higher revision", is_counted)
     proved require kept_revisions
+
+    only_rises = blank_revisions.all_changes(before.blank_revisions, (_, earlier, later) => {
+      (later else 0) >= (earlier else 0)
+    })
+
+    kept_blanks = tx.keeps_rule("a blank's revision never goes back", only_rises)
+    proved require kept_blanks
   }
 
   // These are true of all the rows, and a new release tests them on the rows that it starts with.

@@ -9,14 +9,20 @@ fn answer(owner: Str, text: replies.ReplyText, day: Int = 0, revision: Int = 1) 
   Answer { reply: Private(owner, Reply.given(text)), confirmed_on, revision }
 }
 
+fn erase_town(edit db: State, member_id: Str, revision: Int = 2) {
+  db.answers.remove((member_id, "town"))
+  db.blank_revisions.put(member_id, revision)
+}
+
 // Returns whether the rules let this person make this edit. Sam is the secretary, and Ann answered
-// both of the club's questions last week.
+// both of the club's questions last week. Cy's answers were erased, and his blanks have revision 3.
 fn is_allowed(user_id: Str, make_edit: fn(edit State)) -> Bool {
   var before = State {}
   before.details.insert("phone", detail("Phone"))
   before.details.insert("town", detail("Town"))
   before.answers.insert(("ann", "phone"), answer("ann", "01482", day: -7))
   before.answers.insert(("ann", "town"), answer("ann", "Hull", day: -7))
+  before.blank_revisions.insert("cy", 3)
   role = if user_id == "sam" { Role.secretary } else { Role.member }
   var after = copy before, tx = saved_state.fake_tx(user_id, Moment.epoch(), role.rank())
   make_edit(edit after)
@@ -42,7 +48,7 @@ test "only I save my answers, and only a secretary erases any" {
   who = each("ann", "bo", "sam")
   expect is_allowed(who, db => db.answers.put(("ann", "town"), answer("ann", "Hull")))
     == (who == "ann")
-  expect is_allowed(who, db => db.answers.remove(("ann", "town"))) == (who == "sam")
+  expect is_allowed(who, db => erase_town(edit db, "ann")) == (who == "sam")
 }
 
 test "an answer is dated the day that it's saved" {
@@ -57,10 +63,22 @@ test "saving one answer never touches another" {
   })
 }
 
-test "each correction gets a higher revision" {
+test "each correction or erasure gets a higher revision" {
   revision = each(0, 1, 2)
   corrected = answer("ann", "York", revision: revision)
   expect is_allowed("ann", db => db.answers.put(("ann", "town"), corrected)) == (revision == 2)
+  expect is_allowed("sam", db => erase_town(edit db, "ann", revision: revision)) == (revision == 2)
+}
+
+test "a first answer gets a higher revision than the blank had" {
+  revision = each(1, 3, 4)
+  first = answer("cy", "York", revision: revision)
+  expect is_allowed("cy", db => db.answers.put(("cy", "town"), first)) == (revision == 4)
+}
+
+test "a blank's revision never goes back" {
+  expect not is_allowed("sam", db => db.blank_revisions.put("cy", 2))
+  expect not is_allowed("sam", db => db.blank_revisions.remove("cy"))
 }
 
 test "an answer is its member's, for a detail that's kept" {
