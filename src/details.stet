@@ -38,6 +38,10 @@ export mutation move(_: Staff, edit db: State, id: Text, before: Text?) {
   var ids = in_order(db).map(detail => detail.id).filter(other => other != id)
   ids.insert(ids.find_where(other => other == before) else ids.size, id)
   for position, other in ids {
+    invariant every key: Text {
+      (db.details.row(key) is none) == ((old db.details).row(key) is none)
+    }
+
     _ = db.details.update(other, detail => { detail.position = position })
   }
 }
@@ -48,7 +52,17 @@ export mutation remove(_: Staff, edit db: State, seen: Seen<ListedDetail>) {
   saved = db.details.get(id) else return
   seen.check_unchanged(ListedDetail { id, question: saved.question })
   db.details.remove(id)
-  for key in db.answers.all().keys() {
+  keys = db.answers.all().keys()
+  for done, key in keys {
+    invariant every other: (Text, Text) {
+      db.answers.row(other)
+        == if other.1 == id and keys[..done].has(other) {
+          none
+        } else {
+          (old db.answers).row(other)
+        }
+    }
+
     if key.1 == id { db.answers.remove(key) }
   }
 }

@@ -27,12 +27,25 @@ export query of_member(staff: Staff, request: Request, now: Now, id: Text) -> Me
 }
 
 export mutation erase(_: Staff, edit db: State, edit tx: Tx, id: Text) {
+  claim succeeds == ((old tx).members.get(id)?.disabled == true)
+
+  // All of the leaver's answers go, and nobody else's.
+  claim every key: (Text, Text) {
+    db.answers.row(key) == if succeeds and key.0 == id { none } else { (old db.answers).row(key) }
+  }
+
   member = tx.members.get(id) else fail calls.not_found(no_such_member)
   if not member.disabled {
     fail calls.invalid("They're still a member, so their answers stay.")
   }
 
-  for key in db.answers.all().under(id).keys() {
+  keys = db.answers.all().under(id).keys()
+  for done, key in keys {
+    invariant every other: (Text, Text) {
+      db.answers.row(other)
+        == if keys[..done].has(other) { none } else { (old db.answers).row(other) }
+    }
+
     // If they come back, no new answer may have a revision that one of their old screens has.
     answer = db.answers.get(key) else continue
     db.blank_revisions.put(id, max(db.blank_revision(id), answer.revision + 1))

@@ -101,6 +101,13 @@ pub State is saved_state.Stored {
     kept_own = tx.keeps_rule("only I save my answers, and only a secretary erases any", only_own)
     proved require kept_own
 
+    only_unwanted = answers.all_changes(before.answers, (key, _, answer) => {
+      answer is not none or not details.has(key.1) or tx.members.get(key.0)?.disabled == true
+    })
+
+    kept_wanted = tx.keeps_rule("only a leaver's or a removed detail's answers go", only_unwanted)
+    proved require kept_wanted
+
     dated_today = answers.all_changes(before.answers, (_, _, answer) => {
       answer is none or answer?.confirmed_on == club.today(tx.now)
     })
@@ -148,6 +155,7 @@ pub State is saved_state.Stored {
       detail is not none or answers.all().keys().all(key => key.1 != id)
     })
 
-    checks.guard_rule("a detail's answers are erased with it", none_left)
+    kept_clean = checks.keeps_rule("a detail's answers are erased with it", none_left)
+    proved require kept_clean
   }
 }

@@ -9,13 +9,21 @@ fn answer(owner: Str, text: replies.ReplyText, day: Int = 0, revision: Int = 1) 
   Answer { reply: Private(owner, Reply.given(text)), confirmed_on, revision }
 }
 
-fn erase_town(edit db: State, member_id: Str, revision: Int = 2) {
-  db.answers.remove((member_id, "town"))
-  db.blank_revisions.put(member_id, revision)
+// Sam is the secretary.
+fn change_by(user_id: Str) -> saved_state.Tx {
+  role = if user_id == "sam" { Role.secretary } else { Role.member }
+  saved_state.fake_tx(user_id, Moment.epoch(), role.rank())
 }
 
-// Returns whether the rules let this person make this edit. Sam is the secretary, and Ann answered
-// both of the club's questions last week. Cy's answers were erased, and his blanks have revision 3.
+fn passes_rules(before: State, edit tx: saved_state.Tx, make_edit: fn(edit State)) -> Bool {
+  var after = copy before
+  make_edit(edit after)
+  saved_state.run_rules(before, after, edit tx)
+  tx.broken_rule is none
+}
+
+// Returns whether the rules let this person make this edit. Ann answered both of the club's
+// questions last week. Cy's answers were erased, and his blanks have revision 3.
 fn is_allowed(user_id: Str, make_edit: fn(edit State)) -> Bool {
   var before = State {}
   before.details.insert("phone", detail("Phone"))
@@ -23,11 +31,30 @@ fn is_allowed(user_id: Str, make_edit: fn(edit State)) -> Bool {
   before.answers.insert(("ann", "phone"), answer("ann", "01482", day: -7))
   before.answers.insert(("ann", "town"), answer("ann", "Hull", day: -7))
   before.blank_revisions.insert("cy", 3)
-  role = if user_id == "sam" { Role.secretary } else { Role.member }
-  var after = copy before, tx = saved_state.fake_tx(user_id, Moment.epoch(), role.rank())
-  make_edit(edit after)
-  saved_state.run_rules(before, after, edit tx)
-  tx.broken_rule is none
+  var tx = change_by(user_id)
+  passes_rules(before, edit tx, make_edit)
+}
+
+// Returns the new account's id.
+fn add_account(edit tx: saved_state.Tx) -> Text {
+  members.add_account(edit tx, "di@example.com", members.no_password(), database).id
+}
+
+// Returns whether the rules let this person erase Di's answer, and give her blanks this revision.
+fn may_erase(user_id: Str, has_left: Bool = true, revision: Int = 2) -> Bool {
+  var before = State {}, tx = change_by(user_id)
+  di = add_account(edit tx)
+  if user_id == "di" { saved_state.act_as(edit tx, di) }
+  if has_left {
+    members.disable(edit tx, di, members.allowed_by_app(), database)
+  }
+
+  before.details.insert("town", detail("Town"))
+  before.answers.insert((di, "town"), answer(di, "Hull"))
+  passes_rules(before, edit tx, db => {
+    db.answers.remove((di, "town"))
+    db.blank_revisions.put(di, revision)
+  })
 }
 
 test "only a secretary can set someone else's name" {
@@ -48,7 +75,27 @@ test "only I save my answers, and only a secretary erases any" {
   who = each("ann", "bo", "sam")
   expect is_allowed(who, db => db.answers.put(("ann", "town"), answer("ann", "Hull")))
     == (who == "ann")
-  expect is_allowed(who, db => erase_town(edit db, "ann")) == (who == "sam")
+  expect may_erase(who) == (who == "sam")
+  expect not may_erase("di")
+}
+
+test "only a leaver's or a removed detail's answers go" {
+  expect may_erase("sam", has_left: true) and not may_erase("sam", has_left: false)
+  who = each("ann", "bo", "sam")
+  expect not is_allowed(who, db => db.answers.remove(("ann", "town")))
+
+  // Removing one detail is no excuse for erasing another's answer.
+  erases_phone = each(false, true)
+  is_saved = is_allowed(who, db => {
+    db.details.remove("town")
+    db.answers.remove(("ann", "town"))
+    if erases_phone {
+      db.answers.remove(("ann", "phone"))
+      db.blank_revisions.put("ann", 2)
+    }
+  })
+
+  expect is_saved == (who == "sam" and not erases_phone)
 }
 
 test "an answer is dated the day that it's saved" {
@@ -67,7 +114,7 @@ test "each correction or erasure gets a higher revision" {
   revision = each(0, 1, 2)
   corrected = answer("ann", "York", revision: revision)
   expect is_allowed("ann", db => db.answers.put(("ann", "town"), corrected)) == (revision == 2)
-  expect is_allowed("sam", db => erase_town(edit db, "ann", revision: revision)) == (revision == 2)
+  expect may_erase("sam", revision: revision) == (revision == 2)
 }
 
 test "a first answer gets a higher revision than the blank had" {
