@@ -13,3 +13,9 @@ test "there's nothing to declare only where the secretary allows that" {
   allows_nothing = each(true, false)
   expect (problem(Question { label: "Diet", allows_nothing }, :nothing) is none) == allows_nothing
 }
+
+test "an answer has up to 1,000 characters, and a phone number at least five digits" {
+  expect ReplyText.of("é".repeat(1_000)) is not none and ReplyText.of("e".repeat(1_001)) is none
+  expect ReplyText.of(each("", " \n", "\u{a0}")) is none
+  expect fits(:phone, "12 345") and not fits(:phone, "12 34")
+}

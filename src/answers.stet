@@ -4,7 +4,7 @@ import unicode
 import server/backend { Tx, User }
 import server/private_rows { Private }
 import ../share/replies { Reply, ReplyText }
-import ./entries { Snapshot }
+import ./entries { Snapshot, is_current }
 import ./state { Answer, State }
 
 // Says that an answer is still correct.
@@ -20,6 +20,13 @@ export mutation confirm(user: User, edit db: State, edit tx: Tx, seen: Seen<Snap
       and earlier.revision == seen.value.revision
       and db.answers.row(mine) == Answer { ..earlier, confirmed_on: db.club.today(tx.now) }
   }
+
+  // It's refused if the screen is behind or the answer no longer fits, and otherwise accepted.
+  spec is_valid = is_current(old db, mine.0, seen.value)
+    and seen.value.reply is some(shown)
+    and replies.problem(seen.value.question, shown) is none
+  claim if succeeds { is_valid }
+  claim if is_valid and owns(old db, user, mine) { succeeds }
 
   key = (copy tx.user_id, copy seen.value.id)
   current = check_up_to_date(db, user, tx.user_id, seen)
@@ -54,6 +61,21 @@ export mutation correct(
       and db.answers.row(mine)?.revision == seen.value.revision + 1
   }
 
+  // It saves what was typed, with today's date.
+  claim if succeeds {
+    as_typed(reply) is some(typed)
+      and db.answers.row(mine) is some(saved)
+      and saved.reply == Private(mine.0, typed)
+      and saved.confirmed_on == db.club.today(tx.now)
+  }
+
+  // It's refused if the screen is behind or the reply doesn't fit, and otherwise accepted.
+  spec is_valid = is_current(old db, mine.0, seen.value)
+    and as_typed(reply) is some(typed)
+    and replies.problem(seen.value.question, typed) is none
+  claim if succeeds { is_valid }
+  claim if is_valid and owns(old db, user, mine) { succeeds }
+
   current = check_up_to_date(db, user, tx.user_id, seen)
   tidy_reply = trimmed(reply)
   if replies.problem(current.question, tidy_reply) is some(problem) {
@@ -79,6 +101,23 @@ fn check_up_to_date(db: State, user: User, member_id: Str, seen: Seen<Snapshot>)
 }
 
 fn trimmed(reply: Reply) -> Reply {
+  claim never panics
+
   :given(text) = reply else return :nothing
   :given(ReplyText.of(unicode.trim(text)) else panic("a reply isn't blank"))
+}
+
+// A reply may lose the blank space at its ends, and nothing else. This doesn't call `trimmed`, or a
+// mistake there would change the claims too.
+spec fn as_typed(reply: Reply) -> Reply? {
+  match reply {
+    :given(text) => Reply.given(try ReplyText.of(unicode.trim(text)))
+    :nothing => Reply.nothing
+  }
+}
+
+// Sign-in and `State.invariants` see to this for every call, but a function's proof can't know
+// that.
+spec fn owns(db: State, user: User, key: (Text, Text)) -> Bool {
+  key.0 == user.id and (db.answers.row(key)?.reply.owner else user.id) == user.id
 }

@@ -51,6 +51,35 @@ test "answers are dated, and expire, by the club's clock" {
   })
 }
 
+test "a correction is saved as it was typed, apart from blank space at its ends" {
+  play(() => {
+    _ = signed_in("admin")
+      .send(Server.details.add(Question { label: "Address", format: :paragraph }))
+    (ann, _) = invited("ann")
+    address = "Flat  2,\tÉcluse & <Quay>\n\n  Hull \r\nHU1 1aa."
+    answer(
+      ann,
+      "Address",
+      ReplyText.of("\n\u{a0} {address} \r\n") else panic("that's short enough"),
+    )
+    expect saved(ann, "Address") == "{address}, 2027-03-01"
+  })
+}
+
+test "a screen from before its question was edited can't confirm or correct" {
+  play(() => {
+    id = keep("Town", 12)
+    (ann, _) = invited("ann")
+    answer(ann, "Town", "Hull")
+    old_screen = Seen.of(entry_for(ann, "Town").snapshot)
+    change = Edit.of(Question { label: "Town" }, Question { label: "Town", hint: "Where you work" })
+    _ = signed_in("admin").send(Server.details.update(id, change))
+    expect ann.send(Server.answers.confirm(old_screen)) fails e and e.message == out_of_date
+    expect ann.send(Server.answers.correct(old_screen, :given("York"))) fails e
+      and e.message == out_of_date
+  })
+}
+
 test "an old screen can't confirm or overwrite a correction, even one that was changed back" {
   play(() => {
     keep("Town", 6)

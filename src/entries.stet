@@ -1,6 +1,7 @@
 // A member's details, as the screens show them.
 import time { Date }
 import server/backend { Now, User }
+import server/private_rows { Private }
 import ../share/questions { Question }
 import ../share/replies { Reply }
 import ./access
@@ -37,9 +38,22 @@ pub fn record(db: State, viewer: User, member_id: Str, period: Period) -> Record
 }
 
 pub fn snapshot(db: State, viewer: User, member_id: Str, id: Str) -> Snapshot {
+  claim if succeeds { result.id == id and is_current(db, member_id, result) }
+
   question = details.find(db, id).question
   answer = db.answers.get((member_id, id))
     else return Snapshot { id, question, reply: none, revision: db.blank_revision(member_id) }
 
   Snapshot { id, question, reply: access.reply(viewer, answer), revision: answer.revision }
+}
+
+// Whether a screen shows the question and the member's answer just as they're saved.
+pub spec fn is_current(db: State, member_id: Str, shown: Snapshot) -> Bool {
+  db.details.row(shown.id)?.question == shown.question
+    and match (db.answers.row((member_id, shown.id)), shown.reply) {
+      (none, none) => shown.revision == db.blank_revision(member_id)
+      (some(saved), some(reply)) =>
+        shown.revision == saved.revision and Private(saved.reply.owner, reply) == saved.reply
+      else => false
+    }
 }

@@ -76,6 +76,20 @@ test "a new member picks an option, declares nothing, and is told of a mistake" 
   })
 }
 
+test "an address keeps its lines on the way to the server, and back to its field" {
+  play(() => {
+    _ = signed_in("admin")
+      .send(Server.details.add(Question { label: "Address", format: :paragraph }))
+    (ann, _) = invited("ann")
+    tab = ann.open_tab("/")
+    tab.type("Address", "1 Quay St\nHull")
+    tab.click("Save Address")
+    expect saved(ann, "Address") == "1 Quay St\nHull, 2027-03-01"
+    tab.click("Change Address")
+    expect tab.value("Address") == "1 Quay St\nHull"
+  })
+}
+
 test "a confirmation that arrives after a correction is refused, and the screen catches up" {
   play(() => {
     keep("Town", 6)
