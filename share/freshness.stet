@@ -14,6 +14,15 @@ pub fn expiry(confirmed_on: Date, shelf_life: ShelfLife) -> Date {
   confirmed_on.plus_months(shelf_life) else panic("dates come from the clock, long before 9999")
 }
 
+// The brief's rule, worked out on the calendar and not by `expiry`. An answer is good on each day
+// before its shelf life is up.
+pub spec fn lasts(confirmed_on: Date, shelf_life: ShelfLife, day: Date) -> Bool {
+  months = (day.year - confirmed_on.year) * 12 + day.month - confirmed_on.month
+  months < shelf_life
+    or (months == shelf_life
+      and day.day < min(confirmed_on.day, time.month_length(day.year, day.month)))
+}
+
 // How an answer stands, looking from today to a chosen day.
 pub type Standing =
   | blank
@@ -40,6 +49,16 @@ pub fn is_due(confirmed_on: Date?, shelf_life: ShelfLife, today: Date, day: Date
   claim if day == today {
     result
       == (confirmed_on is none or (confirmed_on is some(on) and expiry(on, shelf_life) <= today))
+  }
+
+  // Nobody is asked early in vain, since answering today makes the detail good on the day.
+  claim if result and confirmed_on is some(on) and lasts(on, shelf_life, today) {
+    not lasts(on, shelf_life, day) and lasts(today, shelf_life, day)
+  }
+
+  // Whoever finishes the form is up to date on the day, if any answer could last that long.
+  claim if not result and lasts(today, shelf_life, day) {
+    confirmed_on is some(on) and lasts(on, shelf_life, day)
   }
 
   // Every form can be finished, however far off the day is.

@@ -8,6 +8,13 @@ import ./state { Detail, State }
 pub data ListedDetail { key id: Text, question: Question }
 
 pub fn in_order(db: State) -> List<ListedDetail> {
+  // It has each detail that the club keeps, and no others.
+  claim result.size == db.details.size()
+  claim every it in result { db.details.row(it.id)?.question == it.question }
+  claim every id: Text {
+    db.details.row(id) is none or any it in result { it.id == id }
+  }
+
   rows = db.details.all().to_list().sorted_by(((_, detail)) => detail.position)
   rows.map(((id, detail)) => ListedDetail { id, question: detail.question })
 }

@@ -1,9 +1,11 @@
 import test_tabs { css }
 import server/scenarios
 import ../share/freshness { date }
+import ../share/questions { Label, ShelfLife }
 import ./account { signed_in }
-import ./helpers { club_in_july, jump_to, saved }
+import ./helpers { answer, club_in_july, jump_to, keep, saved }
 import ./main { play }
+import ./people { invited }
 
 with scenarios, test_tabs
 
@@ -73,5 +75,29 @@ test "a member is offered an early check only for an event that it would cover" 
     expect saved(bo, "Address") == "1 Quay St, 2027-05-01"
     tab.click("To check")
     expect tab.count(css(".early-check")) == 0
+  })
+}
+
+test "the form before an event adds what would expire by then, unless it would again" {
+  play(() => {
+    keep("Blank", 1)
+    (ann, _) = invited("ann")
+    shelf_lives: List<(Label, ShelfLife)> = [
+      ("Expired", 1), ("Too early", 3), ("Expiring", 5), ("Fresh", 6),
+    ]
+    for (label, months) in shelf_lives {
+      keep(label, months)
+      answer(ann, label, "Yes")
+    }
+
+    jump_to("2027-05-01")
+    tab = signed_in("ann").open_tab("/before/2027-08-01")
+    expect tab.texts(css(".entry h2")) == ["Blank", "Expired", "Expiring"]
+
+    // A day sooner, the three months would just last, and the five haven't quite run out.
+    tab.visit("/before/2027-07-31")
+    expect tab.texts(css(".entry h2")) == ["Blank", "Expired", "Too early"]
+    tab.visit(each("/before/2027-03-02", "/before/9999-12-31"))
+    expect tab.texts(css(".entry h2")) == ["Blank", "Expired"]
   })
 }

@@ -1,6 +1,6 @@
 // How members' answers stand on some day. This reads their dates, and never what they say.
 import time { Date }
-import ../share/freshness { Standing, expiry }
+import ../share/freshness { Standing, expiry, lasts }
 import ./details { ListedDetail }
 import ./state { State }
 
@@ -9,6 +9,8 @@ pub data Period { today: Date, day: Date } where today <= day
 
 // The club keeps no history, so a day that has passed is taken as today, and so is none.
 pub fn period(db: State, now: Moment, day: Date?) -> Period {
+  claim looks_ahead(result, db.club.today(now), day)
+
   today = db.club.today(now)
   Period { today, day: if day is some(chosen) and chosen > today { chosen } else { today } }
 }
@@ -25,6 +27,8 @@ pub data Status {
 
 pub fn of_detail(db: State, member_id: Str, detail: ListedDetail, period: Period) -> Status {
   claim result.detail_id == detail.id
+  claim describes(result, db, member_id, detail, period)
+  claim result.expires_on == result.confirmed_on.map(on => expiry(on, detail.question.shelf_life))
   claim (result.standing is :fresh) == is_good_on(db, member_id, detail, period.day)
   claim if period.day == period.today {
     result.is_due != is_good_on(db, member_id, detail, period.today)
@@ -62,7 +66,40 @@ pub fn stale(db: State, member_id: Str, kept: [ListedDetail], period: Period) ->
 }
 
 // The brief's rule. An answer is good until one shelf life after its own last confirmation.
-spec fn is_good_on(db: State, member_id: Str, detail: ListedDetail, day: Date) -> Bool {
+pub spec fn is_good_on(db: State, member_id: Str, detail: ListedDetail, day: Date) -> Bool {
   db.answers.row((member_id, detail.id)) is some(answer)
-    and day < expiry(answer.confirmed_on, detail.question.shelf_life)
+    and lasts(answer.confirmed_on, detail.question.shelf_life, day)
+}
+
+// A form holds what's blank or expired. Before an event it adds what would expire by then, unless
+// an answer given today would too.
+pub spec fn is_on_form(db: State, member_id: Str, detail: ListedDetail, period: Period) -> Bool {
+  would_last = lasts(period.today, detail.question.shelf_life, period.day)
+  not is_good_on(db, member_id, detail, period.today)
+    or (not is_good_on(db, member_id, detail, period.day) and would_last)
+}
+
+// Whether a Status has the date of this member's answer, how it stands and whether it's on their
+// form.
+pub spec fn describes(
+  it: Status,
+  db: State,
+  member_id: Str,
+  detail: ListedDetail,
+  period: Period,
+) -> Bool {
+  confirmed_on = db.answers.row((member_id, detail.id))?.confirmed_on
+  it.detail_id == detail.id
+    and it.label == detail.question.label
+    and it.confirmed_on == confirmed_on
+    and (it.standing is :blank) == (confirmed_on is none)
+    and (it.standing is :expiring | :fresh) == is_good_on(db, member_id, detail, period.today)
+    and (it.standing is :fresh) == is_good_on(db, member_id, detail, period.day)
+    and it.is_due == is_on_form(db, member_id, detail, period)
+}
+
+// Whether a Period runs from today to the day that was asked for, or to today if that has passed.
+pub spec fn looks_ahead(it: Period, today: Date, asked_for: Date?) -> Bool {
+  day = asked_for else today
+  it.today == today and it.day == if day < today { today } else { day }
 }
