@@ -4,6 +4,7 @@ import ./account { signed_in }
 import ./helpers { answer, club_in_july, keep }
 import ./main { play }
 import ./people { invited }
+import ./roles { Role }
 
 with scenarios, test_tabs
 
@@ -61,6 +62,25 @@ test "the overview follows answers, invitations and departures" {
     admin.send(Server.people.invite("cy", "cy@example.com", :member))
     expect becomes_true(10s, () => tab.is_visible("2 of 3 to chase"))
     expect tab.is_visible("Invited, but hasn't joined")
+  })
+}
+
+test "people of every role are counted, exported and reminded, until they leave" {
+  play(() => {
+    keep("Town", 6)
+    role = each(Role.member, Role.secretary, Role.admin)
+    (admin, (_, ann_id)) = (signed_in("admin"), invited("ann", role))
+    (_, bo_id) = invited("bo", role)
+    admin.send(Server.people.invite("cy", "cy@example.com", role))
+    admin.send(Server.people.set_disabled(bo_id, true))
+    for has_left in [true, false] { admin.send(Server.people.set_disabled(ann_id, has_left)) }
+
+    tab = admin.open_tab("/overview")
+    expect tab.texts(css(".person strong")) == ["Admin", "ann", "cy"]
+    expect tab.is_visible("3 of 3 to chase")
+    sheet = admin.get("/member-details.csv").body.replace("\"", "")
+    expect sheet.lines().map(line => Text(line.cut(',').0)) == ["Name", "Admin", "ann", "cy"]
+    expect admin.send(Server.reminders.send(none)) == 2  // Cy hasn't joined.
   })
 }
 
