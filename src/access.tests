@@ -2,6 +2,7 @@ import calls { Seen }
 import server/access_test { Customer }
 import server/scenarios { anonymous }
 import server/two_worlds
+import ../share/freshness { date }
 import ../share/replies { ReplyText }
 import ./account { signed_in }
 import ./answers
@@ -9,6 +10,7 @@ import ./events { plan_event }
 import ./helpers { answer, entry_for, jump_to, keep }
 import ./main { play }
 import ./people { invited }
+import ./reminders
 
 // This finds each export by itself. It fails if a member can see or change what's another's, or use
 // what's only for secretaries.
@@ -51,6 +53,27 @@ test "another member can't tell what I've answered, or whether I have" with scen
     )
 
     jump_to("2027-03-09")  // By now an early check would cover the regatta, so one is offered.
+  })
+}
+
+test "another member can't tell when I last confirmed an answer" with scenarios {
+  set_time_limit(5m)
+  two_worlds.run(play, worlds => {
+    keep("Town", 6)
+    ((ann, _), (bo, _)) = (invited("ann"), invited("bo"))
+    answer(ann, "Town", "Hull")
+    answer(bo, "Town", "York")
+    plan_event("Regatta", "2027-09-03")
+    jump_to("2027-03-09")
+    seen = Seen.of(entry_for(ann, "Town").snapshot)
+    _ = worlds.secretly(
+      owner: ann,
+      outsiders: [bo, anonymous()],
+      () => ann.post_call(Server.answers.confirm(seen)),
+    )
+
+    // Ann is only reminded if she hasn't confirmed.
+    _ = signed_in("admin").post_call(Server.reminders.send(date("2027-09-03")))
   })
 }
 

@@ -6,7 +6,7 @@ import ../share/questions { Question }
 import ../share/replies { Reply }
 import ./access
 import ./details { ListedDetail }
-import ./state { State }
+import ./state { Answer, State }
 import ./status { Period, Status }
 
 // A question and its answer as a member saw them. The page sends this back with a confirmation or a
@@ -42,41 +42,74 @@ pub fn record(db: State, viewer: User, member_id: Str, period: Period) -> Record
     is_record_of(result, db, member_id) and result.period == period
   }
 
-  kept = details.in_order(db)
-  var entries = List<Entry>()
-  for done, detail in kept {
-    invariant entries.size == done
-    invariant every i in 0..done { entries[i].snapshot.id == kept[i].id }
-    invariant every entry in entries { is_entry_of(entry, db, member_id, period) }
+  rows = rows_of(db, member_id, details.in_order(db), period)
+  Record { period, entries: show_all(viewer, rows) }
+}
 
-    entries.push(Entry {
-      snapshot: snapshot(db, viewer, member_id, detail.id),
-      status: status.of_detail(db, member_id, detail, period),
-    })
-  }
-
-  Record { period, entries }
+// Gathers one member's rows. Reading the replies can fail, and privacy.stet's proofs can only
+// follow that in a function that isn't given the State.
+pub fn rows_of(
+  db: State,
+  member_id: Str,
+  kept: [ListedDetail],
+  period: Period,
+) -> List<(Saved, Status)> {
+  kept.map(
+    detail => (look_up(db, member_id, detail), status.of_detail(db, member_id, detail, period))
+  )
 }
 
 pub fn snapshot(db: State, viewer: User, member_id: Str, id: Str) -> Snapshot {
   claim if succeeds { result.id == id and is_current(db, member_id, result) }
 
-  question = details.find(db, id).question
-  answer = db.answers.get((member_id, id))
-    else return Snapshot { id, question, reply: none, revision: db.blank_revision(member_id) }
+  detail = ListedDetail { id, question: details.find(db, id).question }
+  show(viewer, look_up(db, member_id, detail))
+}
 
-  Snapshot { id, question, reply: access.reply(viewer, answer), revision: answer.revision }
+// What's saved for one of a member's details, with the reply still unread.
+pub type Saved { detail: ListedDetail, answer: Answer?, revision: Int }
+
+fn look_up(db: State, member_id: Str, detail: ListedDetail) -> Saved {
+  answer = db.answers.get((member_id, detail.id))
+  Saved { detail, revision: answer?.revision else db.blank_revision(member_id), answer }
+}
+
+fn show(viewer: User, saved: Saved) -> Snapshot {
+  claim if succeeds { shows(result, saved) }
+
+  Saved { detail, answer, revision } = saved
+  reply = answer.map(it => access.reply(viewer, it))
+  Snapshot { id: detail.id, question: detail.question, reply, revision }
+}
+
+fn show_all(viewer: User, rows: [(Saved, Status)]) -> List<Entry> {
+  claim if succeeds {
+    result.size == rows.size and every i, entry in result {
+      shows(entry.snapshot, rows[i].0) and entry.status == rows[i].1
+    }
+  }
+
+  rows.map(row => Entry { snapshot: show(viewer, row.0), status: row.1 })
+}
+
+spec fn shows(shown: Snapshot, saved: Saved) -> Bool {
+  shown.id == saved.detail.id
+    and shown.question == saved.detail.question
+    and shown.revision == saved.revision
+    and is_reply_of(shown.reply, saved.answer)
+}
+
+spec fn is_reply_of(shown: Reply?, answer: Answer?) -> Bool {
+  saved = answer else return shown is none
+  shown is some(reply) and Private(saved.reply.owner, reply) == saved.reply
 }
 
 // Whether a screen shows the question and the member's answer just as they're saved.
 pub spec fn is_current(db: State, member_id: Str, shown: Snapshot) -> Bool {
+  answer = db.answers.row((member_id, shown.id))
   db.details.row(shown.id)?.question == shown.question
-    and match (db.answers.row((member_id, shown.id)), shown.reply) {
-      (none, none) => shown.revision == db.blank_revision(member_id)
-      (some(saved), some(reply)) =>
-        shown.revision == saved.revision and Private(saved.reply.owner, reply) == saved.reply
-      else => false
-    }
+    and shown.revision == (answer?.revision else db.blank_revision(member_id))
+    and is_reply_of(shown.reply, answer)
 }
 
 // Whether a Record has each of the club's details once, with this member's answer and how it

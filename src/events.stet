@@ -4,7 +4,7 @@ import time { Date }
 import server/backend { Now, Staff, Tx, User }
 import ./details
 import ./state { Event, State }
-import ./status
+import ./status { Age }
 
 pub type EventName = state.EventName
 
@@ -24,10 +24,14 @@ export query list(_: Staff, db: State, now: Now) -> List<ListedEvent> { upcoming
 pub data EarlyCheck { key id: Text, plan: Plan, count: Int }
 
 export query my_early_checks(user: User, db: State, now: Now) -> List<EarlyCheck> {
-  kept = details.in_order(db)
-  upcoming(db, now).filter_map(event => {
-    stale = status.stale(db, user.id, kept, status.period(db, now, event.plan.day))
-    count = stale.count(it => it.standing is :expiring and it.is_due)
+  ages = status.ages(db, user.id, details.in_order(db))
+  early_checks(ages, upcoming(db, now), db.club.today(now))
+}
+
+// This isn't given the State, so privacy.stet's proof needn't look inside it.
+fn early_checks(ages: [Age], coming: [ListedEvent], today: Date) -> List<EarlyCheck> {
+  coming.filter_map(event => {
+    count = ages.count(it => it.is_due(today, event.plan.day) and not it.is_due(today, today))
     if count > 0 { some(EarlyCheck { id: event.id, plan: event.plan, count }) } else { none }
   })
 }

@@ -1,6 +1,7 @@
 // How members' answers stand on some day. This reads their dates, and never what they say.
 import time { Date }
 import ../share/freshness { Standing, expiry, lasts }
+import ../share/questions { ShelfLife }
 import ./details { ListedDetail }
 import ./state { State }
 
@@ -63,6 +64,20 @@ pub fn stale(db: State, member_id: Str, kept: [ListedDetail], period: Period) ->
   kept
     .map(detail => of_detail(db, member_id, detail, period))
     .filter(it => it.standing is not :fresh)
+}
+
+// All that decides whether a form asks about one of a member's details.
+pub type Age { confirmed_on: Date?, shelf_life: ShelfLife }
+
+pub fn ages(db: State, member_id: Str, kept: [ListedDetail]) -> List<Age> {
+  kept.map(detail => Age {
+    confirmed_on: db.answers.get((member_id, detail.id))?.confirmed_on,
+    shelf_life: detail.question.shelf_life,
+  })
+}
+
+pub fn Age.is_due(self, today: Date, day: Date) -> Bool {
+  freshness.is_due(@confirmed_on, @shelf_life, today, day)
 }
 
 // The brief's rule. An answer is good until one shelf life after its own last confirmation.

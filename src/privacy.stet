@@ -1,0 +1,209 @@
+// Proves that what a member is sent doesn't depend on anyone else's answers: on what they say, on
+// their dates, or on whether there are any. Each proof calls an export in two clubs that differ
+// only in a secret. Add one for each new export that takes a `User` and the State.
+//
+// Nothing calls this code, but it's only proved while main.stet imports it.
+import calls { Edit, Seen }
+import time { Date }
+import server/backend { Now, Tx, User }
+import ../share/replies { Reply }
+import ./account { UserName }
+import ./answers
+import ./details
+import ./entries { Snapshot }
+import ./events
+import ./state { Answer, State }
+import ./status
+
+// All that's saved about one member's answer to one detail, where none means that there's no row.
+// A reminder counts too, since it shows that they had something to check.
+pub data Secret {
+  member_id: Text,
+  detail_id: Text,
+  answer: Answer?,
+  reminded_on: Date?,
+  blank_revision: Int?,
+}
+
+// Returns the same club, but for the secret.
+fn with_secret(db: State, secret: Secret) -> State {
+  Secret { member_id, detail_id, answer, reminded_on, blank_revision } = secret
+  var other = copy db
+  match answer {
+    some(row) => other.answers.put((member_id, detail_id), row)
+    none => other.answers.remove((member_id, detail_id))
+  }
+
+  match reminded_on {
+    some(day) => other.reminded_on.put(member_id, day)
+    none => other.reminded_on.remove(member_id)
+  }
+
+  match blank_revision {
+    some(revision) => other.blank_revisions.put(member_id, revision)
+    none => other.blank_revisions.remove(member_id)
+  }
+
+  other
+}
+
+// A refusal could give a secret away too.
+type Outcome<T, E> = replied(T) | refused(E)
+
+fn outcome<T, E>(call: fn() -> T fails E) -> Outcome<T, E> {
+  :replied(call() catch refusal { return :refused(refusal) })
+}
+
+pub fn me_hides(db: State, secret: Secret, user: User) -> ProofOnly<Bool> fails nothing {
+  claim result
+
+  if secret.member_id == user.id { return proof_only(true) }
+  other = with_secret(db, secret)
+  here = outcome(() => account.me(user, db))
+  there = outcome(() => account.me(user, other))
+  proof_only(identical(here, there))
+}
+
+pub fn mine_hides(db: State, secret: Secret, user: User, now: Now) -> ProofOnly<Bool>
+    fails nothing {
+  claim result
+
+  if secret.member_id == user.id { return proof_only(true) }
+  other = with_secret(db, secret)
+
+  // Both clubs list the same details, and so find the same rows for this member.
+  prove identical(details.in_order(db), details.in_order(other))
+  (kept, period) = (details.in_order(db), status.period(db, now, none))
+  rows = entries.rows_of(db, user.id, kept, period)
+  other_rows = entries.rows_of(other, user.id, kept, period)
+  prove identical(rows, other_rows)
+
+  here = outcome(() => entries.mine(user, db, now))
+  there = outcome(() => entries.mine(user, other, now))
+  proof_only(identical(here, there))
+}
+
+pub fn mine_before_hides(
+  db: State,
+  secret: Secret,
+  user: User,
+  now: Now,
+  day: Date,
+) -> ProofOnly<Bool> fails nothing {
+  claim result
+
+  if secret.member_id == user.id { return proof_only(true) }
+  other = with_secret(db, secret)
+
+  // Both clubs list the same details, and so find the same rows for this member.
+  prove identical(details.in_order(db), details.in_order(other))
+  (kept, period) = (details.in_order(db), status.period(db, now, day))
+  rows = entries.rows_of(db, user.id, kept, period)
+  other_rows = entries.rows_of(other, user.id, kept, period)
+  prove identical(rows, other_rows)
+
+  here = outcome(() => entries.mine_before(user, db, now, day))
+  there = outcome(() => entries.mine_before(user, other, now, day))
+  proof_only(identical(here, there))
+}
+
+pub fn my_early_checks_hides(db: State, secret: Secret, user: User, now: Now) -> ProofOnly<Bool>
+    fails nothing {
+  claim result
+
+  if secret.member_id == user.id { return proof_only(true) }
+  other = with_secret(db, secret)
+
+  // Both clubs list the same details and events, and so find the same dates for this member.
+  prove identical(details.in_order(db), details.in_order(other))
+  (coming, other_coming) = (events.upcoming(db, now), events.upcoming(other, now))
+  prove identical(coming, other_coming)
+  kept = details.in_order(db)
+  (ages, other_ages) = (status.ages(db, user.id, kept), status.ages(other, user.id, kept))
+  prove identical(ages, other_ages)
+
+  here = outcome(() => events.my_early_checks(user, db, now))
+  there = outcome(() => events.my_early_checks(user, other, now))
+  proof_only(identical(here, there))
+}
+
+// A mutation mustn't copy a secret to where its caller could read it later.
+spec fn look_alike(db: State, other: State, member_id: Str) -> Bool {
+  State {
+    club,
+    names,
+    details: kept,
+    answers: saved,
+    events: planned,
+    reminded_on,
+    blank_revisions,
+  } = db
+
+  club == other.club
+    and (every id: Text {
+      names.row(id) == other.names.row(id)
+        and kept.row(id) == other.details.row(id)
+        and planned.row(id) == other.events.row(id)
+        and saved.row((member_id, id)) == other.answers.row((member_id, id))
+    })
+    and reminded_on.row(member_id) == other.reminded_on.row(member_id)
+    and blank_revisions.row(member_id) == other.blank_revisions.row(member_id)
+}
+
+pub fn confirm_hides(
+  edit db: State,
+  secret: Secret,
+  user: User,
+  edit tx: Tx,
+  seen: Seen<Snapshot>,
+) -> ProofOnly<Bool> fails nothing {
+  claim result
+
+  if secret.member_id == tx.user_id { return proof_only(true) }
+  var other = with_secret(db, secret), other_tx = copy tx
+  here = outcome(() => answers.confirm(user, edit db, edit tx, seen))
+
+  // allow(lost-edit): the other club is only compared.
+  there = outcome(() => answers.confirm(user, edit other, edit other_tx, seen))
+  proof_only(
+    identical(here, there) and look_alike(db, other, tx.user_id) and identical(tx, other_tx)
+  )
+}
+
+pub fn correct_hides(
+  edit db: State,
+  secret: Secret,
+  user: User,
+  edit tx: Tx,
+  seen: Seen<Snapshot>,
+  reply: Reply,
+) -> ProofOnly<Bool> fails nothing {
+  claim result
+
+  if secret.member_id == tx.user_id { return proof_only(true) }
+  var other = with_secret(db, secret), other_tx = copy tx
+  here = outcome(() => answers.correct(user, edit db, edit tx, seen, reply))
+
+  // allow(lost-edit): the other club is only compared.
+  there = outcome(() => answers.correct(user, edit other, edit other_tx, seen, reply))
+  proof_only(
+    identical(here, there) and look_alike(db, other, tx.user_id) and identical(tx, other_tx)
+  )
+}
+
+pub fn rename_hides(
+  edit db: State,
+  secret: Secret,
+  user: User,
+  change: Edit<UserName>,
+) -> ProofOnly<Bool> fails nothing {
+  claim result
+
+  if secret.member_id == user.id { return proof_only(true) }
+  var other = with_secret(db, secret)
+  here = outcome(() => account.rename(user, edit db, change))
+
+  // allow(lost-edit): the other club is only compared.
+  there = outcome(() => account.rename(user, edit other, change))
+  proof_only(identical(here, there) and look_alike(db, other, user.id))
+}
