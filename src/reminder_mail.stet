@@ -7,6 +7,7 @@ import zone
 import server/backend { Tx }
 import server/jobs
 import server/mail
+import server/private_rows
 import ./account
 import ./account_mail
 import ./details
@@ -39,6 +40,9 @@ pub fn send_queued() {
 
 // Each try looks again, since the member may have answered or left while the relay was down.
 fn send(mailer: Mailer, site_url: Href, reminder: Reminder) {
+  // An email can't quote an answer.
+  claim never uses private_rows.read_as
+
   member = database.members().get(reminder.member_id) else return
   if member.disabled { return }
   (subject, text) = compose(database.state(), reminder, Clock.now(), site_url) else return

@@ -18,6 +18,13 @@ pub fn may_remind(
   today: Date,
   days_apart: Int = 1,
 ) -> Bool {
+  spec has_waited = if db.reminded_on.row(member.id) is some(day) {
+    day.day_number() + days_apart <= today.day_number()
+  }
+
+  spec has_form = any it in stale { it.is_due }
+  claim result == (has_waited and has_form and not member.disabled and not member.invited)
+
   if db.reminded_on.get(member.id) is some(last) {
     if today.day_number() - last.day_number() < days_apart { return false }
   }

@@ -82,11 +82,18 @@ pub State is saved_state.Stored {
   // This runs after every change, whichever mutation or job made it. If a rule is broken, nothing
   // is saved. Each `proved require` has `stet prove` show that no change can break that rule.
   fn rules(before: State, after: State, edit tx: saved_state.Tx) {
-    State { club, names, details, answers, events, reminded_on: _, blank_revisions } = after
+    State { club, names, details, answers, events, reminded_on, blank_revisions } = after
     is_secretary = tx.role >= Role.secretary.rank()
 
     only_own_name = names.all_changes(before.names, (member_id, _, _) => member_id == tx.user_id)
-    tx.guard_rule("only a secretary can set someone else's name", only_own_name or is_secretary)
+    kept_names =
+      tx.keeps_rule("only a secretary can set someone else's name", only_own_name or is_secretary)
+    proved require kept_names
+
+    // A secretary's invitation gives the role of member. This is only guarded, since the prover
+    // can't tell that a change starts with no new roles.
+    gives_no_role = tx.members.new_roles().all(it => it.role == Role.member.rank())
+    tx.guard_rule("only an admin gives out roles", gives_no_role or tx.role >= Role.admin.rank())
 
     same_setup = club == before.club
       and details.all_changes(before.details, (_, _, _) => false)
@@ -138,6 +145,13 @@ pub State is saved_state.Stored {
 
     kept_blanks = tx.keeps_rule("a blank's revision never goes back", only_rises)
     proved require kept_blanks
+
+    is_automatic = club.reminds_automatically and tx.user_id == ""
+    may_send = is_secretary
+      or is_automatic
+      or reminded_on.all_changes(before.reminded_on, (_, _, _) => false)
+    kept_senders = tx.keeps_rule("only a secretary or the automatic job reminds anyone", may_send)
+    proved require kept_senders
   }
 
   // These are true of all the rows, and a new release tests them on the rows that it starts with.

@@ -62,6 +62,14 @@ test "only a secretary can set someone else's name" {
   expect not is_allowed("bo", db => db.names.put("ann", "Ann"))
 }
 
+test "only an admin gives out roles" {
+  (giver, given) = (each(Role.secretary, Role.admin), each(Role.member, Role.secretary, Role.admin))
+  var tx = saved_state.fake_tx("sam", Moment.epoch(), giver.rank())
+  di = add_account(edit tx)
+  members.set_role(edit tx, di, given.rank(), members.allowed_by_app(), database)
+  expect passes_rules(State {}, edit tx, _ => {}) == (giver is :admin or given is :member)
+}
+
 test "only a secretary sets up the club" {
   who = each("ann", "sam")
   race = Event { name: "Race", day: time.date(Moment.epoch()) }
@@ -136,4 +144,13 @@ test "an answer is its member's, for a detail that's kept" {
 
 test "a detail's answers are erased with it" {
   expect not is_allowed("sam", db => db.details.remove("town"))
+}
+
+test "only a secretary or the automatic job reminds anyone" {
+  (who, is_automatic) = (each("", "ann", "sam"), each(false, true))
+  before = State { club: Club { reminds_automatically: is_automatic } }
+  var tx = change_by(who)
+  is_saved =
+    passes_rules(before, edit tx, db => db.reminded_on.put("bo", time.date(Moment.epoch())))
+  expect is_saved == (who == "sam" or (who == "" and is_automatic))
 }
