@@ -1,0 +1,267 @@
+// Runs generated histories of a club on both the server and a plain model, which is written from
+// NOTES.md and calls none of the app's rules.
+import calls { Edit, Seen }
+import time { Date }
+import server/scenarios { TestClient, kill, move_clock, start }
+import ../share/freshness { date }
+import ../share/questions { Label, Question, ShelfLife }
+import ../share/replies { ReplyText }
+import ./account { signed_in }
+import ./answers
+import ./details { ListedDetail }
+import ./entries { Snapshot }
+import ./events { plan_event }
+import ./helpers { answer, entry_for, keep, reconfirm, saved }
+import ./main { play }
+import ./outlook
+import ./people { invited }
+import ./records
+import ./reminders
+
+type Person = ann | sam  // Sam is a secretary.
+
+table Topic | label: Label {
+  town      | "Town"
+  boat      | "Boat"
+}
+
+table Word | text: ReplyText {
+  hull     | "Hull"
+  york     | "York"
+}
+
+table Life | months: ShelfLife {
+  short    | 1
+  long     | 2
+}
+
+table Gap        | days: Int {
+  day            | 1
+  nearly_a_month | 30
+  month          | 31
+}
+
+type Step =
+  | correct(Person, Topic, Word)
+  | confirm(Person, Topic)
+  | leave_or_return(Person)
+  | erase(Person)
+  | set_shelf_life(Topic, Life)
+  | remove_and_add(Topic)
+  | wait(Gap)
+  | remind
+  | restart
+
+type Steps = List<Step> where it.size <= 12
+
+data Said { word: Word, on: Date }
+data Kept { id: Text, topic: Topic, life: Life }
+data Account { id: Text, client: TestClient, has_left: Bool = false }
+
+type Model {
+  admin: TestClient,  // They never answer anything.
+  accounts: List<Account>,
+  kept: List<Kept>,
+  today: Date,
+  event_day: Date,
+  said: Map<(Person, Topic), Said> = Map(),
+  reminded_today: Set<Text> = Set(),
+  old_screens: List<(Person, Snapshot)> = [],
+}
+
+fn Kept.question(self) -> Question { Question { label: @topic.label, shelf_life: @life.months } }
+
+fn Kept.end(self, from: Date) -> Date { from.plus_months(@life.months) else panic("it's soon") }
+
+fn Model.is_stale(self, who: Person, detail: Kept, day: Date) -> Bool {
+  said = @said.get((who, detail.topic)) else return true
+  detail.end(said.on) <= day
+}
+
+fn Model.form(self, who: Person, day: Date) -> List<Text> {
+  asked = @kept.filter(
+    it => @is_stale(who, it, @today) or (@is_stale(who, it, day) and day < it.end(@today))
+  )
+  asked.map(it => it.id)
+}
+
+// The event's day, until that has passed.
+fn Model.coming_day(self) -> Date {
+  if @event_day < @today { @today } else { @event_day }
+}
+
+fn Model.current_members(self) -> List<Person> {
+  Person.all.filter(who => not @accounts[Int(who)].has_left)
+}
+
+fn Model.position(self, topic: Topic) -> Int {
+  @kept.find_where(it => it.topic == topic) else panic("both are always kept")
+}
+
+// Takes a step on the server and in the model.
+fn Model.apply(edit self, step: Step) {
+  match step {
+    :correct(who, topic, word) => if not @accounts[Int(who)].has_left {
+      client = @accounts[Int(who)].client
+      @old_screens.push((who, entry_for(client, topic.label).snapshot))
+      answer(client, topic.label, word.text)
+      @said[(who, topic)] = Said { word, on: @today }
+    }
+    :confirm(who, topic) => {
+      account = @accounts[Int(who)]
+      if not account.has_left and edit @said.get((who, topic)) is some(said) {
+        reconfirm(account.client, topic.label)
+        said.on = @today
+      } else {
+        expect reconfirm(account.client, topic.label) fails _
+      }
+    }
+    :leave_or_return(who) => {
+      edit account = @accounts[Int(who)]
+      account.has_left = not account.has_left
+      @admin.send(Server.people.set_disabled(account.id, account.has_left))
+      if not account.has_left { account.client = signed_in(who.name) }
+    }
+    :erase(who) => {
+      account = @accounts[Int(who)]
+      is_erased = @admin.post_call(Server.records.erase(account.id)).status() == 200
+      expect is_erased == account.has_left
+      if is_erased { @said.retain((key, _) => key.0 != who) }
+    }
+    :set_shelf_life(topic, life) => {
+      at = @position(topic)
+      before = @kept[at].question()
+      @kept[at].life = life
+      _ = @admin.send(Server.details.update(@kept[at].id, Edit.of(before, @kept[at].question())))
+    }
+    :remove_and_add(topic) => {
+      gone = @kept.remove(@position(topic))
+      listed = ListedDetail { id: gone.id, question: gone.question() }
+      @admin.send(Server.details.remove(Seen.of(listed)))
+      @said.retain((key, _) => key.1 != topic)
+      @kept.push(Kept { ..gone, id: keep(topic.label, gone.life.months) })
+    }
+    :wait(gap) => {
+      move_clock(24h * gap.days)
+      @today = @today.plus_days(gap.days) else panic("it's soon")
+      @reminded_today = Set()
+      @admin = signed_in("admin")
+      for who in @current_members() { @accounts[Int(who)].client = signed_in(who.name) }
+    }
+    :remind => {
+      already = @reminded_today.size
+      @reminded_today.add("admin")
+      for who in @current_members() {
+        if not @form(who, @coming_day()).is_empty() { @reminded_today.add(who.name) }
+      }
+
+      expect @admin.send(Server.reminders.send(@event_day)) == @reminded_today.size - already
+    }
+    :restart => {
+      kill()
+      start([])
+    }
+  }
+}
+
+fn Model.check_member(self, who: Person) {
+  client = @accounts[Int(who)].client
+  for topic in Topic.all {
+    expected = @said.get((who, topic)).map(it => "{it.word.text}, {it.on}") else "blank"
+    expect saved(client, topic.label) == expected
+  }
+
+  (form, early_form) = (@form(who, @today), @form(who, @coming_day()))
+  expect due_ids(client.send(Server.entries.mine())) == form
+  expect due_ids(client.send(Server.entries.mine_before(@event_day))) == early_form
+  added: List<Int> = [early_form.size - form.size]
+  expect client.send(Server.events.my_early_checks()).map(it => it.count)
+    == added.filter(it => it > 0)
+}
+
+fn due_ids(record: entries.Record) -> List<Text> {
+  record.entries.filter(it => it.status.is_due).map(it => it.snapshot.id)
+}
+
+fn Model.check_overview(self) {
+  var expected: List<(Text, List<Text>)> = [("Admin", @kept.map(it => it.id))]
+  for who in @current_members() {
+    stale = @kept.filter(it => @is_stale(who, it, @coming_day()))
+    expected.push((who.name, stale.map(it => it.id)))
+  }
+
+  listed = @admin.send(Server.outlook.on_day(@event_day)).members
+  expect listed.map(member => (Text(member.name), member.stale.map(it => it.detail_id))) == expected
+}
+
+fn Model.check_old_screens(self) {
+  for (who, snapshot) in @old_screens {
+    correction = Server.answers.correct(Seen.of(snapshot), :given("Bath"))
+    account = @accounts[Int(who)]
+    if account.has_left {
+      expect account.client.send(correction) fails e and e.kind is :signed_out
+    } else if @kept.any(it => it.id == snapshot.id) {
+      expect account.client.send(correction) fails e and e.code == "changed_elsewhere"
+    } else {
+      expect account.client.send(correction) fails e and e.kind is :not_found
+    }
+  }
+}
+
+// With these first, even a short history has answers of different ages.
+const opening: List<Step> = [
+  :correct(:ann, :town, :hull),
+  :correct(:sam, :boat, :york),
+  :wait(:day),
+  :correct(:ann, :boat, :hull),
+  :correct(:sam, :town, :york),
+]
+
+fn check_history(steps: [Step]) {
+  play(() => {
+    people = [invited("ann"), invited("sam", :secretary)]
+    lives: List<(Topic, Life)> = [(:town, :short), (:boat, :long)]
+    var model = Model {
+      admin: signed_in("admin"),
+      accounts: people.map(((client, id)) => Account { id, client }),
+      kept: lives.map(((topic, life)) => Kept { id: keep(topic.label, life.months), topic, life }),
+      today: date("2027-03-01"),
+      event_day: date("2027-05-01"),
+    }
+
+    plan_event("Regatta", "{model.event_day}")
+    for step in opening + steps {
+      model.apply(step)
+      model.check_old_screens()
+      model.check_overview()
+      for who in model.current_members() { model.check_member(who) }
+    }
+  })
+}
+
+test "the server agrees with a plain model of the club" (steps: Steps) with scenarios {
+  set_time_limit(5m)
+  check_history(steps)
+}
+
+test "it agrees through a history with every kind of step" with scenarios {
+  set_time_limit(2m)
+  check_history([
+    :correct(:ann, :town, :york),
+    :erase(:ann),
+    :wait(:nearly_a_month),
+    :remind,
+    :confirm(:sam, :boat),
+    :leave_or_return(:ann),
+    :confirm(:ann, :town),
+    :erase(:ann),
+    :restart,
+    :leave_or_return(:ann),
+    :remind,
+    :correct(:ann, :town, :hull),
+    :set_shelf_life(:town, :long),
+    :wait(:month),
+    :remove_and_add(:town),
+    :remind,
+  ])
+}
