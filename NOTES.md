@@ -4,6 +4,7 @@
 - **May a secretary read the answers, or only their dates?** The brief says that members see only their own. An emergency contact is no use unless someone can look it up, so secretaries can read them, and the form tells members so.
 - **May a secretary answer for a member,** say after a phone call? For now they can't, so a date always means that the member vouched for the answer.
 - **Is an answer still good on the day that it expires?** Here it isn't. Six months from March 1 is good through August 31, and stale for an event on September 1.
+- **Is a screen old if its question was edited and then put back exactly as it was?** For now it isn't, since it shows just what's saved. An answer that was changed and changed back does make it old.
 
 ## Rules that always hold
 Who may see and do what:

@@ -12,22 +12,38 @@ Open http://127.0.0.1:8081, sign in with those, and go to Setup and then People.
 The server is in src/, the page in site/, and what both use in share/. Start reading at share/freshness.stet, src/state.stet and src/answers.stet.
 
 ## What's proved
-These are about the server, and rely on Stet's store and sign-in.
+These are about the server. They rely on Stet's store and sign-in, and say nothing of a call that panics, which saves nothing.
 
-For every mutation and job (src/state.stet):
-- Only its member saves an answer. Only a secretary erases one, or changes the details, the events or the club's settings.
+For every mutation and job (src/state.stet), none of which may skip its proof:
+- Only its member saves an answer. Only a secretary erases one, and only if its member has left or its detail is removed. A removed detail takes all of its answers with it.
 - Saving one answer never changes another, or its date.
 - An answer is dated with the club's today. Working out today in a time zone is only tested.
-- Changing what an answer says raises its revision.
+- Giving, changing or erasing an answer raises its revision, which never goes back while the detail is kept.
+- Only a secretary changes the details, the events, the club's settings or someone else's name.
+- Only a secretary marks someone as reminded, or the server itself while automatic reminders are on.
 
-For the functions that decide:
-- A confirmation or a correction is saved only if its screen had the answer's current revision, and a confirmation changes only the date (src/answers.stet). That an up-to-date one is accepted, and that a correction saves what was typed, are only tested.
-- An answer expires its shelf life in calendar months after its own date, and nobody is asked again on the day that they answered (share/freshness.stet).
-- A detail is due on the ordinary form just if it's blank or expired. A member's stale list for a date misses none of the details that it's given, and has none that would still be good (src/status.stet). Gathering the club's details and members for that is only tested.
-- One function alone can look inside a saved answer, and it does so only for its member or a secretary (src/access.stet, src/main.stet). That members can't learn one another's dates, or whether they've answered, is only tested.
+Confirming, correcting and erasing (src/answers.stet, src/records.stet):
+- A confirmation or a correction is accepted just if its screen shows the current question, reply and revision, and the reply fits the question. Whether a reply fits is only tested.
+- A confirmation changes only the date. A correction saves what was typed, less the blank space at its ends.
+- Erasing is accepted just for someone who has left, and takes all of their answers and nobody else's.
+
+Forms and the overview (share/freshness.stet, src/entries.stet, src/outlook.stet):
+- An answer expires its shelf life in calendar months after its own date, and nobody is asked again on the day that they answered.
+- A member is sent each of the club's details, with their own answer and its date. Those that are marked for their form are the blank and expired ones. Before an event, so are those that would expire by then, unless today's answer would too. Their order, and that these queries aren't refused, are only tested.
+- The overview is made from every account, for the day that was asked for, or today if that has passed. It lists everyone who hasn't left, each with just the details that will be blank or expired by then. That the query then sends it as it is, and the dates beside those details, are only tested.
+- Someone may be reminded just if they've joined, haven't left, have something to check, and have waited long enough (src/reminders.stet). Giving that test the right details and number of days, and sending the mail, are only tested.
+
+Privacy (src/privacy.stet, src/access.stet, src/main.stet):
+- Someone else's answer, its date, whether there is one, and whether they were reminded or erased make no difference to a member's replies or refusals, or to what the member's own saves leave for them to see. That covers both forms, the offers of an early check, `me`, confirming, correcting and renaming. It says nothing of timing. Signing in, passwords, that a secretary's calls refuse members, and that nobody else's save copies a secret to where a member can see it are only tested.
+- One function alone can look inside a saved answer, and it does so only for its member or a secretary. The code that mails a reminder never reaches it.
+
+The compiler also checks that the app calls none of Stet's ways to sign up, and that only src/people.stet invites (package.stet).
+
+## What's checked at every save
+Only an admin gives a role above a member's. That only an admin takes one away is only tested.
 
 ## What's only tested
-Everything on the page, and reminders, events, invitations, the spreadsheet and the checks on an answer's format. The tests include old screens, simultaneous saves, lost replies, crashes and direct calls by the wrong person. test/large_club.py runs the built server with 1,000 invited members. Two more rules are checked at every save: a detail's answers go with it, and only a secretary sets someone else's name.
+Everything on the page, including that it draws the details that are marked for the form and sends back what it showed. So are events, the counts in the offers of an early check, invitations and the spreadsheet. The tests include old screens, simultaneous saves, lost replies, crashes and direct calls by the wrong person. src/model.tests compares the server with a plain model over generated histories of a club, and test/large_club.py runs the built server with 1,000 invited members.
 
 ## Stet's parts
 The page uses Stet's look, data_table, sortable, dialog, toasts, menus, combobox, avatar and icons. It leaves out tabs, since the overview's date may match none of the events, and tooltips, since many members will be on phones and the dates are written out instead.
