@@ -2,7 +2,7 @@
 import calls { Edit }
 import test_tabs { css }
 import server/scenarios { kill, start, wait }
-import ./account { signed_in }
+import ./account { sign_in_by_form, signed_in }
 import ./helpers { answer, jump_to, keep, saved }
 import ./main { play }
 import ./people { invited }
@@ -125,6 +125,26 @@ test "a correction that arrives while I'm typing is shown before mine can replac
     expect saved(ann, "Town") == "York, 2027-03-01"
     tab.click("Save Town")
     expect saved(ann, "Town") == "Bath, 2027-03-01"
+  })
+}
+
+test "typing that waited through a sign-in doesn't overwrite a correction from meanwhile" {
+  play(() => {
+    keep("Town", 6)
+    (ann, _) = invited("ann")
+    answer(ann, "Town", "Hull")
+    laptop = ann.open_tab("/my-details")
+    laptop.click("Change Town")
+    laptop.type("Town", "Bath")
+
+    jump_to("2027-05-01")
+    wait(10s)
+    phone = signed_in("ann")
+    answer(phone, "Town", "York")
+    sign_in_by_form(laptop, "ann", "a-password")
+    wait(5s)
+    laptop.click("Save Town")
+    expect saved(phone, "Town") == "York, 2027-05-01"
   })
 }
 
