@@ -1,0 +1,100 @@
+// The server refuses a snapshot that's old. These scenes check that the page doesn't pass off old
+// typing as new, whatever happens between opening a field and saving it.
+import test_tabs { BrowserTab, css }
+import server/scenarios { move_clock, wait }
+import ../share/questions { Question }
+import ./account { sign_in_by_form, signed_in }
+import ./details
+import ./helpers { answer, entry_for, keep }
+import ./main { play }
+import ./people { invited }
+
+with scenarios, test_tabs
+
+type Interruption = glance_away | long_pause | other_card | hidden_tab | offline | session_ends
+type Interruptions = List<Interruption> where it.size <= 3
+
+fn interrupt<E>(tab: BrowserTab, interruption: Interruption, meanwhile: fn() fails E) {
+  match interruption {
+    :glance_away => meanwhile()
+    :long_pause => {
+      meanwhile()
+      wait(11m)
+    }
+    :other_card => {
+      tab.click("Change Boat")
+      meanwhile()
+      wait(2s)
+      tab.click("Save Boat")
+    }
+    :hidden_tab => {
+      tab.hide()
+      meanwhile()
+      tab.show()
+    }
+    :offline => {
+      tab.set_network(:offline)
+      meanwhile()
+      tab.set_network(:ok)
+    }
+    :session_ends => {
+      move_clock(24h * 31)
+      wait(10s)
+      meanwhile()
+      sign_in_by_form(tab, "ann", "a-password")
+    }
+  }
+
+  wait(5s)
+}
+
+table Press | button: Str                | saves: Str {
+  save      | "Save Town"                | "Bath"
+  nothing   | "Nothing to declare: Town" | "Nothing to declare"
+}
+
+fn saved_town() -> Text? {
+  entry_for(signed_in("ann"), "Town").snapshot.reply?.wording()
+}
+
+// Ann types Bath on her laptop. During the first interruption, she saves York on her phone.
+fn check_old_typing(first: Interruption, later: [Interruption], press: Press) {
+  play(() => {
+    _ = signed_in("admin")
+      .send(Server.details.add(Question { label: "Town", allows_nothing: true }))
+    keep("Boat", 12)
+    (ann, _) = invited("ann")
+    answer(ann, "Town", "Hull")
+    answer(ann, "Boat", "Raft")
+    laptop = ann.open_tab("/my-details")
+    laptop.click("Change Town")
+    laptop.type("Town", "Bath")
+    interrupt(laptop, first, () => answer(signed_in("ann"), "Town", "York"))
+    for interruption in later {
+      interrupt(laptop, interruption, () => {})
+    }
+
+    laptop.click(press.button)
+    expect saved_town() == "York"
+    expect laptop.has_text(css("body"), "has changed since") and laptop.is_visible("York")
+
+    // Now that she's been told, she may go ahead.
+    wait(2s)
+    laptop.click(press.button)
+    expect saved_town() == press.saves and not laptop.is_visible(press.button)
+  })
+}
+
+test "old typing is stopped once before it replaces a correction" (
+  first: Interruption,
+  later: Interruptions,
+  press: Press,
+) {
+  set_time_limit(5m)
+  check_old_typing(first, later, press)
+}
+
+test "it's stopped after each kind of interruption, even if another card is saved first" {
+  set_time_limit(3m)
+  check_old_typing(each(Interruption.all), [:other_card], each(Press.all))
+}
