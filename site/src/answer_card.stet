@@ -1,10 +1,10 @@
 // One detail, which its member can confirm or correct.
-import calls
+import calls { Seen }
 import icons { Icon }
 import time { Date }
 import ../../share/replies { Reply, ReplyText }
 import ../../src/answers
-import ../../src/entries { Entry }
+import ../../src/entries { Entry, Snapshot }
 import ./entry_summary { EntrySummary }
 import ./reply_field { ReplyField }
 
@@ -17,45 +17,19 @@ pub view AnswerCard(entry: Entry, today: Date) {
   // An answer stops fitting if the secretary changes its question, as by removing an option.
   live fits = entry.snapshot.reply is some(reply) and replies.problem(@question, reply) is none
 
-  action save(text: ReplyText) {
-    skip if running
-
-    await Server.answers.correct(@decision.seen, :given(text))
-    @is_changing = false
-  }
-
-  action declare_nothing() {
-    skip if running
-
-    await Server.answers.correct(@decision.seen, Reply.nothing)
-    @is_changing = false
-  }
-
   <li class="card entry is-{entry.status.standing.name}" tabindex="-1">
     <EntrySummary entry={entry} today={today}/>
     if entry.snapshot.reply is not none and not @fits {
       <p class="alert warning">"The question has changed, so this answer no longer fits."</p>
     }
     if @is_changing or not @fits {
-      // Answers can be sensitive, and a club's computer may be shared.
-      <form key={entry.snapshot.id} data-never-store="" on.submit={save(form)}>
-        <ReplyField question={@question} saved={entry.snapshot.reply} autofocus={@is_changing}/>
-        <div class="row">
-          <button class="primary" aria-label="Save {@label}">"Save"</button>
-          if @question.allows_nothing {
-            <button
-              type="button"
-              aria-label="Nothing to declare: {@label}"
-              on.click={declare_nothing()}
-            >
-              "Nothing to declare"
-            </button>
-          }
-          if @fits {
-            <button type="button" class="ghost" on.click={@is_changing = false}>"Cancel"</button>
-          }
-        </div>
-      </form>
+      <CorrectionForm
+        key={entry.snapshot.id}
+        shown={entry.snapshot}
+        autofocus={@is_changing}
+        may_cancel={@fits}
+        on.close={@is_changing = false}
+      />
     } else {
       <div class="row">
         if entry.status.confirmed_on != today {
@@ -73,4 +47,45 @@ pub view AnswerCard(entry: Entry, today: Date) {
       </div>
     }
   </li>
+}
+
+view CorrectionForm(shown: Snapshot, autofocus: Bool, may_cancel: Bool, on.close) {
+  live label = shown.question.label
+
+  // What the member set out to replace. It only catches up once a save has been refused, whereas
+  // `calls.deciding_on` forgets a change after a sign-in or a long pause.
+  var replacing = shown
+
+  fn send(reply: Reply) {
+    // allow(unchecked-edit): a refresh doesn't change `replacing`.
+    await Server.answers.correct(Seen.of(@replacing), reply) catch refusal {
+      if refusal.code == "changed_elsewhere" { @replacing = shown }
+      fail refusal
+    }
+
+    await on.close()
+  }
+
+  fn send_text(text: ReplyText) { await send(:given(text)) }
+
+  // Answers can be sensitive, and a club's computer may be shared.
+  // allow(unchecked-edit): the server refuses it unless `replacing` is still what's saved.
+  <form key={shown.id} data-never-store="" on.submit={await send_text(form)}>
+    <ReplyField question={shown.question} saved={shown.reply} autofocus={autofocus}/>
+    <div class="row">
+      <button class="primary" aria-label="Save {@label}">"Save"</button>
+      if shown.question.allows_nothing {
+        <button
+          type="button"
+          aria-label="Nothing to declare: {@label}"
+          on.click={await send(:nothing)}
+        >
+          "Nothing to declare"
+        </button>
+      }
+      if may_cancel {
+        <button type="button" class="ghost" on.click={on.close()}>"Cancel"</button>
+      }
+    </div>
+  </form>
 }
