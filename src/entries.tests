@@ -1,7 +1,9 @@
 // A member's form and their list of details, through the page.
 import calls { Edit }
-import test_tabs { css }
+import test_tabs { BrowserTab, css }
 import server/scenarios { kill, start, wait }
+import ../share/questions { Format }
+import ../share/replies { ReplyText }
 import ./account { sign_in_by_form, signed_in }
 import ./helpers { answer, jump_to, keep, saved }
 import ./main { play }
@@ -199,5 +201,23 @@ test "an answer that no longer fits its question has to be replaced" {
     tab = signed_in("ann").open_tab("/")
     expect tab.is_visible("The question has changed, so this answer no longer fits.")
     expect tab.texts(css(".entry button")) == ["Save"]
+  })
+}
+
+// Returns Ann's screen, once the secretary has changed the kind of answer that she gave in lines.
+fn after_reformatting(text: ReplyText, format: Format) -> BrowserTab {
+  (admin, (ann, _)) = (signed_in("admin"), invited("ann"))
+  question = Question { label: "Home", format: :paragraph }
+  id = admin.send(Server.details.add(question))
+  answer(ann, "Home", text)
+  _ = admin.send(Server.details.update(id, Edit.of(question, Question { ..question, format })))
+  ann.open_tab("/my-details")
+}
+
+test "an address that now has to fit on one line has commas between its lines" {
+  play(() => {
+    tab = after_reformatting("Flat 2\n14 Quay St\n\nHull", :line)
+    tab.click("Save Home")
+    expect tab.texts(css(".reply")) == ["Flat 2, 14 Quay St, Hull"]
   })
 }
