@@ -221,3 +221,15 @@ test "an address that now has to fit on one line has commas between its lines" {
     expect tab.texts(css(".reply")) == ["Flat 2, 14 Quay St, Hull"]
   })
 }
+
+test "every kind of text field starts with the saved answer's words, each apart from the next" {
+  set_time_limit(2m)
+  play(() => {
+    words: List<Str> = ["01482", "123456", "evenings"]
+    text = words.join(each(" ", "\n", "\r\n", "\r", ",\n", " \n\n "))
+    format = each(Format.line, Format.paragraph, Format.phone, Format.email)
+    tab = after_reformatting(ReplyText.of(text) else panic("that's short enough"), format)
+    if tab.is_visible("Change Home") { tab.click("Change Home") }
+    expect tab.value("Home").replace(",", "").words().list() == words
+  })
+}
