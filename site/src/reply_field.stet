@@ -4,13 +4,14 @@ import ../../share/replies { Reply }
 
 pub view ReplyField(question: Question, saved: Reply?, autofocus: Bool) {
   live text: Text = if saved is some(:given(words)) { words } else { "" }
+  live line = on_one_line(@text)
   live label = question.label
 
   <fieldset name="text" class="reply-field">
     match question.format {
-      :line => <Line type="text" aria-label={@label} value={@text} autofocus={autofocus}/>
-      :phone => <Line type="tel" aria-label={@label} value={@text} autofocus={autofocus}/>
-      :email => <Line type="email" aria-label={@label} value={@text} autofocus={autofocus}/>
+      :line => <Line type="text" aria-label={@label} value={@line} autofocus={autofocus}/>
+      :phone => <Line type="tel" aria-label={@label} value={@line} autofocus={autofocus}/>
+      :email => <Line type="email" aria-label={@label} value={@line} autofocus={autofocus}/>
       :paragraph => <textarea
         name="text"
         aria-label={@label}
@@ -31,3 +32,12 @@ pub view ReplyField(question: Question, saved: Reply?, autofocus: Bool) {
 }
 
 view Line(...input) {<input name="text" autocomplete="off" .../>}
+
+// An input drops line breaks, which would make Flat 2 and 14 Quay St into Flat 214.
+fn on_one_line(text: Str) -> Text {
+  with_newlines = text.replace("\r", "\n")
+  lines = with_newlines.lines().map(line => line.trim()).filter(line => not line.is_empty())
+  lines.join("\n").replace(",\n", "\n").replace("\n", ", ")
+}
+
+expect on_one_line("Flat 2,\r\n14 Quay St \nHull") == "Flat 2, 14 Quay St, Hull"
