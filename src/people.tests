@@ -1,5 +1,5 @@
 import test_tabs { css }
-import server/scenarios { TestClient, anonymous, checkpoint }
+import server/scenarios { TestClient, anonymous, checkpoint, wait }
 import ./account { mailed_code, signed_in }
 import ./main { play }
 import ./people
@@ -92,5 +92,20 @@ test "an invitation can be sent again, and withdrawn" with scenarios, test_tabs 
     tab.click("Withdraw invitation")
     expect tab.texts(css(".person strong")) == ["Admin"]
     expect anonymous().send(Server.reset.set_password(code, "a-password")) fails _
+  })
+}
+
+test "inviting again from an old screen doesn't bring back a withdrawn admin"
+    with scenarios, test_tabs {
+  play(() => {
+    admin = signed_in("admin")
+    admin.send(Server.people.invite("Bo", "bo@example.com", :admin))
+    tab = admin.open_tab("/people")
+    tab.click("Change bo@example.com")
+    tab.set_network(:late_request(1s))
+    tab.click("Invite again")
+    admin.send(Server.people.withdraw(id_of(admin, "bo")))
+    wait(20s)
+    expect admin.send(Server.people.list()).map(it => it.email) == ["admin@example.com"]
   })
 }
