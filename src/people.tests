@@ -1,4 +1,4 @@
-import test_tabs { css }
+import test_tabs { BrowserTab, css }
 import server/scenarios { TestClient, anonymous, checkpoint, wait }
 import ./account { mailed_code, signed_in }
 import ./main { play }
@@ -107,5 +107,41 @@ test "inviting again from an old screen doesn't bring back a withdrawn admin"
     admin.send(Server.people.withdraw(id_of(admin, "bo")))
     wait(20s)
     expect admin.send(Server.people.list()).map(it => it.email) == ["admin@example.com"]
+  })
+}
+
+type Stage = invited | joined | left
+
+// Opens Bo's menu, and returns what it offers.
+fn open_menu(tab: BrowserTab) -> List<Text> {
+  tab.click("Change bo@example.com")
+  tab.texts(css("[role=menuitem]"))
+}
+
+// This reads the menu, so it covers an item that's added later.
+test "nothing in a person's menu works once someone else has changed their access"
+    with scenarios, test_tabs {
+  set_time_limit(5m)
+  play(() => {
+    (admin, stage) = (signed_in("admin"), each(Stage.all))
+    if stage is :invited {
+      admin.send(Server.people.invite("bo", "bo@example.com", :secretary))
+    } else {
+      (_, id) = invited("bo", :secretary)
+      if stage is :left { admin.send(Server.people.set_disabled(id, true)) }
+    }
+
+    at_first = admin.send(Server.people.list())
+    (slow, quick) = (admin.open_tab("/people"), admin.open_tab("/people", browser: "phone"))
+    slow_item = each(open_menu(slow))
+    quick_item = each(open_menu(quick).filter(it => it != "Invite again"))  // That changes nothing.
+    slow.set_network(:late_request(1s))
+    slow.click(slow_item)
+    quick.click(quick_item)
+    changed = admin.send(Server.people.list())
+    expect changed != at_first
+
+    wait(20s)
+    expect admin.send(Server.people.list()) == changed
   })
 }
