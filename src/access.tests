@@ -9,7 +9,7 @@ import ./answers
 import ./events { plan_event }
 import ./helpers { answer, entry_for, jump_to, keep }
 import ./main { play }
-import ./people { invited }
+import ./people { invited, seen_by }
 import ./reminders
 
 // This finds each export by itself. It fails if a member can see or change what's another's, or use
@@ -80,7 +80,7 @@ test "another member can't tell when I last confirmed an answer" with scenarios 
 // List what a lower role may use after `except`, so that a route that's added later is refused too.
 const only_for_admins = """
   /_calls/people/* except /_calls/people/list /_calls/people/invite /_calls/people/withdraw
-  /_calls/people/invite_list /_calls/people/set_disabled
+  /_calls/people/invite_again /_calls/people/invite_list /_calls/people/set_disabled
   """
 
 fn play_in_club(scene: fn()) {
@@ -114,6 +114,8 @@ fn set_up_users(name: Str) -> Customer {
       "/member-details.csv",
     ],
     refused: [(signed_out, "/_calls/account/me"), (clerk, only_for_admins)],
-    leavers: [(leaver, admin.new_call(Server.people.set_disabled(leaver_id, true)))],
+    leavers: [
+      (leaver, admin.new_call(Server.people.set_disabled(seen_by(admin, leaver_id), true))),
+    ],
   }
 }

@@ -14,7 +14,7 @@ import ./events { plan_event }
 import ./helpers { answer, entry_for, keep, reconfirm, saved }
 import ./main { play }
 import ./outlook
-import ./people { invited }
+import ./people { invited, seen_by }
 import ./records
 import ./reminders
 
@@ -119,7 +119,7 @@ fn Model.apply(edit self, step: Step) {
     :leave_or_return(who) => {
       edit account = @accounts[Int(who)]
       account.has_left = not account.has_left
-      @admin.send(Server.people.set_disabled(account.id, account.has_left))
+      @admin.send(Server.people.set_disabled(seen_by(@admin, account.id), account.has_left))
       if not account.has_left { account.client = signed_in(who.name) }
     }
     :erase(who) => {

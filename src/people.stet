@@ -4,11 +4,11 @@
 //
 // Nothing here sets a password or an address, since whoever can do that can sign in as anyone, and
 // read what's private to them. People choose their own passwords, by a link that's mailed to them.
-import calls
+import calls { Seen }
 import smtp
 import unicode
 import server/backend { After, Staff, Tx }
-import server/members
+import server/members { Member }
 import server/password_reset
 import ./account
 import ./account { UserName }
@@ -29,13 +29,20 @@ pub fn add_first_admin() {
   )
 }
 
+// What a decision about someone depends on. It leaves out their name, or they could fend off a
+// decision by changing that. Whether they've accepted is checked by the calls that it matters to.
+pub data Access { key id: Text, role: Role, is_disabled: Bool }
+
+fn access_of(member: Member) -> Access {
+  Access { id: member.id, role: roles.with_rank(member.role), is_disabled: member.disabled }
+}
+
 pub data Person {
   key id: Text,
   name: UserName,
   email: Text,
-  role: Role,
+  access: Access,
   is_invited: Bool,
-  is_disabled: Bool,
   may_change: Bool,
 }
 
@@ -44,9 +51,8 @@ export query list(staff: Staff) -> List<Person> {
     id: member.id,
     name: account.name_of(database.state(), member.id),
     email: member.name,
-    role: roles.with_rank(member.role),
+    access: access_of(member),
     is_invited: member.invited,
-    is_disabled: member.disabled,
     may_change: member.role < staff.role
       or (member.role == staff.role and staff.role >= Role.admin.rank() and member.id != staff.id),
   })
@@ -113,15 +119,46 @@ Invitations is backend.Change {
   }
 }
 
-// Removes someone who hasn't accepted, which ends their link and frees their address.
-export mutation withdraw(staff: Staff, edit db: State, edit tx: Tx, id: Text) {
-  members.withdraw_invitation(edit tx, id, members.as_staff(staff), database)
-  db.names.remove(id)
+// Returns whom a decision is about, and refuses it if their access has changed since it was seen.
+fn unchanged_member(tx: Tx, seen: Seen<Access>) -> Member {
+  member =
+    tx.members.get(seen.value.id) else fail calls.not_found("Their invitation was withdrawn.")
+  seen.check_unchanged(access_of(member))
+  member
 }
 
-export mutation set_role(staff: Staff, edit _db: State, edit tx: Tx, id: Text, role: Role) {
+// Mails a new link to someone who hasn't accepted, and changes nothing else about them.
+export mutation invite_again(_: Staff, seen: Seen<Access>) -> After<NewLink, ()> {
+  account_mail.check_can_send()
+  After(NewLink { seen })
+}
+
+data NewLink { seen: Seen<Access> }
+
+NewLink is backend.Change {
+  fn save(self, staff: Staff, edit _db: State, edit tx: Tx) {
+    member = unchanged_member(tx, @seen)
+    _ = password_reset.invite(edit tx, member.name, members.as_staff(staff), database)
+  }
+}
+
+// Removes someone who hasn't accepted, which ends their link and frees their address.
+export mutation withdraw(staff: Staff, edit db: State, edit tx: Tx, seen: Seen<Access>) {
+  member = unchanged_member(tx, seen)
+  members.withdraw_invitation(edit tx, member.id, members.as_staff(staff), database)
+  db.names.remove(member.id)
+}
+
+export mutation set_role(
+  staff: Staff,
+  edit _db: State,
+  edit tx: Tx,
+  seen: Seen<Access>,
+  role: Role,
+) {
   roles.check_at_least(staff.role, :admin)
-  members.set_role(edit tx, id, role.rank(), members.as_staff(staff), database)
+  member = unchanged_member(tx, seen)
+  members.set_role(edit tx, member.id, role.rank(), members.as_staff(staff), database)
 }
 
 // For someone who has left. They're signed out and can't sign in, and their rows stay.
@@ -129,12 +166,13 @@ export mutation set_disabled(
   staff: Staff,
   edit _db: State,
   edit tx: Tx,
-  id: Text,
+  seen: Seen<Access>,
   is_disabled: Bool,
 ) {
+  member = unchanged_member(tx, seen)
   if is_disabled {
-    members.disable(edit tx, id, members.as_staff(staff), database)
+    members.disable(edit tx, member.id, members.as_staff(staff), database)
   } else {
-    members.enable(edit tx, id, members.as_staff(staff), database)
+    members.enable(edit tx, member.id, members.as_staff(staff), database)
   }
 }

@@ -14,6 +14,12 @@ pub fn invited(name: Str, role: Role = :member) -> (TestClient, Text) {
   (signed_in(name), id_of(admin, name))
 }
 
+// Someone's access, as the People screen would show it now.
+pub fn seen_by(staff: TestClient, id: Str) -> Seen<Access> {
+  everyone = staff.send(Server.people.list())
+  Seen.of((everyone.first_where(it => it.id == id) else panic("not listed")).access)
+}
+
 fn id_of(staff: TestClient, name: Str) -> Text {
   everyone = staff.send(Server.people.list())
   copy (everyone.first_where(it => it.email == "{name}@example.com") else panic("not listed")).id
@@ -47,17 +53,45 @@ test "a secretary can't give a role, or change their equals or an admin" with sc
     inviting = Server.people.invite("cy", "cy@example.com", :secretary)
     expect ann.send(inviting) fails e and e.kind is :forbidden
     for person in ann.send(Server.people.list()) {
-      expect ann.send(Server.people.set_disabled(person.id, true)) fails e and e.kind is :forbidden
+      expect ann.send(Server.people.set_disabled(Seen.of(person.access), true)) fails e
+        and e.kind is :forbidden
     }
+  })
+}
+
+test "a secretary can invite a member again, but can't touch a higher invitation" with scenarios {
+  play(() => {
+    (admin, (sam, _)) = (signed_in("admin"), invited("sam", :secretary))
+    role = each(Role.all)
+    admin.send(Server.people.invite("Bo", "bo@example.com", role))
+    seen = seen_by(sam, id_of(sam, "bo"))
+    for call in [
+      Server.people.invite_again(seen),
+      Server.people.invite("Bo", "bo@example.com", :member),
+      Server.people.withdraw(seen),
+    ] {
+      expect sam.post_call(call).status() == if role is :member { 200 } else { 403 }
+    }
+  })
+}
+
+test "someone can't avoid being marked as left by changing their name" with scenarios {
+  play(() => {
+    (admin, (ann, ann_id)) = (signed_in("admin"), invited("ann"))
+    seen = seen_by(admin, ann_id)
+    _ = ann.send(Server.account.rename(calls.Edit<UserName>.of("ann", "Ann Lee")))
+    admin.send(Server.people.set_disabled(seen, true))
+    expect ann.send(Server.account.me()) fails e and e.kind is :signed_out
   })
 }
 
 test "an admin can disable another, even the first, but not themselves" with scenarios {
   play(() => {
     ((ann, ann_id), first) = (invited("ann", :admin), signed_in("admin"))
-    ann.send(Server.people.set_disabled(id_of(ann, "admin"), true))
+    ann.send(Server.people.set_disabled(seen_by(ann, id_of(ann, "admin")), true))
     expect first.send(Server.people.list()) fails e and e.kind is :signed_out
-    expect ann.send(Server.people.set_disabled(ann_id, true)) fails e and e.kind is :forbidden
+    expect ann.send(Server.people.set_disabled(seen_by(ann, ann_id), true)) fails e
+      and e.kind is :forbidden
   })
 }
 
@@ -104,7 +138,7 @@ test "inviting again from an old screen doesn't bring back a withdrawn admin"
     tab.click("Change bo@example.com")
     tab.set_network(:late_request(1s))
     tab.click("Invite again")
-    admin.send(Server.people.withdraw(id_of(admin, "bo")))
+    admin.send(Server.people.withdraw(seen_by(admin, id_of(admin, "bo"))))
     wait(20s)
     expect admin.send(Server.people.list()).map(it => it.email) == ["admin@example.com"]
   })
@@ -128,7 +162,9 @@ test "nothing in a person's menu works once someone else has changed their acces
       admin.send(Server.people.invite("bo", "bo@example.com", :secretary))
     } else {
       (_, id) = invited("bo", :secretary)
-      if stage is :left { admin.send(Server.people.set_disabled(id, true)) }
+      if stage is :left {
+        admin.send(Server.people.set_disabled(seen_by(admin, id), true))
+      }
     }
 
     at_first = admin.send(Server.people.list())

@@ -5,7 +5,7 @@ import ../share/freshness { date }
 import ./account { signed_in }
 import ./helpers { club_in_july, jump_to, keep, reconfirm }
 import ./main { play }
-import ./people { invited }
+import ./people { invited, seen_by }
 
 with scenarios, test_tabs
 
@@ -56,7 +56,7 @@ test "nobody is reminded who has left or hasn't joined, and a member can't remin
   play(() => {
     keep("Town", 6)
     (admin, (ann, _), (_, bo_id)) = (signed_in("admin"), invited("ann"), invited("bo"))
-    admin.send(Server.people.set_disabled(bo_id, true))
+    admin.send(Server.people.set_disabled(seen_by(admin, bo_id), true))
     admin.send(Server.people.invite("cy", "cy@example.com", :member))
     wait(20s)
     since = checkpoint()

@@ -1,4 +1,5 @@
 // The secretary's list of accounts.
+import calls
 import fields
 import icons { Icon }
 import extra/data_table { DataTable }
@@ -17,9 +18,9 @@ data PersonRow { id: Text, name: Text, email: Text, role: Text, status: Text }
 PersonRow is fields.Fields
 
 fn row_for(person: Person) -> PersonRow {
-  Person { id, name, email, role, is_invited, is_disabled, .. } = person
-  status = if is_disabled { "Left" } else if is_invited { "Invited" } else { "Joined" }
-  PersonRow { id, name, email, role: role_title(role), status }
+  Person { id, name, email, access, is_invited, .. } = person
+  status = if access.is_disabled { "Left" } else if is_invited { "Invited" } else { "Joined" }
+  PersonRow { id, name, email, role: role_title(access.role), status }
 }
 
 view PeopleScreen() at "/people" in Shell {
@@ -58,29 +59,33 @@ view PeopleScreen() at "/people" in Shell {
 }
 
 view PersonMenu(person: Person, is_admin: Bool) {
+  live decision = calls.deciding_on(person.access)
+
   action invite_again() {
     skip if running
 
-    await Server.people.invite(person.name, person.email, person.role)
+    await Server.people.invite_again(@decision.seen)
     toasts.show("A new invitation is on its way.", kind: :success)
   }
 
   if person.may_change {
     <Menu class="ghost icon" aria-label="Change {person.email}">
       view label() { <Icon name={icons.ellipsis}/> }
-      for role in Role.all.filter(it => is_admin and it != person.role) key role {
-        <MenuItem on.click={await Server.people.set_role(person.id, role)}>
+      for role in Role.all.filter(it => is_admin and it != person.access.role) key role {
+        <MenuItem on.click={await Server.people.set_role(@decision.seen, role)}>
           "Make {role.name}"
         </MenuItem>
       }
       if person.is_invited {
         <MenuItem on.click={invite_again()}>"Invite again"</MenuItem>
-        <MenuItem on.click={await Server.people.withdraw(person.id)}>
+        <MenuItem on.click={await Server.people.withdraw(@decision.seen)}>
           "Withdraw invitation"
         </MenuItem>
       } else {
-        <MenuItem on.click={await Server.people.set_disabled(person.id, not person.is_disabled)}>
-          if person.is_disabled { "Let back in" } else { "Mark as left" }
+        <MenuItem
+          on.click={await Server.people.set_disabled(@decision.seen, not person.access.is_disabled)}
+        >
+          if person.access.is_disabled { "Let back in" } else { "Mark as left" }
         </MenuItem>
       }
     </Menu>
