@@ -181,3 +181,11 @@ test "nothing in a person's menu works once someone else has changed their acces
     expect admin.send(Server.people.list()) == changed
   })
 }
+
+test "a pasted line with two addresses is refused" with scenarios {
+  play(() => {
+    inviting = Server.people.invite_list("Ann\tann@example.com\tanns.mum@example.com")
+    expect signed_in("admin").send(inviting) fails e
+      and e.message == "Line 1 needs a name, a comma and an email."
+  })
+}
