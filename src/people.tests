@@ -189,3 +189,33 @@ test "a pasted line with two addresses is refused" with scenarios {
       and e.message == "Line 1 needs a name, a comma and an email."
   })
 }
+
+type Cell = name | address
+type Break = comma | tab | line | carriage_return
+type Pasted = List<(Cell, Break)> where it.size <= 6
+
+test "a pasted list invites every address in it, or else nobody" (pasted: Pasted) with scenarios {
+  set_time_limit(2m)
+  var lines = "Ann,", addresses = List<Text>()
+  for i, (cell, after) in pasted + [(Cell.address, Break.line)] {
+    text: Text = if cell is :name { "Name {i}" } else { "person{i}@example.com" }
+    if cell is :address { addresses.push(text) }
+    lines += text + match after {
+      :comma => ", "
+      :tab => "\t"
+      :line => "\n"
+      :carriage_return => "\r"
+    }
+  }
+
+  play(() => {
+    admin = signed_in("admin")
+    status = admin.post_call(Server.people.invite_list(lines)).status()
+    newcomers = admin.send(Server.people.list()).filter(it => it.is_invited).map(it => it.email)
+    if status == 200 {
+      expect newcomers == addresses
+    } else {
+      expect status == 400 and newcomers.is_empty()
+    }
+  })
+}
