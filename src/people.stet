@@ -99,6 +99,7 @@ export mutation invite_list(_: Staff, lines: Text) -> After<Invitations, Int> {
 fn parse_invitation(line: Str) -> Invitation? {
   with_commas = unicode.trim(line).replace("\t", ",")
   (before, after) = with_commas.cut_last(',')
+  if before.has('@') { return none }  // There's no telling which of two addresses is meant.
   email = unicode.trim(try after)
   _ = try smtp.Address.parse_international(email)
   Invitation { name: try UserName.of(unicode.trim(before)), email, role: :member }
