@@ -1,5 +1,7 @@
-import test_tabs { BrowserTab, css }
-import server/scenarios { TestClient, anonymous, checkpoint, wait }
+import test_tabs { BrowserTab, css, open_tab }
+import server/scenarios {
+  Checkpoint, TestClient, anonymous, becomes_true, checkpoint, last_as_reply, wait,
+}
 import ./account { mailed_code, signed_in }
 import ./main { play }
 import ./people
@@ -217,5 +219,31 @@ test "a pasted list invites every address in it, or else nobody" (pasted: Pasted
     } else {
       expect status == 400 and newcomers.is_empty()
     }
+  })
+}
+
+// Chooses a password by the last link that was mailed.
+fn accept(since: Checkpoint) {
+  expect becomes_true(20s, () => not since.outgoing_calls("MAIL").is_empty())
+  link = copy last_as_reply(since.outgoing_calls("MAIL")).body.lines()[0]
+  code = link.cut('#').1 else panic("a link ends in its code")
+  anonymous().send(Server.reset.set_password(code, "a-password"))
+}
+
+fn can_sign_in(typed: Str) -> Bool {
+  tab = open_tab("/", browser: "home")
+  tab.type("Email", typed)
+  tab.type("Password", "a-password")
+  tab.click("Sign in")
+  tab.is_visible("Sign out")
+}
+
+test "someone from a pasted list can sign in, though their address has an accent"
+    with scenarios, test_tabs {
+  play(() => {
+    (address, since) = (each("zoë@example.com", "zoe@müller.example"), checkpoint())
+    _ = signed_in("admin").send(Server.people.invite_list("Zoë, {address}"))
+    accept(since)
+    expect can_sign_in(address)
   })
 }
