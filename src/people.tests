@@ -247,3 +247,48 @@ test "someone from a pasted list can sign in, though their address has an accent
     expect can_sign_in(address)
   })
 }
+
+test "whoever is invited can sign in, reset their password and isn't invited twice"
+    with scenarios, test_tabs {
+  set_time_limit(5m)
+  play(() => {
+    (invited_as, typed) = each(
+      ("Z.O'Neil+club@example.com", "z.o'neil+club@example.com "),
+      ("zoë@example.com", "Zoë@example.com"),
+      ("zoe@müller.example", "zoe@müller.example"),
+      ("zoe@xn--mller-kva.example", "zoe@müller.example"),  // as a browser may spell it
+    )
+
+    (admin, since) = (signed_in("admin"), checkpoint())
+    if each("list", "form") == "list" {
+      expect admin.send(Server.people.invite_list("Zoë, {invited_as}")) == 1
+    } else {
+      office = admin.open_tab("/people")
+      office.type("Their name", "Zoë")
+      office.type("Their email", "{invited_as} ")
+      office.click("Invite")
+    }
+
+    accept(since)
+    expect can_sign_in(typed)
+    expect admin.send(Server.people.invite_list("Zoë, {typed}")) == 0
+    expect admin.send(Server.people.invite("Zoë", typed.trim(), :member)) fails e
+      and e.code == "taken"
+
+    (tab, forgotten_at) = (open_tab("/forgot-password", browser: "phone"), checkpoint())
+    tab.type("Email", typed)
+    tab.click("Send a link")
+    accept(forgotten_at)
+  })
+}
+
+test "neither way of inviting takes an address that can't be used, and each says where it is"
+    with scenarios {
+  play(() => {
+    admin = signed_in("admin")
+    address = each("ann", "ann@gmail", "ann@[10.0.0.1]", "a%b@example.com", "<ann@example.com>")
+    expect admin.send(Server.people.invite("Ann", address, :member)) fails e and e.field == "email"
+    expect admin.send(Server.people.invite_list("Bo, bo@example.com\nAnn, {address}")) fails e
+      and e.message == "Line 2 needs a name, a comma and an email."
+  })
+}
