@@ -1,6 +1,7 @@
 // Signing in, and a user's own account. People only join by invitation (people.stet).
 import calls { Edit }
 import server/backend { Password, Session, User }
+import ./addresses
 import ./roles { Role }
 import ./state { database, State }
 
@@ -29,7 +30,7 @@ export mutation rename(user: User, edit db: State, change: Edit<UserName>) -> Us
 export mutation sign_in(edit session: Session, email: Text, password: Password) by anyone {
   safe to repeat
 
-  backend.sign_in(edit session, email, password, database)
+  backend.sign_in(edit session, addresses.as_saved(database.members(), email), password, database)
 }
 
 export mutation change_password(

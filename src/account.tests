@@ -53,3 +53,20 @@ test "someone can change their own name, but not to a blank" with scenarios, tes
     expect ann.send(Server.account.me()).name == "Ann Lee"
   })
 }
+
+// Otherwise a stranger could tell who is a member by whether they're made to wait.
+test "wrong passwords slow down both spellings of an address, whether or not it's a member's"
+    with scenarios {
+  play(() => {
+    signed_in("admin").send(Server.people.invite("Zoë", "zoe@xn--mller-kva.example", :member))
+    name = each("zoe", "stranger")
+    for _ in 0..10 {
+      _ = anonymous()
+        .post_call(Server.account.sign_in("{name}@xn--mller-kva.example", "a-wrong-one"))
+    }
+
+    start = Clock.now()
+    _ = anonymous().post_call(Server.account.sign_in("{name}@müller.example", "a-wrong-one"))
+    expect Clock.now() - start >= 1s
+  })
+}

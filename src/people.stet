@@ -5,7 +5,6 @@
 // Nothing here sets a password or an address, since whoever can do that can sign in as anyone, and
 // read what's private to them. People choose their own passwords, by a link that's mailed to them.
 import calls { Seen }
-import smtp
 import unicode
 import server/backend { After, Staff, Tx }
 import server/members { Member }
@@ -13,6 +12,7 @@ import server/password_reset
 import ./account
 import ./account { UserName }
 import ./account_mail
+import ./addresses
 import ./roles
 import ./roles { Role }
 import ./state { database, State }
@@ -71,7 +71,12 @@ data Invitation { name: UserName, email: Text, role: Role }
 Invitation is backend.Change {
   fn save(self, staff: Staff, edit db: State, edit tx: Tx) {
     if @role is not :member { roles.check_at_least(staff.role, :admin) }
-    member = password_reset.invite(edit tx, @email, members.as_staff(staff), database)
+    address = addresses.as_saved(tx.members, @email)
+    if not addresses.is_usable(address) {
+      fail calls.invalid("Enter an email address, such as ann@example.com.", field: "email")
+    }
+
+    member = password_reset.invite(edit tx, address, members.as_staff(staff), database)
     members.set_role(edit tx, member.id, @role.rank(), members.as_staff(staff), database)
     db.names.put(member.id, @name)
   }
@@ -101,7 +106,7 @@ fn parse_invitation(line: Str) -> Invitation? {
   (before, after) = with_commas.cut_last(',')
   if before.has('@') { return none }  // There's no telling which of two addresses is meant.
   email = unicode.trim(try after)
-  _ = try smtp.Address.parse_international(email)
+  if not addresses.is_usable(email) { return none }
   Invitation { name: try UserName.of(unicode.trim(before)), email, role: :member }
 }
 
@@ -111,7 +116,10 @@ Invitations is backend.Change {
   fn save(self, staff: Staff, edit db: State, edit tx: Tx) -> Int {
     var count = 0
     for invitation in @wanted {
-      if tx.members.by_name(invitation.email) is not none { continue }
+      if tx.members.by_name(addresses.as_saved(tx.members, invitation.email)) is not none {
+        continue
+      }
+
       invitation.save(staff, edit db, edit tx)
       count += 1
     }

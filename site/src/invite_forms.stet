@@ -3,6 +3,7 @@ import widgets/dialog
 import widgets/toasts
 import ../../src/people
 import ../../src/roles { Role }
+import ./email_field { EmailField }
 import ./layout { Field }
 
 pub table role_title(role: Role) -> Str {
@@ -25,7 +26,7 @@ pub view InviteForm(is_admin: Bool) {
     >
       <h2>"Invite someone"</h2>
       <Field label="Their name" name="name" required autocomplete="off"/>
-      <Field label="Their email" name="email" type="email" required autocomplete="off"/>
+      <EmailField label="Their email" autocomplete="off" data-never-store=""/>
       <label>
         "Their role"
         <select name="role">

@@ -1,6 +1,7 @@
 // Signing in, which loads the page afresh at the same address.
 import icons { Icon }
 import ../../src/account
+import ./email_field { EmailField }
 import ./layout { Field }
 
 pub view SignInForm() {
@@ -11,7 +12,7 @@ pub view SignInForm() {
       <p>"Your club asks only about the details that have grown too old to trust."</p>
     </hgroup>
     <form on.submit={await Server.account.sign_in(form)}>
-      <Field label="Email" name="email" type="email" required autocomplete="username"/>
+      <EmailField label="Email" autocomplete="username"/>
       <Field
         label="Password"
         name="password"
