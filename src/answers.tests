@@ -219,3 +219,12 @@ test "removing a detail erases its answers, and leaves the others" {
     expect saved(ann, "Town") == "Hull, 2027-03-01"
   })
 }
+
+test "an answer that shows nothing is refused, and the detail stays on the form" {
+  play(() => {
+    keep("Contact", 6)
+    (ann, _) = invited("ann")
+    expect answer(ann, "Contact", "\u{202d}\u{202c}") fails e and e.message == "Enter an answer."
+    expect due_labels(ann) == ["Contact"]
+  })
+}
