@@ -19,3 +19,27 @@ test "an answer has up to 1,000 characters, and a phone number at least five dig
   expect ReplyText.of(each("", " \n", "\u{a0}")) is none
   expect fits(:phone, "12 345") and not fits(:phone, "12 34")
 }
+
+// Characters that leave no ink, from several parts of Unicode.
+pub table Inkless    | text: Str {
+  space              | " "
+  no_break_space     | "\u{a0}"
+  control            | "\u{1}"
+  soft_hyphen        | "\u{ad}"
+  zero_width_space   | "\u{200b}"
+  joiner             | "\u{200d}"
+  direction_mark     | "\u{200e}"
+  end_of_direction   | "\u{202c}"
+  hangul_filler      | "\u{3164}"
+  variation_selector | "\u{fe0f}"
+}
+
+test "free text is an answer just if something in it shows" (
+  before: List<Inkless>,
+  after: List<Inkless>,
+) {
+  ink = each("", "a", "0", "-", "李", "🛶")
+  text = before.map(it => it.text).join("") + ink + after.map(it => it.text).join("")
+  is_taken = ReplyText.of(text) is some(typed) and fits(each(Format.line, Format.paragraph), typed)
+  expect is_taken == (ink != "" and text.char_count() <= 1_000)
+}

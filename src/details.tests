@@ -1,5 +1,6 @@
 import test_tabs { css, role }
 import server/scenarios
+import ../share/replies { Inkless }
 import ./account { signed_in }
 import ./main { play }
 import ./people { invited }
@@ -23,6 +24,22 @@ test "two details can't have the same name, however it's written" {
     _ = admin.send(Server.details.add(Question { label: "Address" }))
     expect admin.send(Server.details.add(Question { label: " ADDRESS " })) fails e
       and e.message == "The club already keeps a detail with that name."
+  })
+}
+
+test "a detail's name has to show, and look different from the others" {
+  play(() => {
+    (admin, boat) = (signed_in("admin"), Question { label: "Boat" })
+    _ = admin.send(Server.details.add(Question { label: "Home address" }))
+    id = admin.send(Server.details.add(boat))
+    for inkless in Inkless.all {
+      for text in ["{inkless.text}", "Home {inkless.text}address", "Home address{inkless.text}"] {
+        question = Question { label: questions.Label.of(text) else continue }
+        expect admin.send(Server.details.add(question)) fails e and e.field == "label"
+        expect admin.send(Server.details.update(id, Edit.of(boat, question))) fails e
+          and e.field == "label"
+      }
+    }
   })
 }
 
