@@ -2,6 +2,7 @@
 import email { Email }
 import unicode
 import ./questions { Format, Question }
+import ./visible
 
 pub type ReplyText = Text
   where not unicode.trim(it).is_empty() and it.char_count() <= 1_000,
@@ -26,6 +27,7 @@ pub fn problem(question: Question, reply: Reply) -> Text? {
 }
 
 fn format_problem(format: Format, text: Str) -> Text? {
+  if visible.is_blank(text) { return "Enter an answer." }
   match format {
     :line | :phone | :email if text.has('\n') => "Keep this answer to one line."
 

@@ -1,6 +1,7 @@
 // Signing in, and a user's own account. People only join by invitation (people.stet).
 import calls { Edit }
 import server/backend { Password, Session, User }
+import ../share/visible
 import ./addresses
 import ./roles { Role }
 import ./state { database, State }
@@ -23,6 +24,7 @@ export query me(user: User, db: State) -> Me {
 
 export mutation rename(user: User, edit db: State, change: Edit<UserName>) -> UserName {
   name = change.over(name_of(db, user.id))
+  visible.check_name(name)
   db.names.put(user.id, name)
   name
 }

@@ -1,7 +1,9 @@
 import test_tabs { css }
 import time
 import server/scenarios
-import ./account { signed_in }
+import ../share/freshness { date }
+import ./account { UserName, signed_in }
+import ./events { Plan }
 import ./main { play }
 import ./people { invited }
 
@@ -30,5 +32,22 @@ test "a time zone that doesn't exist is refused" with scenarios {
       Edit.of(Settings { name: "Our club" }, Settings { name: "Otters", time_zone: "Atlantis" })
     expect signed_in("admin").send(Server.club.update(change)) fails e
       and e.message == "Choose a time zone from the list."
+  })
+}
+
+test "a club, an event and a person each need a name that shows" with scenarios {
+  play(() => {
+    admin = signed_in("admin")
+    renamed = Edit.of(Settings { name: "Our club" }, Settings { name: "\u{200e}" })
+    plan = Plan { name: "\u{200e}", day: date("2027-04-01") }
+    for reply in [
+      admin.post_call(Server.club.update(renamed)),
+      admin.post_call(Server.events.add(plan)),
+      admin.post_call(Server.account.rename(Edit<UserName>.of("Admin", "\u{200e}"))),
+      admin.post_call(Server.people.invite("\u{200e}", "ann@example.com", :member)),
+      admin.post_call(Server.people.invite_list("\u{200e}, ann@example.com")),
+    ] {
+      expect reply.status() == 400 and reply.body.contains("a name")
+    }
   })
 }

@@ -3,6 +3,7 @@ import calls { Edit, Seen }
 import unicode
 import server/backend { Staff, Tx }
 import ../share/questions { Question }
+import ../share/visible
 import ./state { Detail, State }
 
 pub data ListedDetail { key id: Text, question: Question }
@@ -24,7 +25,7 @@ export query list(_: Staff, db: State) -> List<ListedDetail> { in_order(db) }
 // Adds a detail at the end of the list, and returns its id.
 export mutation add(_: Staff, edit db: State, edit tx: Tx, question: Question) -> Text {
   id = tx.new_id()
-  check_label_is_free(db, id, question.label)
+  check_label(db, id, question.label)
   last_position = db.details.all().values().map(detail => detail.position).max() else 0
   db.details.insert(id, Detail { question, position: last_position + 1 })
   id
@@ -34,7 +35,7 @@ export mutation add(_: Staff, edit db: State, edit tx: Tx, question: Question) -
 export mutation update(_: Staff, edit db: State, id: Text, change: Edit<Question>) -> Question {
   saved = find(db, id)
   question = change.over(saved.question)
-  check_label_is_free(db, id, question.label)
+  check_label(db, id, question.label)
   db.details.put(id, Detail { ..saved, question })
   question
 }
@@ -78,10 +79,12 @@ pub fn find(db: State, id: Str) -> Detail {
   db.details.get(id) else fail calls.not_found("The club no longer keeps that detail.")
 }
 
-fn check_label_is_free(db: State, id: Str, label: Str) {
-  wanted = unicode.name_key(label)
-  if in_order(db)
-      .any(other => other.id != id and unicode.name_key(other.question.label) == wanted) {
+fn check_label(db: State, id: Str, label: Str) {
+  visible.check_name(label, field: "label")
+  wanted = label_key(label)
+  if in_order(db).any(other => other.id != id and label_key(other.question.label) == wanted) {
     fail calls.invalid("The club already keeps a detail with that name.", field: "label")
   }
 }
+
+fn label_key(label: Str) -> Text { unicode.name_key(visible.part(label)) }

@@ -2,6 +2,7 @@
 import calls { Edit, Seen }
 import time { Date }
 import server/backend { Now, Staff, Tx, User }
+import ../share/visible
 import ./details
 import ./state { Event, State }
 import ./status { Age }
@@ -57,6 +58,7 @@ export mutation remove(_: Staff, edit db: State, seen: Seen<ListedEvent>) {
 fn plan_of(event: Event) -> Plan { Plan { name: event.name, day: event.day } }
 
 fn save(edit db: State, id: Str, plan: Plan, now: Moment) {
+  visible.check_name(plan.name, field: "name")
   if plan.day < db.club.today(now) { fail calls.invalid("That date has passed.", field: "day") }
   db.events.put(id, Event { name: plan.name, day: plan.day })
 }

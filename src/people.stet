@@ -9,6 +9,7 @@ import unicode
 import server/backend { After, Staff, Tx }
 import server/members { Member }
 import server/password_reset
+import ../share/visible
 import ./account
 import ./account { UserName }
 import ./account_mail
@@ -71,6 +72,7 @@ data Invitation { name: UserName, email: Text, role: Role }
 Invitation is backend.Change {
   fn save(self, staff: Staff, edit db: State, edit tx: Tx) {
     if @role is not :member { roles.check_at_least(staff.role, :admin) }
+    visible.check_name(@name, field: "name")
     address = addresses.as_saved(tx.members, @email)
     if not addresses.is_usable(address) {
       fail calls.invalid("Enter an email address, such as ann@example.com.", field: "email")
@@ -106,7 +108,7 @@ fn parse_invitation(line: Str) -> Invitation? {
   (before, after) = with_commas.cut_last(',')
   if before.has('@') { return none }  // There's no telling which of two addresses is meant.
   email = unicode.trim(try after)
-  if not addresses.is_usable(email) { return none }
+  if visible.is_blank(before) or not addresses.is_usable(email) { return none }
   Invitation { name: try UserName.of(unicode.trim(before)), email, role: :member }
 }
 

@@ -1,0 +1,25 @@
+// What shows of a text. Pasted text can hold characters that don't, such as direction marks.
+//
+// The saved types' `where` clauses don't use this, since rows from before it still have to load.
+import calls
+import unicode
+
+// Leaves out those characters, and puts one space between words, as a page does.
+pub fn part(text: Str) -> Text {
+  var inked = ""
+  for char in text.chars {
+    is_hidden =
+      unicode.is_default_ignorable(char) or (char.is_unsafe_to_print() and not char.is_space())
+    if not is_hidden { inked.push_char(char) }
+  }
+
+  unicode.words(inked).join(" ")
+}
+
+expect part(" a\u{200b}b \t\u{a0}c\n") == "ab c"
+
+pub fn is_blank(text: Str) -> Bool { part(text).is_empty() }
+
+pub fn check_name(name: Str, field: Str? = none) {
+  if is_blank(name) { fail calls.invalid("Enter a name.", field: field) }
+}
