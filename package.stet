@@ -14,6 +14,8 @@ limits src/main.stet
   nobody may use members.sign_up_by_name, members.sign_up_with_identity, members.sign_up_as_guest
   nobody may use backend.sign_up, backend.sign_up_with_code
   only src/people may use password_reset.invite
+  // With these, a secretary could sign in as a member, or act on someone who outranks them.
+  nobody may use members.set_password, members.set_name, members.allowed_by_app
 
 // The sites that the page may load from or send to. It checks each address against this as it runs (stet doc NEEDS, Pages).
 limits site

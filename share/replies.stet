@@ -20,6 +20,8 @@ pub fn Reply.wording(self) -> Text {
 
 // Returns why a reply doesn't answer the question, or none if it does.
 pub fn problem(question: Question, reply: Reply) -> Text? {
+  claim if reply is :nothing { (result is none) == question.allows_nothing }
+
   match reply {
     :given(text) => format_problem(question.format, text)
     :nothing => if question.allows_nothing { none } else { "The club needs an answer to this one." }

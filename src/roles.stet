@@ -11,6 +11,9 @@ pub table Role.rank(self) -> Int {
   :admin     => 5
 }
 
+// The other claims say "a secretary" by rank, and so rely on this. A new account has rank 0.
+claim Role.member.rank() == 0 and 0 < Role.secretary.rank() < Role.admin.rank()
+
 pub fn with_rank(rank: Int) -> Role {
   Role.all.filter(role => role.rank() <= rank).max_by(role => role.rank()) else :member
 }

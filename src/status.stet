@@ -94,7 +94,7 @@ pub spec fn is_on_form(db: State, member_id: Str, detail: ListedDetail, period: 
     or (not is_good_on(db, member_id, detail, period.day) and would_last)
 }
 
-// Whether a Status has the date of this member's answer, how it stands and whether it's on their
+// Whether a Status has the dates of this member's answer, how it stands and whether it's on their
 // form.
 pub spec fn describes(
   it: Status,
@@ -107,6 +107,7 @@ pub spec fn describes(
   it.detail_id == detail.id
     and it.label == detail.question.label
     and it.confirmed_on == confirmed_on
+    and it.expires_on == confirmed_on.map(on => expiry(on, detail.question.shelf_life))
     and (it.standing is :blank) == (confirmed_on is none)
     and (it.standing is :expiring | :fresh) == is_good_on(db, member_id, detail, period.today)
     and (it.standing is :fresh) == is_good_on(db, member_id, detail, period.day)
