@@ -215,7 +215,7 @@ test "a pasted list invites every address in it, or else nobody" (pasted: Pasted
     status = admin.post_call(Server.people.invite_list(lines)).status()
     newcomers = admin.send(Server.people.list()).filter(it => it.is_invited).map(it => it.email)
     if status == 200 {
-      expect newcomers == addresses
+      expect newcomers.sorted() == addresses
     } else {
       expect status == 400 and newcomers.is_empty()
     }
