@@ -1,11 +1,14 @@
-import calls { Seen }
+import calls { Edit, Seen }
 import server/access_test { Customer }
-import server/scenarios { anonymous }
+import server/scenarios { TestClient, anonymous }
 import server/two_worlds
 import ../share/freshness { date }
+import ../share/questions { Question }
 import ../share/replies { ReplyText }
 import ./account { signed_in }
 import ./answers
+import ./club { Settings }
+import ./details { ListedDetail }
 import ./events { plan_event }
 import ./helpers { answer, entry_for, jump_to, keep }
 import ./main { play }
@@ -85,7 +88,11 @@ const only_for_admins = """
 
 fn play_in_club(scene: fn()) {
   play(() => {
-    keep("Town", 6) catch _ { panic("a new club can keep a detail") }
+    town = Question { label: "Town", shelf_life: 6, allows_nothing: true }
+    _ = signed_in("admin").send(Server.details.add(town)) catch _ {
+      panic("a new club can keep a detail")
+    }
+
     scene()
   })
 }
@@ -97,9 +104,12 @@ fn set_up_users(name: Str) -> Customer {
   expect signed_out.post("/_calls/sign_out", "").status() == 204
   ((clerk, _), (leaver, leaver_id)) =
     (invited("clerk-{name}", :secretary), invited("left-{name}", :secretary))
+  user.send(Server.answers.correct(Seen.of(entry_for(user, "Town").snapshot), :nothing))
   answer(user, "Town", ReplyText.of("{name} town") else panic("that's short enough"))
   answer(leaver, "Town", "York")
   _ = clerk.send(Server.people.invite_list("New, new-{name}@example.com"))
+  dismissal = admin.new_call(Server.people.set_disabled(seen_by(admin, leaver_id), true))
+  make_rare_calls(clerk)
   Customer {
     people: [user],
     staff: [copy admin, copy clerk],  // They may see every user's data.
@@ -114,8 +124,23 @@ fn set_up_users(name: Str) -> Customer {
       "/member-details.csv",
     ],
     refused: [(signed_out, "/_calls/account/me"), (clerk, only_for_admins)],
-    leavers: [
-      (leaver, admin.new_call(Server.people.set_disabled(seen_by(admin, leaver_id), true))),
-    ],
+    leavers: [(leaver, dismissal)],
   }
+}
+
+// The test can't make up a valid date, time zone or list of options, so it copies these.
+fn make_rare_calls(clerk: TestClient) {
+  clerk.send(Server.events.add(events.Plan { name: "Regatta", day: date("2027-09-03") }))
+  settings = clerk.send(Server.club.settings())
+  in_london = Settings { ..settings, time_zone: "Europe/London" }
+  _ = clerk.send(Server.club.update(Edit.of(settings, in_london)))
+  _ = clerk.send(Server.club.update(Edit.of(in_london, settings)))
+
+  boat = Question { label: "Boat", format: :choice("Canoe\nKayak") }
+  optional = Question { ..boat, allows_nothing: true }
+  id = clerk.send(Server.details.add(boat))
+  _ = clerk.send(Server.details.update(id, Edit.of(boat, optional)))
+
+  // Details are the whole club's, so the other user would see one that was left here.
+  clerk.send(Server.details.remove(Seen.of(ListedDetail { id, question: optional })))
 }
