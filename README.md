@@ -23,13 +23,14 @@ For every mutation and job (src/state.stet), none of which may skip its proof:
 - Only a secretary marks someone as reminded, or the server itself while automatic reminders are on.
 
 Confirming, correcting and erasing (src/answers.stet, src/records.stet):
-- A confirmation or a correction is accepted just if its screen shows the current question, reply and revision, and the reply fits the question. Whether a reply fits is only tested.
+- A confirmation or a correction is accepted just if its screen shows the current question, reply and revision, and the reply fits the question. "Nothing to declare" fits just where it's allowed. Whether a text fits is only tested.
+- That holds for these two mutations alone. The rules above would let a later one save one of its caller's own answers without checking their screen.
 - A confirmation changes only the date. A correction saves what was typed, less the blank space at its ends.
 - Erasing is accepted just for someone who has left, and takes all of their answers and nobody else's.
 
 Forms and the overview (share/freshness.stet, src/entries.stet, src/outlook.stet):
 - An answer expires its shelf life in calendar months after its own date, and nobody is asked again on the day that they answered.
-- A member is sent each of the club's details, with their own answer and its date. Those that are marked for their form are the blank and expired ones. Before an event, so are those that would expire by then, unless today's answer would too. Their order, and that these queries aren't refused, are only tested.
+- A member is sent each of the club's details, with their own answer, its date and its expiry. Those that are marked for their form are the blank and expired ones. Before an event, so are those that would expire by then, unless today's answer would too. Their order, and that these queries aren't refused, are only tested.
 - The overview is made from every account, for the day that was asked for, or today if that has passed. It lists everyone who hasn't left, each with just the details that will be blank or expired by then. That the query then sends it as it is, and the dates beside those details, are only tested.
 - Someone may be reminded just if they've joined, haven't left, have something to check, and have waited long enough (src/reminders.stet). Giving that test the right details and number of days, and sending the mail, are only tested.
 
@@ -37,13 +38,13 @@ Privacy (src/privacy.stet, src/access.stet, src/main.stet):
 - Someone else's answer, its date, whether there is one, and whether they were reminded or erased make no difference to a member's replies or refusals, or to what the member's own saves leave for them to see. That covers both forms, the offers of an early check, `me`, confirming, correcting and renaming. It says nothing of timing. Signing in, passwords, that a secretary's calls refuse members, and that nobody else's save copies a secret to where a member can see it are only tested.
 - One function alone can look inside a saved answer, and it does so only for its member or a secretary. The code that mails a reminder never reaches it.
 
-The compiler also checks that the app calls none of Stet's ways to sign up, and that only src/people.stet invites (package.stet).
+The compiler also checks that the app calls none of Stet's ways to sign up, that it never sets someone else's password or address or gets round their rank, and that only src/people.stet invites (package.stet).
 
 ## What's checked at every save
 Only an admin gives a role above a member's. That only an admin takes one away is only tested.
 
 ## What's only tested
-Everything on the page, including that it draws the details that are marked for the form and sends back what it showed. So are events, the counts in the offers of an early check, invitations and the spreadsheet. The tests include old screens, simultaneous saves, lost replies, crashes and direct calls by the wrong person. src/model.tests compares the server with a plain model over generated histories of a club, and test/large_club.py runs the built server with 1,000 invited members.
+Everything on the page, including that it draws the details that are marked for the form and sends back what it showed. So are events, the counts in the offers of an early check, invitations, decisions on the People screen and the spreadsheet. The tests include old screens, simultaneous saves, lost replies, crashes and direct calls by the wrong person. src/model.tests compares the server with a plain model over generated histories of a club, src/old_typing.tests interrupts a correction in generated ways, and test/large_club.py runs the built server with 1,000 invited members.
 
 ## Stet's parts
 The page uses Stet's look, data_table, sortable, dialog, toasts, menus, combobox, avatar and icons. It leaves out tabs, since the overview's date may match none of the events, and tooltips, since many members will be on phones and the dates are written out instead.

@@ -10,7 +10,7 @@ import ./status { Period, Status }
 
 const days_between_automatic = 14
 
-// Nobody is emailed twice in a day, or about a form that's empty or that they can't sign in to.
+// No reminder is queued twice in a day, or for a form that's empty or that can't be signed in to.
 pub fn may_remind(
   db: State,
   member: Member,
