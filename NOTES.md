@@ -1,26 +1,20 @@
 # Notes
 
 ## Open questions
-- **May a secretary read the answers, or only their dates?** The brief says that members see only their own. An emergency contact is no use unless someone can look it up, so secretaries can read them, and the form tells members so.
-- **May a secretary answer for a member,** say after a phone call? For now they can't, so a date always means that the member vouched for the answer.
-- **Is an answer still good on the day that it expires?** Here it isn't. Six months from March 1 is good through August 31, and stale for an event on September 1.
-- **Is a screen old if its question was edited and then put back exactly as it was?** For now it isn't, since it shows just what's saved. An answer that was changed and changed back does make it old. A person's role, and whether they've left, are like a question in this.
 - **Should an answer that no longer fits its question count as stale?** For now it's up to date until it expires. So if a secretary stops allowing "Nothing to declare", those who said it aren't asked, and the overview doesn't show them.
 - **Should an admin's invitations end when they leave or are demoted?** For now they don't, even one that makes another admin. They're listed under People, where they can be withdrawn.
-- **Should "Reminded" mean that the mail went?** For now it's the day that it was asked for. After a mail outage a member can get two in a day, and after one of three days they get none, though the overview says that they did.
-- **Was anyone erased by a release from before saved/0002?** Nothing records that. If they came back and gave the same answer, a tab of theirs that's been open since could overwrite it, so they should close their old tabs.
 
 ## Rules that always hold
 Who may see and do what:
 - A visitor can only sign in, or choose a password by a mailed link. Nobody joins without an invitation.
 - A member sees only their own answers. They also see the club's name, its questions and its coming events.
-- Only I can give, confirm or correct my answers.
+- Only I can give, confirm or correct my answers. A secretary may read them, as my form tells me.
 - A secretary is a member who also lists the details and their shelf lives, enters events, reads everyone's answers, sends reminders and invites members. Nobody else can.
 - An admin is a secretary who also gives out roles.
 
 Answers:
 - My form holds my expired and blank details, and no others.
-- Each answer expires one shelf life after the day that I last confirmed or corrected it.
+- Each answer expires one shelf life after the day that I last confirmed or corrected it. It's stale on the day that it expires, so six months from March 1 is good through August 31.
 - Confirming or correcting one detail never refreshes another, whether mine or someone else's.
 - Confirming never changes what an answer says.
 - A screen that's older than a correction or an erasure can neither confirm nor overwrite that answer.
@@ -34,6 +28,7 @@ Answers:
 - A screen from before a question was edited can't confirm or correct its answer either.
 - If an answer is corrected elsewhere while my field for it is open, my next save is refused and I'm shown the correction. A second press replaces it.
 - A decision on the People screen is refused if that person's role, or whether they've left, has changed since it was shown.
+- A question, a role or a leaver's status that's put back exactly doesn't make a screen old. An answer that's changed and changed back does.
 - Removing a detail erases everyone's answers to it. No two details have the same name, ignoring case, spacing and invisible characters.
 - An erased or replaced answer can stay in the server's files for a day, and stays in earlier backups.
 - "Nothing to declare" is an answer where the secretary allows it, and expires like any other. An answer can't be made blank again.
@@ -43,8 +38,9 @@ Answers:
 - An event is for the whole club. It can't be dated in the past, and is hidden once its day is over.
 - Earlier answers aren't shown, so the overview of a date that has passed is today's, and says so.
 - The overview counts secretaries, admins and people who haven't yet accepted their invitation. It and the spreadsheet leave out those who have left.
-- Someone who has left can't sign in. Their answers stay until a secretary erases them, which can't be done to a current member. If they come back after that, their form is blank. One number is kept about the erased answers, so that their old screens are still refused.
+- Someone who has left can't sign in. Their answers stay until a secretary erases them, which can't be done to a current member. If they come back after that, their form is blank. One number is kept about the erased answers, so that their old screens are still refused. Erasures from before saved/0002 have no such number.
 - A reminder names the details to check, and never quotes an answer. A member's reminder is queued at most once a day, and only if they've joined and have something to check.
+- "Reminded" is the day that the reminder was asked for, whenever its mail went.
 - Automatic reminders are off at first. They cover what's expired or blank, and go out at midnight UTC to those who haven't been reminded for 14 days.
 - A pasted list of invitations skips anyone who has an account. If a line can't be read, or has a second @, nobody is invited.
 - An account's address may have accents. A domain such as müller.example is saved and shown as xn--mller-kva.example, and either spelling signs in.
