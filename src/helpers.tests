@@ -1,5 +1,5 @@
 // Steps that many scenes take. A scene starts on 2027-03-01, just after 09:00 UTC.
-import calls { Seen }
+import calls { Edit, Seen }
 import time
 import server/scenarios { TestClient, move_clock }
 import ../share/questions { Label, Question, ShelfLife }
@@ -15,6 +15,15 @@ pub fn keep(label: Label, shelf_life: ShelfLife) -> ignorable Text {
   signed_in("admin").send(Server.details.add(Question { label, shelf_life }))
 }
 
+// Has the admin add a question, or put it in place of the one that has its label.
+pub fn ask(question: Question) {
+  admin = signed_in("admin")
+  match admin.send(Server.details.list()).first_where(it => it.question.label == question.label) {
+    some(kept) => _ = admin.send(Server.details.update(kept.id, Edit.of(kept.question, question)))
+    none => _ = admin.send(Server.details.add(question))
+  }
+}
+
 pub fn entry_for(member: TestClient, label: Str) -> Entry {
   record = member.send(Server.entries.mine())
   record.entries.first_where(it => it.snapshot.question.label == label) else panic("it isn't kept")
@@ -22,6 +31,10 @@ pub fn entry_for(member: TestClient, label: Str) -> Entry {
 
 pub fn answer(member: TestClient, label: Str, text: ReplyText) {
   member.send(Server.answers.correct(Seen.of(entry_for(member, label).snapshot), :given(text)))
+}
+
+pub fn answer_nothing(member: TestClient, label: Str) {
+  member.send(Server.answers.correct(Seen.of(entry_for(member, label).snapshot), :nothing))
 }
 
 pub fn reconfirm(member: TestClient, label: Str) {
