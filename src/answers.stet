@@ -22,9 +22,7 @@ export mutation confirm(user: User, edit db: State, edit tx: Tx, seen: Seen<Snap
   }
 
   // It's refused if the screen is behind or the answer no longer fits, and otherwise accepted.
-  spec is_valid = is_current(old db, mine.0, seen.value)
-    and seen.value.reply is some(shown)
-    and replies.problem(seen.value.question, shown) is none
+  spec is_valid = is_current(old db, mine.0, seen.value) and entries.can_confirm(seen.value)
   claim if succeeds { is_valid }
   claim if is_valid and owns(old db, user, mine) { succeeds }
 

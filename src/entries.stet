@@ -42,6 +42,14 @@ pub fn record(db: State, viewer: User, member_id: Str, period: Period) -> Record
     is_record_of(result, db, member_id) and result.period == period
   }
 
+  // An answer that its member couldn't confirm is on their form, and isn't shown as good.
+  claim if succeeds {
+    every entry in result.entries {
+      can_confirm(entry.snapshot)
+        or (entry.status.is_due and entry.status.standing is not :fresh | :expiring)
+    }
+  }
+
   rows = rows_of(db, member_id, details.in_order(db), period)
   Record { period, entries: show_all(viewer, rows) }
 }
@@ -110,6 +118,11 @@ pub spec fn is_current(db: State, member_id: Str, shown: Snapshot) -> Bool {
   db.details.row(shown.id)?.question == shown.question
     and shown.revision == (answer?.revision else db.blank_revision(member_id))
     and is_reply_of(shown.reply, answer)
+}
+
+// Whether `answers.confirm` would accept this, if it's current.
+pub spec fn can_confirm(shown: Snapshot) -> Bool {
+  shown.reply is some(reply) and replies.problem(shown.question, reply) is none
 }
 
 // Whether a Record has each of the club's details once, with this member's answer and how it

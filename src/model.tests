@@ -4,14 +4,14 @@ import calls { Edit, Seen }
 import time { Date }
 import server/scenarios { TestClient, kill, move_clock, start }
 import ../share/freshness { date }
-import ../share/questions { Label, Question, ShelfLife }
-import ../share/replies { ReplyText }
+import ../share/questions { Format, Label, Question, ShelfLife }
+import ../share/replies { Reply }
 import ./account { signed_in }
 import ./answers
 import ./details { ListedDetail }
 import ./entries { Snapshot }
 import ./events { plan_event }
-import ./helpers { answer, entry_for, keep, reconfirm, saved }
+import ./helpers { entry_for, reconfirm, saved }
 import ./main { play }
 import ./outlook
 import ./people { invited, seen_by }
@@ -25,9 +25,32 @@ table Topic | label: Label {
   boat      | "Boat"
 }
 
-table Word | text: ReplyText {
+table Word | text: Str {
   hull     | "Hull"
   york     | "York"
+  nothing  | "Nothing to declare"
+}
+
+table Word.reply(self) -> Reply {
+  :hull    => :given("Hull")
+  :york    => :given("York")
+  :nothing => :nothing
+}
+
+// What a question takes for an answer.
+type Kind = line | line_or_nothing | hull_or_bath | phone
+
+table Kind.format(self) -> Format {
+  :line or :line_or_nothing => :line
+  :hull_or_bath             => :choice("Hull\nBath")
+  :phone                    => :phone
+}
+
+table fits(kind: Kind, word: Word) -> Bool {
+  :line            | :hull or :york => true
+  :line_or_nothing | _              => true
+  :hull_or_bath    | :hull          => true
+  _                | _              => false
 }
 
 table Life | months: ShelfLife {
@@ -47,6 +70,7 @@ type Step =
   | leave_or_return(Person)
   | erase(Person)
   | set_shelf_life(Topic, Life)
+  | set_kind(Topic, Kind)
   | remove_and_add(Topic)
   | wait(Gap)
   | remind
@@ -55,7 +79,7 @@ type Step =
 type Steps = List<Step> where it.size <= 12
 
 data Said { word: Word, on: Date }
-data Kept { id: Text, topic: Topic, life: Life }
+data Kept { id: Text, topic: Topic, life: Life, kind: Kind = :line_or_nothing }
 data Account { id: Text, client: TestClient, has_left: Bool = false }
 
 type Model {
@@ -69,13 +93,25 @@ type Model {
   old_screens: List<(Person, Snapshot)> = [],
 }
 
-fn Kept.question(self) -> Question { Question { label: @topic.label, shelf_life: @life.months } }
+fn Kept.question(self) -> Question {
+  Question {
+    label: @topic.label,
+    format: @kind.format(),
+    shelf_life: @life.months,
+    allows_nothing: @kind is :line_or_nothing,
+  }
+}
+
+fn start_keeping(topic: Topic, life: Life) -> Kept {
+  new = Kept { id: "", topic, life }
+  Kept { ..new, id: signed_in("admin").send(Server.details.add(new.question())) }
+}
 
 fn Kept.end(self, from: Date) -> Date { from.plus_months(@life.months) else panic("it's soon") }
 
 fn Model.is_stale(self, who: Person, detail: Kept, day: Date) -> Bool {
   said = @said.get((who, detail.topic)) else return true
-  detail.end(said.on) <= day
+  not fits(detail.kind, said.word) or detail.end(said.on) <= day
 }
 
 fn Model.form(self, who: Person, day: Date) -> List<Text> {
@@ -98,18 +134,33 @@ fn Model.position(self, topic: Topic) -> Int {
   @kept.find_where(it => it.topic == topic) else panic("both are always kept")
 }
 
+fn Model.edit_detail(edit self, topic: Topic, change: fn(edit Kept)) {
+  at = @position(topic)
+  before = @kept[at].question()
+  change(edit @kept[at])
+  _ = @admin.send(Server.details.update(@kept[at].id, Edit.of(before, @kept[at].question())))
+}
+
 // Takes a step on the server and in the model.
 fn Model.apply(edit self, step: Step) {
   match step {
     :correct(who, topic, word) => if not @accounts[Int(who)].has_left {
       client = @accounts[Int(who)].client
-      @old_screens.push((who, entry_for(client, topic.label).snapshot))
-      answer(client, topic.label, word.text)
-      @said[(who, topic)] = Said { word, on: @today }
+      screen = entry_for(client, topic.label).snapshot
+      correction = Server.answers.correct(Seen.of(screen), word.reply())
+      if fits(@kept[@position(topic)].kind, word) {
+        client.send(correction)
+        @old_screens.push((who, screen))
+        @said[(who, topic)] = Said { word, on: @today }
+      } else {
+        expect client.send(correction) fails e and e.field == "text"
+      }
     }
     :confirm(who, topic) => {
-      account = @accounts[Int(who)]
-      if not account.has_left and edit @said.get((who, topic)) is some(said) {
+      (account, kind) = (@accounts[Int(who)], @kept[@position(topic)].kind)
+      if not account.has_left
+          and edit @said.get((who, topic)) is some(said)
+          and fits(kind, said.word) {
         reconfirm(account.client, topic.label)
         said.on = @today
       } else {
@@ -128,18 +179,14 @@ fn Model.apply(edit self, step: Step) {
       expect is_erased == account.has_left
       if is_erased { @said.retain((key, _) => key.0 != who) }
     }
-    :set_shelf_life(topic, life) => {
-      at = @position(topic)
-      before = @kept[at].question()
-      @kept[at].life = life
-      _ = @admin.send(Server.details.update(@kept[at].id, Edit.of(before, @kept[at].question())))
-    }
+    :set_shelf_life(topic, life) => @edit_detail(topic, it => it.life = life)
+    :set_kind(topic, kind) => @edit_detail(topic, it => it.kind = kind)
     :remove_and_add(topic) => {
       gone = @kept.remove(@position(topic))
       listed = ListedDetail { id: gone.id, question: gone.question() }
       @admin.send(Server.details.remove(Seen.of(listed)))
       @said.retain((key, _) => key.1 != topic)
-      @kept.push(Kept { ..gone, id: keep(topic.label, gone.life.months) })
+      @kept.push(start_keeping(topic, gone.life))
     }
     :wait(gap) => {
       move_clock(24h * gap.days)
@@ -220,11 +267,10 @@ const opening: List<Step> = [
 fn check_history(steps: [Step]) {
   play(() => {
     people = [invited("ann"), invited("sam", :secretary)]
-    lives: List<(Topic, Life)> = [(:town, :short), (:boat, :long)]
     var model = Model {
       admin: signed_in("admin"),
       accounts: people.map(((client, id)) => Account { id, client }),
-      kept: lives.map(((topic, life)) => Kept { id: keep(topic.label, life.months), topic, life }),
+      kept: [start_keeping(:town, :short), start_keeping(:boat, :long)],
       today: date("2027-03-01"),
       event_day: date("2027-05-01"),
     }
@@ -263,5 +309,16 @@ test "it agrees through a history with every kind of step" with scenarios {
     :wait(:month),
     :remove_and_add(:town),
     :remind,
+    :correct(:ann, :town, :nothing),
+    :correct(:sam, :town, :hull),
+    :confirm(:sam, :boat),
+    :set_kind(:town, :line),
+    :set_kind(:boat, :hull_or_bath),
+    :wait(:day),
+    :confirm(:ann, :town),
+    :correct(:sam, :boat, :york),
+    :remind,
+    :set_kind(:town, :phone),
+    :set_kind(:town, :line_or_nothing),
   ])
 }
