@@ -1,7 +1,6 @@
 # Notes
 
 ## Open questions
-- **Should an answer that no longer fits its question count as stale?** For now it's up to date until it expires. So if a secretary stops allowing "Nothing to declare", those who said it aren't asked, and the overview doesn't show them.
 - **Should an admin's invitations end when they leave or are demoted?** For now they don't, even one that makes another admin. They're listed under People, where they can be withdrawn.
 
 ## Rules that always hold
@@ -13,18 +12,22 @@ Who may see and do what:
 - An admin is a secretary who also gives out roles.
 
 Answers:
-- My form holds my expired and blank details, and no others.
+- My form holds my details that are expired, blank or no longer fit, and no others.
+- Nobody is shown as up to date on an answer that they couldn't confirm as it stands. It counts as a blank does, for every date: on both forms, in the overview, in the offers of an early check and in reminders.
+- Editing a question never changes an answer or its date.
 - Each answer expires one shelf life after the day that I last confirmed or corrected it. It's stale on the day that it expires, so six months from March 1 is good through August 31.
 - Confirming or correcting one detail never refreshes another, whether mine or someone else's.
 - Confirming never changes what an answer says.
 - A screen that's older than a correction or an erasure can neither confirm nor overwrite that answer.
 - An answer's date is the day that it was saved. Nobody can choose it.
-- For any coming date, a secretary sees every member who has a detail that will be expired or blank by then, and nobody else is counted as stale.
+- For any coming date, a secretary sees every member who has a detail that will be expired or blank by then, or that no longer fits, and nobody else is counted as stale.
+- A reminder may depend on whether an answer fits, and on nothing else that it says.
 
 ## Other rules
 - A shelf life is 1 to 120 calendar months. One that ends in a shorter month ends on its last day, so six months from August 31 is the end of February.
 - Days go by the club's time zone, which is UTC until a secretary sets it.
-- Editing a detail keeps its answers and their dates, and a new shelf life applies to them at once. An answer that no longer fits its question stays good until it expires, and can be replaced but not confirmed.
+- A new shelf life applies to a detail's answers at once.
+- An answer that no longer fits can be replaced but not confirmed. Screens mark it "No longer fits", even if it has also expired, and show its wording and when it was confirmed, with no expiry. The spreadsheet has "no longer fits" in place of that date. If an edit makes it fit again, it stands by its old date.
 - A screen from before a question was edited can't confirm or correct its answer either.
 - If an answer is corrected elsewhere while my field for it is open, my next save is refused and I'm shown the correction. A second press replaces it.
 - A decision on the People screen is refused if that person's role, or whether they've left, has changed since it was shown.

@@ -2,7 +2,7 @@
 
 A club's member details form, which asks each person only about the answers that have grown too old to trust.
 
-A secretary lists the details that the club keeps, gives each a shelf life, and invites the members. Each member gets a short form of whatever is expired or blank, and confirms or corrects it. The secretary can enter an event's date to see whose details will be stale by then, email them a reminder, and download everyone's answers. NOTES.md has the rules and the open questions.
+A secretary lists the details that the club keeps, gives each a shelf life, and invites the members. Each member gets a short form of whatever is expired, blank or no longer fits its question, and confirms or corrects it. The secretary can enter an event's date to see whose details will be stale by then, email them a reminder, and download everyone's answers. NOTES.md has the rules and the open questions.
 
 ## Starting it
     ADMIN_EMAIL=you@example.com ADMIN_PASSWORD=… stet run --watch
@@ -16,7 +16,7 @@ These are about the server. They rely on Stet's store and sign-in, and say nothi
 
 For every mutation and job (src/state.stet), none of which may skip its proof:
 - Only its member saves an answer. Only a secretary erases one, and only if its member has left or its detail is removed. A removed detail takes all of its answers with it.
-- Saving one answer never changes another, or its date.
+- Saving one answer never changes another, or its date. Nor does editing a question change the answers to it, or their dates.
 - An answer is dated with the club's today. Working out today in a time zone is only tested.
 - Giving, changing or erasing an answer raises its revision, which never goes back while the detail is kept.
 - Only a secretary changes the details, the events, the club's settings or someone else's name.
@@ -30,15 +30,17 @@ Confirming, correcting and erasing (src/answers.stet, src/records.stet):
 
 Forms and the overview (share/freshness.stet, src/entries.stet, src/outlook.stet):
 - An answer expires its shelf life in calendar months after its own date, and nobody is asked again on the day that they answered.
-- A member is sent each of the club's details, with their own answer, its date and its expiry. Those that are marked for their form are the blank and expired ones. Before an event, so are those that would expire by then, unless today's answer would too. Their order, and that these queries aren't refused, are only tested.
-- The overview is made from every account, for the day that was asked for, or today if that has passed. It lists everyone who hasn't left, each with just the details that will be blank or expired by then. That the query then sends it as it is, and the dates beside those details, are only tested.
+- A member is sent each of the club's details, with their own answer, its date and its expiry. Those that are marked for their form are the blank and expired ones, and those that no longer fit. Before an event, so are those that would expire by then, unless today's answer would too. Their order, and that these queries aren't refused, are only tested.
+- No form or record shows an answer as good if it couldn't be confirmed. It stands as "no longer fits" just if it fails the test that a confirmation makes, whatever the date.
+- The overview is made from every account, for the day that was asked for, or today if that has passed. It lists everyone who hasn't left, each with just the details that will be blank or expired by then, or that no longer fit. That the query then sends it as it is, and the dates beside those details, are only tested.
 - Someone may be reminded just if they've joined, haven't left, have something to check, and have waited long enough (src/reminders.stet). Giving that test the right details and number of days, and sending the mail, are only tested.
 
 Privacy (src/privacy.stet, src/access.stet, src/main.stet):
 - Someone else's answer, its date, whether there is one, and whether they were reminded or erased make no difference to a member's replies or refusals, or to what the member's own saves leave for them to see. That covers both forms, the offers of an early check, `me`, confirming, correcting and renaming. It says nothing of timing. Signing in, passwords, that a secretary's calls refuse members, and that nobody else's save copies a secret to where a member can see it are only tested.
-- One function alone can look inside a saved answer, and it does so only for its member or a secretary. The code that mails a reminder never reaches it.
+- Two functions alone can look inside a saved answer. One does so only for its member or a secretary, and the code that chooses and mails reminders never reaches it. The other tells only whether the answer fits a question.
+- Changing what an answer says, but not whether it fits, makes no difference to whether someone needs a reminder, or to its subject or text. No other step of choosing, queuing or mailing one looks inside an answer.
 
-The compiler also checks that the app calls none of Stet's ways to sign up, that it never sets someone else's password or address or gets round their rank, and that only src/people.stet invites (package.stet).
+The compiler also checks that the app calls none of Stet's ways to sign up, that it never sets someone else's password or address or gets round their rank, that only src/people.stet invites, and that only src/status.stet and the privacy proofs ask whether a saved answer fits without a reader's right to it (package.stet).
 
 ## What's checked at every save
 Only an admin gives a role above a member's. That only an admin takes one away is only tested.

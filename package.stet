@@ -16,6 +16,8 @@ limits src/main.stet
   only src/people may use password_reset.invite
   // With these, a secretary could sign in as a member, or act on someone who outranks them.
   nobody may use members.set_password, members.set_name, members.allowed_by_app
+  // Trying an answer against made-up questions would give away what it says.
+  only src/status, src/privacy may use src/access.fits
 
 // The sites that the page may load from or send to. It checks each address against this as it runs (stet doc NEEDS, Pages).
 limits site

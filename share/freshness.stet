@@ -26,12 +26,14 @@ pub spec fn lasts(confirmed_on: Date, shelf_life: ShelfLife, day: Date) -> Bool 
 // How an answer stands, looking from today to a chosen day.
 pub type Standing =
   | blank
+  | unfit     // It no longer fits its question, and so counts as a blank, whatever its date.
   | expired   // It's stale already.
   | expiring  // It's good today, but will be stale on the day.
   | fresh
 
-// `expires_on` is none if there's no answer.
+// Goes by the dates alone. `expires_on` is none if there's no answer.
 pub fn standing(expires_on: Date?, today: Date, day: Date) -> Standing {
+  claim result is not :unfit
   claim (result is :blank) == (expires_on is none)
   claim if expires_on is some(end) {
     (result is :expired) == (end <= today) and (result is :fresh) == (today < end and day < end)
@@ -65,7 +67,7 @@ pub fn is_due(confirmed_on: Date?, shelf_life: ShelfLife, today: Date, day: Date
   claim if confirmed_on == today { not result }
 
   match standing(confirmed_on.map(on => expiry(on, shelf_life)), today, day) {
-    :blank | :expired => true
+    :blank | :unfit | :expired => true
     :expiring => day < expiry(today, shelf_life)
     :fresh => false
   }

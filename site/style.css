@@ -35,6 +35,7 @@ h1 { font-size: 1.9rem; overflow-wrap: anywhere }
 .is-fresh { --mark: var(--success-mark); --ink: var(--success); --wash: var(--success-soft) }
 .is-expiring { --mark: var(--warning-mark); --ink: var(--warning); --wash: var(--warning-soft) }
 .is-expired { --mark: #d4644e; --ink: var(--destructive); --wash: var(--destructive-soft) }
+.is-unfit { --mark: var(--chart-1); --ink: var(--primary-text); --wash: var(--selected) }
 .is-blank { --mark: var(--input); --ink: var(--muted-foreground); --wash: var(--secondary) }
 .standing { color: var(--ink); background: var(--wash) }
 .bar { display: flex; height: 6px; border-radius: 1rem; overflow: hidden; background: var(--accent) }

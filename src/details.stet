@@ -31,7 +31,7 @@ export mutation add(_: Staff, edit db: State, edit tx: Tx, question: Question) -
   id
 }
 
-// Answers keep their dates, so a new shelf life applies to them at once.
+// Answers keep their wording and their dates, and are judged by the new question at once.
 export mutation update(_: Staff, edit db: State, id: Text, change: Edit<Question>) -> Question {
   saved = find(db, id)
   question = change.over(saved.question)

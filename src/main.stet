@@ -18,8 +18,8 @@ import ./privacy
 import ./routes
 import ./state { database }
 
-// Only access.reply can look inside a saved answer.
-claim never uses private_rows.read_as except [access.reply]
+// Only these can look inside a saved answer, and the second tells only whether it fits.
+claim never uses private_rows.read_as except [access.reply, access.fits]
 
 fn main() {
   system.private_file_modes()  // so that this machine's other users can't read what it saves

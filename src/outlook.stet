@@ -39,7 +39,7 @@ fn outlook(db: State, accounts: [Member], period: Period) -> Outlook {
   // It lists everyone who hasn't left, whatever their role and whether or not they've joined.
   claim result.members.map(it => it.id) == accounts.filter(it => not it.disabled).map(it => it.id)
 
-  // Beside each are just those of the club's details that will be blank or expired on the day.
+  // Beside each are just the club's details that will be blank, unfit or expired on the day.
   claim every member in result.members { is_stale_list(member.stale, db, member.id, period.day) }
 
   kept = details.in_order(db)

@@ -2,18 +2,26 @@
 // their dates, or on whether there are any. Each proof calls an export in two clubs that differ
 // only in a secret. Add one for each new export that takes a `User` and the State.
 //
+// The last two prove that a reminder depends on whether an answer fits, and on nothing else that it
+// says.
+//
 // Nothing calls this code, but it's only proved while main.stet imports it.
 import calls { Edit, Seen }
 import time { Date }
 import server/backend { Now, Tx, User }
+import server/members { Member }
+import server/private_rows { Private }
 import ../share/replies { Reply }
+import ./access
 import ./account { UserName }
 import ./answers
 import ./details
 import ./entries { Snapshot }
 import ./events
+import ./reminder_mail
+import ./reminders
 import ./state { Answer, State }
-import ./status
+import ./status { Period }
 
 // All that's saved about one member's answer to one detail, where none means that there's no row.
 // A reminder counts too, since it shows that they had something to check.
@@ -206,4 +214,59 @@ pub fn rename_hides(
   // allow(lost-edit): the other club is only compared.
   there = outcome(() => account.rename(user, edit other, change))
   proof_only(identical(here, there) and look_alike(db, other, user.id))
+}
+
+// Returns the same club, but for what one answer says. It's none if that changes whether it fits.
+fn reworded(db: State, key: (Text, Text), reply: Reply) -> State? {
+  (detail, answer) = (try db.details.get(key.1), try db.answers.get(key))
+  changed = Answer { ..answer, reply: Private(answer.reply.owner, reply) }
+  if access.fits(detail.question, changed) != access.fits(detail.question, answer) { return none }
+  var other = copy db
+  other.answers.put(key, changed)
+  other
+}
+
+pub fn needs_reminder_hides(
+  db: State,
+  key: (Text, Text),
+  reply: Reply,
+  member: Member,
+  period: Period,
+  days_apart: Int,
+) -> ProofOnly<Bool> fails nothing {
+  claim result
+
+  other = reworded(db, key, reply) else return proof_only(true)
+  prove identical(details.in_order(db), details.in_order(other))
+  kept = details.in_order(db)
+  statuses = status.of_details(db, member.id, kept, period)
+  other_statuses = status.of_details(other, member.id, kept, period)
+  prove identical(statuses, other_statuses)
+
+  here = reminders.needs_reminder(db, member, kept, period, days_apart)
+  there = reminders.needs_reminder(other, member, details.in_order(other), period, days_apart)
+  proof_only(identical(here, there))
+}
+
+pub fn compose_hides(
+  db: State,
+  key: (Text, Text),
+  reply: Reply,
+  member_id: Str,
+  day: Date,
+  now: Moment,
+  site_url: Href,
+) -> ProofOnly<Bool> fails nothing {
+  claim result
+
+  other = reworded(db, key, reply) else return proof_only(true)
+  prove identical(details.in_order(db), details.in_order(other))
+  (kept, period) = (details.in_order(db), status.period(db, now, day))
+  statuses = status.of_details(db, member_id, kept, period)
+  other_statuses = status.of_details(other, member_id, kept, period)
+  prove identical(statuses, other_statuses)
+
+  here = reminder_mail.compose(db, member_id, day, now, site_url)
+  there = reminder_mail.compose(other, member_id, day, now, site_url)
+  proof_only(identical(here, there))
 }

@@ -88,5 +88,5 @@ fn cells(entry: Entry) -> List<Text> {
   (some(reply), some(expires_on)) =
     (entry.snapshot.reply, entry.status.expires_on) else return ["", ""]
 
-  [reply.wording(), "{expires_on}"]
+  [reply.wording(), if entry.status.standing is :unfit { "no longer fits" } else { "{expires_on}" }]
 }

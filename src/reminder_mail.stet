@@ -8,6 +8,7 @@ import server/backend { Tx }
 import server/jobs
 import server/mail
 import server/private_rows
+import ./access
 import ./account
 import ./account_mail
 import ./details
@@ -40,12 +41,14 @@ pub fn send_queued() {
 
 // Each try looks again, since the member may have answered or left while the relay was down.
 fn send(mailer: Mailer, site_url: Href, reminder: Reminder) {
-  // An email can't quote an answer.
-  claim never uses private_rows.read_as
+  // An email can't quote an answer. privacy.stet proves that `compose` only learns whether it fits.
+  claim never uses private_rows.read_as except [access.fits]
+  claim never uses access.fits except [compose]
 
   member = database.members().get(reminder.member_id) else return
   if member.disabled { return }
-  (subject, text) = compose(database.state(), reminder, Clock.now(), site_url) else return
+  (subject, text) =
+    compose(database.state(), reminder.member_id, reminder.day, Clock.now(), site_url) else return
   address = smtp.Address.parse_international(member.name)
     else fail jobs.give_up(error.other("a member's address can't be mailed"))
 
@@ -60,13 +63,13 @@ fn send(mailer: Mailer, site_url: Href, reminder: Reminder) {
 }
 
 // Returns the subject and the text, or none if there's nothing left to ask.
-fn compose(db: State, reminder: Reminder, now: Moment, site_url: Href) -> (Text, Text)? {
-  period = status.period(db, now, reminder.day)
-  due = status.stale(db, reminder.member_id, details.in_order(db), period).filter(it => it.is_due)
+pub fn compose(db: State, member_id: Str, day: Date, now: Moment, site_url: Href) -> (Text, Text)? {
+  period = status.period(db, now, day)
+  due = status.stale(db, member_id, details.in_order(db), period).filter(it => it.is_due)
   if due.is_empty() { return none }
 
   text = """
-    Hello {account.name_of(db, reminder.member_id)},
+    Hello {account.name_of(db, member_id)},
 
     Please check {due.size.with_noun("detail", "details")}{deadline(period)}:
     {due.map(it => "- {it.label}").join("\n")}

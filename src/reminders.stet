@@ -2,8 +2,9 @@
 import time { Date }
 import server/backend { After, Staff, Tx }
 import server/members { Member }
+import server/private_rows
 import ./account_mail
-import ./details
+import ./details { ListedDetail }
 import ./reminder_mail
 import ./state { State }
 import ./status { Period, Status }
@@ -55,13 +56,24 @@ pub fn send_automatically(edit db: State, edit tx: Tx) {
   _ = remind_all(edit db, edit tx, period, days_between_automatic)
 }
 
-fn remind_all(edit db: State, edit tx: Tx, period: Period, days_apart: Int) -> Int {
-  kept = details.in_order(db)
-  recipients = tx.members.list().items.filter(member => {
-    stale = status.stale(db, member.id, kept, period)
-    may_remind(db, member, stale, period.today, days_apart: days_apart)
-  })
+pub fn needs_reminder(
+  db: State,
+  member: Member,
+  kept: [ListedDetail],
+  period: Period,
+  days_apart: Int,
+) -> Bool {
+  stale = status.stale(db, member.id, kept, period)
+  may_remind(db, member, stale, period.today, days_apart: days_apart)
+}
 
+fn remind_all(edit db: State, edit tx: Tx, period: Period, days_apart: Int) -> Int {
+  // privacy.stet proves that `needs_reminder` only learns whether an answer fits.
+  claim never uses private_rows.read_as except [needs_reminder]
+
+  kept = details.in_order(db)
+  recipients =
+    tx.members.list().items.filter(it => needs_reminder(db, it, kept, period, days_apart))
   for member in recipients {
     db.reminded_on.put(member.id, period.today)
     reminder_mail.queue(edit tx, member.id, period.day)

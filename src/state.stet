@@ -129,6 +129,13 @@ pub State is saved_state.Stored {
     kept_apart = tx.keeps_rule("saving one answer never touches another", only_one)
     proved require kept_apart
 
+    same_questions = answers.all_changes(before.answers, (key, _, _) => {
+      not details.has(key.1) or details.get(key.1)?.question == before.details.get(key.1)?.question
+    })
+
+    kept_answers = tx.keeps_rule("editing a question never changes its answers", same_questions)
+    proved require kept_answers
+
     is_counted = answers.all_changes(before.answers, (key, old_answer, new_answer) => {
       if not details.has(key.1) { return true }  // A removed detail's id is never used again.
       earlier = old_answer?.revision else before.blank_revision(key.0)

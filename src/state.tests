@@ -118,6 +118,16 @@ test "saving one answer never touches another" {
   })
 }
 
+test "editing a question never changes its answers" {
+  (edits_question, saves_answer) = (each(false, true), each(false, true))
+  is_saved = is_allowed("sam", db => {
+    if edits_question { db.details.put("town", detail("City")) }
+    if saves_answer { db.answers.put(("sam", "town"), answer("sam", "York")) }
+  })
+
+  expect is_saved != (edits_question and saves_answer)
+}
+
 test "each correction or erasure gets a higher revision" {
   revision = each(0, 1, 2)
   corrected = answer("ann", "York", revision: revision)

@@ -1,7 +1,9 @@
-// How members' answers stand on some day. This reads their dates, and never what they say.
+// How members' answers stand on some day. This goes by their dates and by whether they fit their
+// questions, and never sees what they say.
 import time { Date }
 import ../share/freshness { Standing, expiry, lasts }
 import ../share/questions { ShelfLife }
+import ./access
 import ./details { ListedDetail }
 import ./state { State }
 
@@ -36,19 +38,29 @@ pub fn of_detail(db: State, member_id: Str, detail: ListedDetail, period: Period
   }
 
   shelf_life = detail.question.shelf_life
-  confirmed_on = db.answers.get((member_id, detail.id))?.confirmed_on
+  answer = db.answers.get((member_id, detail.id))
+  is_unfit = answer is some(saved) and not access.fits(detail.question, saved)
+  confirmed_on = answer?.confirmed_on
   expires_on = confirmed_on.map(on => expiry(on, shelf_life))
   Status {
     detail_id: detail.id,
     label: detail.question.label,
     confirmed_on,
     expires_on,
-    standing: freshness.standing(expires_on, period.today, period.day),
-    is_due: freshness.is_due(confirmed_on, shelf_life, period.today, period.day),
+    standing: if is_unfit {
+      :unfit
+    } else {
+      freshness.standing(expires_on, period.today, period.day)
+    },
+    is_due: is_unfit or freshness.is_due(confirmed_on, shelf_life, period.today, period.day),
   }
 }
 
-// Returns those of a member's details that will be blank or expired on the day.
+pub fn of_details(db: State, member_id: Str, kept: [ListedDetail], period: Period) -> List<Status> {
+  kept.map(detail => of_detail(db, member_id, detail, period))
+}
+
+// Returns those of a member's details that will be blank, unfit or expired on the day.
 pub fn stale(db: State, member_id: Str, kept: [ListedDetail], period: Period) -> List<Status> {
   // None is missed, and none is there that would still be good.
   claim every detail in kept {
@@ -61,18 +73,21 @@ pub fn stale(db: State, member_id: Str, kept: [ListedDetail], period: Period) ->
     }
   }
 
-  kept
-    .map(detail => of_detail(db, member_id, detail, period))
-    .filter(it => it.standing is not :fresh)
+  of_details(db, member_id, kept, period).filter(it => it.standing is not :fresh)
 }
 
-// All that decides whether a form asks about one of a member's details.
+// All that decides whether a form asks about one of a member's details. An answer that no longer
+// fits has no date here, like a blank.
 pub type Age { confirmed_on: Date?, shelf_life: ShelfLife }
 
 pub fn ages(db: State, member_id: Str, kept: [ListedDetail]) -> List<Age> {
-  kept.map(detail => Age {
-    confirmed_on: db.answers.get((member_id, detail.id))?.confirmed_on,
-    shelf_life: detail.question.shelf_life,
+  kept.map(detail => {
+    answer = db.answers.get((member_id, detail.id))
+    fits = answer is some(saved) and access.fits(detail.question, saved)
+    Age {
+      confirmed_on: if fits { answer?.confirmed_on } else { none },
+      shelf_life: detail.question.shelf_life,
+    }
   })
 }
 
@@ -80,14 +95,15 @@ pub fn Age.is_due(self, today: Date, day: Date) -> Bool {
   freshness.is_due(@confirmed_on, @shelf_life, today, day)
 }
 
-// The brief's rule. An answer is good until one shelf life after its own last confirmation.
+// An answer that fits its question is good until one shelf life after its own last confirmation.
 pub spec fn is_good_on(db: State, member_id: Str, detail: ListedDetail, day: Date) -> Bool {
   db.answers.row((member_id, detail.id)) is some(answer)
+    and access.fits(detail.question, answer)
     and lasts(answer.confirmed_on, detail.question.shelf_life, day)
 }
 
-// A form holds what's blank or expired. Before an event it adds what would expire by then, unless
-// an answer given today would too.
+// A form holds what's blank, unfit or expired. Before an event it adds what would expire by then,
+// unless an answer given today would too.
 pub spec fn is_on_form(db: State, member_id: Str, detail: ListedDetail, period: Period) -> Bool {
   would_last = lasts(period.today, detail.question.shelf_life, period.day)
   not is_good_on(db, member_id, detail, period.today)
@@ -103,12 +119,15 @@ pub spec fn describes(
   detail: ListedDetail,
   period: Period,
 ) -> Bool {
-  confirmed_on = db.answers.row((member_id, detail.id))?.confirmed_on
+  answer = db.answers.row((member_id, detail.id))
+  confirmed_on = answer?.confirmed_on
   it.detail_id == detail.id
     and it.label == detail.question.label
     and it.confirmed_on == confirmed_on
     and it.expires_on == confirmed_on.map(on => expiry(on, detail.question.shelf_life))
     and (it.standing is :blank) == (confirmed_on is none)
+    and (it.standing is :unfit)
+      == (answer is some(saved) and not access.fits(detail.question, saved))
     and (it.standing is :expiring | :fresh) == is_good_on(db, member_id, detail, period.today)
     and (it.standing is :fresh) == is_good_on(db, member_id, detail, period.day)
     and it.is_due == is_on_form(db, member_id, detail, period)

@@ -69,7 +69,8 @@ test "its member is reminded, and the spreadsheet gives it no expiry" {
     expect since.outgoing_calls("MAIL ann").size == 1 and since.outgoing_calls("MAIL bo").is_empty()
     expect admin.get("/member-details.csv").body.replace("\"", "").lines()[2..] == [
       "ann,ann@example.com,Nothing to declare,no longer fits",
-      "bo,bo@example.com,Pat, 07700 900123,2027-09-01",
+      // An answer with digits is marked as text.
+      "bo,bo@example.com,'Pat, 07700 900123,2027-09-01",
     ]
   })
 }

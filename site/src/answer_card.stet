@@ -9,17 +9,16 @@ import ./entry_summary { EntrySummary }
 import ./reply_field { ReplyField }
 
 pub view AnswerCard(entry: Entry, today: Date) {
-  live question = entry.snapshot.question
-  live label = @question.label
+  live label = entry.snapshot.question.label
   live decision = calls.deciding_on(entry.snapshot)
   var is_changing = false
 
   // An answer stops fitting if the secretary changes its question, as by removing an option.
-  live fits = entry.snapshot.reply is some(reply) and replies.problem(@question, reply) is none
+  live fits = entry.status.standing is not :blank | :unfit
 
   <li class="card entry is-{entry.status.standing.name}" tabindex="-1">
     <EntrySummary entry={entry} today={today}/>
-    if entry.snapshot.reply is not none and not @fits {
+    if entry.status.standing is :unfit {
       <p class="alert warning">"The question has changed, so this answer no longer fits."</p>
     }
     if @is_changing or not @fits {

@@ -41,9 +41,7 @@ pub view ClubForm(saved: Settings) {
         <input type="checkbox" role="switch" checked={edit @draft.reminds_automatically}/>
         "Send reminders automatically"
       </label>
-      <small class="muted">
-        "Anyone with an expired or blank detail is emailed every two weeks."
-      </small>
+      <small class="muted">"Anyone with a detail to check is emailed every two weeks."</small>
     </div>
     <footer><button>"Save club"</button></footer>
   </form>

@@ -4,7 +4,7 @@ import ../../src/details { ListedDetail }
 import ../../src/outlook { MemberOutlook, Outlook }
 import ./entry_summary { standing_text }
 
-const best_first: List<Standing> = [:fresh, :expiring, :expired, :blank]
+const best_first: List<Standing> = [:fresh, :expiring, :expired, :unfit, :blank]
 
 pub view DetailBars(report: Outlook) {
   <div class="detail-bars">

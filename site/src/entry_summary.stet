@@ -20,12 +20,17 @@ pub view EntrySummary(entry: Entry, today: Date) {
     <p class="reply" class.muted={reply is :nothing}>{reply.wording()}</p>
   }
   if entry.status.confirmed_on is some(start) and entry.status.expires_on is some(end) {
-    <ShelfLifeBar start={start} end={end} today={today}/>
+    if entry.status.standing is :unfit {
+      <div class="shelf-life"><small>"Confirmed {locale.date(start)}"</small></div>
+    } else {
+      <ShelfLifeBar start={start} end={end} today={today}/>
+    }
   }
 }
 
 pub table standing_text(standing: Standing) -> Str {
   :blank    => "Blank"
+  :unfit    => "No longer fits"
   :expired  => "Expired"
   :expiring => "Will expire"
   :fresh    => "Up to date"

@@ -14,7 +14,10 @@ view FormScreen() at "/" in Shell {
 
   <title>"To check"</title>
   <div class="stack short-form">
-    <ShortForm record={@record} reason="These are blank, or have grown too old to trust."/>
+    <ShortForm
+      record={@record}
+      reason="These are blank, no longer fit, or have grown too old to trust."
+    />
     for offer in @early_checks { <EarlyCheckOffer offer={offer}/> }
     <PrivacyNote/>
   </div>
@@ -22,7 +25,7 @@ view FormScreen() at "/" in Shell {
 
 view EarlyFormScreen(day: Date) at "/before/{day}" in Shell {
   live record = await Server.entries.mine_before(day)
-  live reason = "These would be blank or too old by {locale.date(@record.period.day, :long)}."
+  live reason = "These are blank, no longer fit, or would be too old by {locale.date(@record.period.day, :long)}."
 
   <title>"Early check"</title>
   <div class="stack short-form"><ShortForm record={@record} reason={@reason}/><PrivacyNote/></div>

@@ -70,6 +70,7 @@ view StaleDetails(stale: List<Status>) {
 }
 
 fn reason(stale: Status) -> Text {
+  if stale.standing is :unfit { return "no longer fits" }
   day = locale.date(stale.expires_on else return "is blank")
   if stale.standing is :expired { return "expired {day}" }
   if stale.is_due { "expires {day}" } else { "expires {day}, too early to ask" }

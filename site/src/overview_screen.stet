@@ -23,7 +23,7 @@ view OverviewScreen(edit day: Date? = none) at "/overview" in Shell {
           "Whose details will be stale by {locale.date(@period.day)}?"
         }
       </h1>
-      <p>"Enter a coming event's date, to see what will be expired or blank by then."</p>
+      <p>"Enter a coming event's date, to see what will need checking by then."</p>
     </hgroup>
     <label class="event-date">"Event date" <input type="date" value={edit @day}/></label>
   </header>
