@@ -38,6 +38,18 @@ pub fn options_in(lines: Str) -> List<Text> {
 
 expect options_in(" Yes \r\n\nNo\nYes") == ["Yes", "No"]
 
+// The overview asks this of every saved choice, so it doesn't build the list of options.
+pub fn has_option(lines: Str, option: Str) -> Bool {
+  not option.is_empty() and lines.lines().any(line => unicode.trim(line) == option)
+}
+
+test "an option is found just if it's listed" (parts: List<Text>, other: Text) {
+  lines = parts.join(each("\n", " \r\n\n"))
+  for part in parts + [other] {
+    expect has_option(lines, part) == options_in(lines).has(part)
+  }
+}
+
 pub fn shelf_life_text(months: ShelfLife) -> Text {
   if months % 12 == 0 { return (months / 12).with_noun("year", "years") }
   months.with_noun("month", "months")

@@ -36,7 +36,7 @@ fn format_problem(format: Format, text: Str) -> Text? {
     // People write numbers in many ways, and add notes such as "evenings only".
     :phone if text.bytes.count(byte => byte.is_digit()) < 5 => "Enter a whole phone number."
     :email if Email.read(text) is none => "Enter an email address, such as ann@example.com."
-    :choice(lines) if not questions.options_in(lines).has(text) => "Choose one of the options."
+    :choice(lines) if not questions.has_option(lines, text) => "Choose one of the options."
     else => none
   }
 }

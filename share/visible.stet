@@ -8,9 +8,7 @@ import unicode
 pub fn part(text: Str) -> Text {
   var inked = ""
   for char in text.chars {
-    is_hidden =
-      unicode.is_default_ignorable(char) or (char.is_unsafe_to_print() and not char.is_space())
-    if not is_hidden { inked.push_char(char) }
+    if not is_hidden(char) { inked.push_char(char) }
   }
 
   unicode.words(inked).join(" ")
@@ -18,7 +16,22 @@ pub fn part(text: Str) -> Text {
 
 expect part(" a\u{200b}b \t\u{a0}c\n") == "ab c"
 
-pub fn is_blank(text: Str) -> Bool { part(text).is_empty() }
+fn is_hidden(char: Char) -> Bool {
+  unicode.is_default_ignorable(char) or (char.is_unsafe_to_print() and not char.is_space())
+}
+
+// The overview asks this of every saved answer, so it stops at the first character that shows.
+pub fn is_blank(text: Str) -> Bool {
+  for char in text.chars {
+    if not is_hidden(char) and not char.is_space() { return false }
+  }
+
+  true
+}
+
+test "a text is blank just if no part of it shows" (text: Text) {
+  expect is_blank(text) == part(text).is_empty()
+}
 
 pub fn check_name(name: Str, field: Str? = none) {
   if is_blank(name) { fail calls.invalid("Enter a name.", field: field) }
