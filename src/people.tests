@@ -22,7 +22,7 @@ pub fn seen_by(staff: TestClient, id: Str) -> Seen<Access> {
   Seen.of((everyone.first_where(it => it.id == id) else panic("not listed")).access)
 }
 
-fn id_of(staff: TestClient, name: Str) -> Text {
+pub fn id_of(staff: TestClient, name: Str) -> Text {
   everyone = staff.send(Server.people.list())
   copy (everyone.first_where(it => it.email == "{name}@example.com") else panic("not listed")).id
 }
