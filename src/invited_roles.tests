@@ -1,11 +1,12 @@
 // Nobody joins as a secretary or an admin on the word of someone who is no longer an admin.
 import test_tabs { BrowserTab }
-import server/scenarios { Checkpoint, anonymous, checkpoint }
+import server/scenarios { Checkpoint, TestClient, anonymous, checkpoint, kill, start, wait }
 import ./account { mailed_code, signed_in }
 import ./main { play }
 import ./outlook
-import ./people { invited }
+import ./people { id_of, invited, seen_by }
 import ./reset
+import ./roles { Role }
 
 with scenarios, test_tabs
 
@@ -74,4 +75,140 @@ test "a role doesn't go with the secretary who sent the invitation" {
     choose(tab, "ann", "Mark as left")
     expect invitees() == ["fay member"]
   })
+}
+
+// The rest runs histories on both the server and a plain model, which is written from NOTES.md.
+type Who = ann | bo | cy | di
+
+type Act =
+  | invite(Role)
+  | set_role(Role)
+  | invite_again
+  | withdraw
+  | leave_or_return
+  | accept
+  | restart
+
+// The first admin steps in if `by` isn't an admin, or is `to`.
+data Step { by: Who, act: Act, to: Who }
+type Steps = List<Step> where it.size <= 10
+
+data Place {
+  role: Role,
+  giver: Text,
+  has_joined: Bool = false,
+  has_left: Bool = false,
+  has_link: Bool = true,
+}
+
+type Model { since: Checkpoint, places: Map<Who, Place> = Map() }
+
+fn Place.is_admin(self) -> Bool { @role is :admin and @has_joined and not @has_left }
+
+fn Model.apply(edit self, step: Step) {
+  Step { by, act, to } = step
+  actor: Text = if by != to and @places.get(by)?.is_admin() == true { by.name } else { "admin" }
+  staff = signed_in(actor)
+  if act is :invite(role) {
+    if @places.get(to) is some(place) and (place.has_joined or place.has_left) { return }
+    staff.send(Server.people.invite(to.name, "{to.name}@example.com", role))
+    @places[to] = Place { role, giver: actor }
+    return
+  }
+
+  edit place = @places.get(to) else return
+  seen = seen_by(staff, id_of(staff, to.name))
+  is_waiting = not place.has_joined and not place.has_left
+  match act {
+    :set_role(role) => {
+      staff.send(Server.people.set_role(seen, role))
+      place = Place { ..place, role, giver: actor }
+    }
+    :leave_or_return => {
+      staff.send(Server.people.set_disabled(seen, not place.has_left))
+      place = Place { ..place, has_left: not place.has_left, has_link: false }
+    }
+    :invite_again if is_waiting => {
+      staff.send(Server.people.invite_again(seen))
+      place.has_link = true
+    }
+    :accept if is_waiting and place.has_link => {
+      wait(2s)  // for the newest link
+      accept(to.name, @since)
+      place.has_joined = true
+    }
+    :withdraw if not place.has_joined => {
+      staff.send(Server.people.withdraw(seen))
+      _ = @places.swap_remove(to)
+    }
+    :restart => {
+      kill()
+      start([])
+    }
+    else => {}
+  }
+}
+
+// A role that hasn't been accepted lasts only while its giver is an admin.
+fn Model.end_unbacked_roles(edit self) {
+  admins = @places.filter((_, it) => it.is_admin()).map((who, _) => Text(who.name)) + ["admin"]
+  for who in Who.all {
+    edit place = @places.get(who) else continue
+    if not place.has_joined and not admins.has(place.giver) { place.role = :member }
+  }
+}
+
+const opening: List<Step> = [
+  Step { by: :ann, act: :invite(:admin), to: :ann },
+  Step { by: :ann, act: :accept, to: :ann },
+  Step { by: :ann, act: :invite(:admin), to: :bo },
+  Step { by: :bo, act: :accept, to: :bo },
+  Step { by: :ann, act: :invite(:admin), to: :cy },
+  Step { by: :bo, act: :invite(:secretary), to: :di },
+]
+
+fn check_history(steps: [Step]) {
+  play(() => {
+    var model = Model { since: checkpoint() }
+    for step in opening + steps {
+      model.apply(step)
+      model.end_unbacked_roles()
+      listed = signed_in("admin").send(Server.people.list())
+      for who in Who.all {
+        person = listed.first_where(it => it.name == who.name)
+        expect person.map(it => (it.access.role, not it.is_invited, it.access.is_disabled))
+          == model.places.get(who).map(it => (it.role, it.has_joined, it.has_left))
+      }
+    }
+  })
+}
+
+test "everyone's role agrees with a plain model" (steps: Steps) {
+  set_time_limit(5m)
+  check_history(steps)
+}
+
+test "it agrees whatever is done to an invitation before either admin is removed" {
+  set_time_limit(5m)
+  earlier = each(
+    Act.invite(:secretary),
+    :set_role(:admin),
+    :set_role(:member),
+    :invite_again,
+    :withdraw,
+    :leave_or_return,
+    :accept,
+    :restart,
+  )
+  (removal, undoing) = each(
+    (Act.leave_or_return, Act.leave_or_return),
+    (Act.set_role(:secretary), Act.set_role(:admin)),
+  )
+  (by, to) = each((Who.ann, Who.bo), (Who.bo, Who.ann))
+  check_history([
+    Step { by: :bo, act: earlier, to: :cy },
+    Step { by, act: removal, to },
+    Step { by, act: undoing, to },
+    Step { by, act: :accept, to: :cy },
+  ])
 }
