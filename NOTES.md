@@ -1,7 +1,7 @@
 # Notes
 
 ## Open questions
-- **Should an admin's invitations end when they leave or are demoted?** For now they don't, even one that makes another admin. They're listed under People, where they can be withdrawn.
+- **Was an admin removed by a release from before saved/0003, with an invitation still waiting?** Nothing records who gave those roles, and the upgrade changes none of them, so such a link gives its role until the next admin is removed. After upgrading, an admin should check everyone who's listed as an invited secretary or admin.
 
 ## Rules that always hold
 Who may see and do what:
@@ -10,6 +10,7 @@ Who may see and do what:
 - Only I can give, confirm or correct my answers. A secretary may read them, as my form tells me.
 - A secretary is a member who also lists the details and their shelf lives, enters events, reads everyone's answers, sends reminders and invites members. Nobody else can.
 - An admin is a secretary who also gives out roles.
+- Nobody joins as a secretary or an admin on the word of someone who is no longer an admin. When an admin is marked as left or given a lower role, everyone who hasn't accepted, and whose role they gave, becomes a plain member in the same step.
 
 Answers:
 - My form holds my details that are expired, blank or no longer fit, and no others.
@@ -32,6 +33,8 @@ Answers:
 - If an answer is corrected elsewhere while my field for it is open, my next save is refused and I'm shown the correction. A second press replaces it.
 - A decision on the People screen is refused if that person's role, or whether they've left, has changed since it was shown.
 - A question, a role or a leaver's status that's put back exactly doesn't make a screen old. An answer that's changed and changed back does.
+- A role's giver is whoever last set it, by an invitation or under People. "Invite again" doesn't change that. Where none was recorded, any admin's removal counts, unless that admin was only invited and so could give no roles.
+- Those whose roles end with an admin stay invited, and their links still work. A remaining admin can give the roles again, but restoring the old admin restores none. Whoever removed the admin is told how many invitations changed, if any. People who have accepted keep their roles.
 - Removing a detail erases everyone's answers to it. No two details have the same name, ignoring case, spacing and invisible characters.
 - An erased or replaced answer can stay in the server's files for a day, and stays in earlier backups.
 - "Nothing to declare" is an answer where the secretary allows it, and expires like any other. An answer can't be made blank again.

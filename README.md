@@ -45,8 +45,10 @@ The compiler also checks that the app calls none of Stet's ways to sign up, that
 ## What's checked at every save
 Only an admin gives a role above a member's. That only an admin takes one away is only tested.
 
+Whoever gives such a role to someone who hasn't accepted is recorded, and no change is saved that leaves it waiting on the word of someone who has left or is no longer an admin. That doesn't cover a role from before saved/0003, which has no recorded giver. That those end with any admin's removal, and that nobody else's role does, are only tested.
+
 ## What's only tested
-Everything on the page, including that it draws the details that are marked for the form and sends back what it showed. So are events, the counts in the offers of an early check, invitations, decisions on the People screen and the spreadsheet. The tests include old screens, simultaneous saves, lost replies, crashes and direct calls by the wrong person. src/model.tests compares the server with a plain model over generated histories of a club, src/old_typing.tests interrupts a correction in generated ways, and test/large_club.py runs the built server with 1,000 invited members.
+Everything on the page, including that it draws the details that are marked for the form and sends back what it showed. So are events, the counts in the offers of an early check, invitations, decisions on the People screen and the spreadsheet. The tests include old screens, simultaneous saves, lost replies, crashes and direct calls by the wrong person. src/model.tests compares the server with a plain model over generated histories of a club, src/invited_roles.tests does the same for invitations and roles, src/old_typing.tests interrupts a correction in generated ways, and test/large_club.py runs the built server with 1,000 invited members.
 
 ## Stet's parts
 The page uses Stet's look, data_table, sortable, dialog, toasts, menus, combobox, avatar and icons. It leaves out tabs, since the overview's date may match none of the events, and tooltips, since many members will be on phones and the dates are written out instead.

@@ -114,9 +114,9 @@ test "a screen from before an erasure stays old, even if I give the same answers
     }
 
     // The second erasure finds nothing, and mustn't forget the first.
-    admin.send(Server.people.set_disabled(seen_by(admin, ann_id), true))
+    _ = admin.send(Server.people.set_disabled(seen_by(admin, ann_id), true))
     for _ in 0..each(1, 2) { admin.send(Server.records.erase(ann_id)) }
-    admin.send(Server.people.set_disabled(seen_by(admin, ann_id), false))
+    _ = admin.send(Server.people.set_disabled(seen_by(admin, ann_id), false))
 
     returned = signed_in("ann")
     for town in towns {

@@ -1,5 +1,6 @@
 // Nobody joins as a secretary or an admin on the word of someone who is no longer an admin.
-import test_tabs { BrowserTab }
+import tasks
+import test_tabs { BrowserTab, css }
 import server/scenarios { Checkpoint, TestClient, anonymous, checkpoint, kill, start, wait }
 import ./account { mailed_code, signed_in }
 import ./main { play }
@@ -77,6 +78,43 @@ test "a role doesn't go with the secretary who sent the invitation" {
   })
 }
 
+test "the count is shown even if the removed admin's row has left the table" {
+  play(() => {
+    tab = after_anns_invitations(checkpoint())
+    (search, item) = each(("Joined", "Mark as left"), ("Admin", "Make member"))
+    tab.type(css("input[type=search]"), search)
+    wait(2s)
+    choose(tab, "ann", item)
+    expect not tab.is_visible("Change ann@example.com")
+    expect tab.is_visible("2 invitations changed to the role of member.")
+  })
+}
+
+test "an admin can't give a role while they're being removed" {
+  set_time_limit(2m)
+  play(() => {
+    (admin, (ann, ann_id)) = (signed_in("admin"), invited("ann", :admin))
+    admin.send(Server.people.invite("cy", "cy@example.com", :member))
+    (seen, cy) = (seen_by(admin, ann_id), seen_by(ann, id_of(ann, "cy")))
+    removal = each(Server.people.set_disabled(seen, true), Server.people.set_role(seen, :secretary))
+    simulate(only: [], () => {
+      statuses = tasks.map_index(3, i => match i {
+        0 => ann.post_call(Server.people.invite("bo", "bo@example.com", :admin)).status()
+        1 => admin.post_call(removal).status()
+        else => ann.post_call(Server.people.set_role(cy, :admin)).status()
+      })
+
+      expected: List<Text> = if statuses[0] == 200 {
+        ["bo member", "cy member"]
+      } else {
+        ["cy member"]
+      }
+
+      expect statuses[1] == 200 and invitees() == expected
+    })
+  })
+}
+
 // The rest runs histories on both the server and a plain model, which is written from NOTES.md.
 type Who = ann | bo | cy | di
 
@@ -121,11 +159,11 @@ fn Model.apply(edit self, step: Step) {
   is_waiting = not place.has_joined and not place.has_left
   match act {
     :set_role(role) => {
-      staff.send(Server.people.set_role(seen, role))
+      _ = staff.send(Server.people.set_role(seen, role))
       place = Place { ..place, role, giver: actor }
     }
     :leave_or_return => {
-      staff.send(Server.people.set_disabled(seen, not place.has_left))
+      _ = staff.send(Server.people.set_disabled(seen, not place.has_left))
       place = Place { ..place, has_left: not place.has_left, has_link: false }
     }
     :invite_again if is_waiting => {

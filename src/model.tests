@@ -170,7 +170,7 @@ fn Model.apply(edit self, step: Step) {
     :leave_or_return(who) => {
       edit account = @accounts[Int(who)]
       account.has_left = not account.has_left
-      @admin.send(Server.people.set_disabled(seen_by(@admin, account.id), account.has_left))
+      _ = @admin.send(Server.people.set_disabled(seen_by(@admin, account.id), account.has_left))
       if not account.has_left { account.client = signed_in(who.name) }
     }
     :erase(who) => {

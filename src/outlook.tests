@@ -57,7 +57,7 @@ test "the overview follows answers, invitations and departures" {
     expect tab.is_visible("3 of 3 to chase")
     answer(ann, "Town", "Hull")
     expect becomes_true(10s, () => tab.is_visible("2 of 3 to chase"))
-    admin.send(Server.people.set_disabled(seen_by(admin, bo_id), true))
+    _ = admin.send(Server.people.set_disabled(seen_by(admin, bo_id), true))
     expect becomes_true(10s, () => tab.is_visible("1 of 2 to chase"))
     admin.send(Server.people.invite("cy", "cy@example.com", :member))
     expect becomes_true(10s, () => tab.is_visible("2 of 3 to chase"))
@@ -72,9 +72,9 @@ test "people of every role are counted, exported and reminded, until they leave"
     (admin, (_, ann_id)) = (signed_in("admin"), invited("ann", role))
     (_, bo_id) = invited("bo", role)
     admin.send(Server.people.invite("cy", "cy@example.com", role))
-    admin.send(Server.people.set_disabled(seen_by(admin, bo_id), true))
+    _ = admin.send(Server.people.set_disabled(seen_by(admin, bo_id), true))
     for has_left in [true, false] {
-      admin.send(Server.people.set_disabled(seen_by(admin, ann_id), has_left))
+      _ = admin.send(Server.people.set_disabled(seen_by(admin, ann_id), has_left))
     }
 
     tab = admin.open_tab("/overview")

@@ -79,7 +79,7 @@ Invitation is backend.Change {
     }
 
     member = password_reset.invite(edit tx, address, members.as_staff(staff), database)
-    members.set_role(edit tx, member.id, @role.rank(), members.as_staff(staff), database)
+    give_role(staff, edit db, edit tx, member.id, @role)
     db.names.put(member.id, @name)
   }
 }
@@ -158,32 +158,61 @@ export mutation withdraw(staff: Staff, edit db: State, edit tx: Tx, seen: Seen<A
   member = unchanged_member(tx, seen)
   members.withdraw_invitation(edit tx, member.id, members.as_staff(staff), database)
   db.names.remove(member.id)
+  db.role_givers.remove(member.id)
 }
 
+// Returns how many other people's invitations this changed.
 export mutation set_role(
   staff: Staff,
-  edit _db: State,
+  edit db: State,
   edit tx: Tx,
   seen: Seen<Access>,
   role: Role,
-) {
+) -> Int {
   roles.check_at_least(staff.role, :admin)
   member = unchanged_member(tx, seen)
-  members.set_role(edit tx, member.id, role.rank(), members.as_staff(staff), database)
+  give_role(staff, edit db, edit tx, member.id, role)
+  if role is :admin { 0 } else { end_roles_from(staff, edit db, edit tx, member) }
 }
 
-// For someone who has left. They're signed out and can't sign in, and their rows stay.
+// For someone who has left. They're signed out and can't sign in, and their rows stay. Returns how
+// many other people's invitations this changed.
 export mutation set_disabled(
   staff: Staff,
-  edit _db: State,
+  edit db: State,
   edit tx: Tx,
   seen: Seen<Access>,
   is_disabled: Bool,
-) {
+) -> Int {
   member = unchanged_member(tx, seen)
-  if is_disabled {
-    members.disable(edit tx, member.id, members.as_staff(staff), database)
-  } else {
+  if not is_disabled {
     members.enable(edit tx, member.id, members.as_staff(staff), database)
+    return 0
   }
+
+  members.disable(edit tx, member.id, members.as_staff(staff), database)
+  end_roles_from(staff, edit db, edit tx, member)
+}
+
+fn give_role(staff: Staff, edit db: State, edit tx: Tx, id: Str, role: Role) {
+  members.set_role(edit tx, id, role.rank(), members.as_staff(staff), database)
+  if role is :member { db.role_givers.remove(id) } else { db.role_givers.put(id, tx.user_id) }
+}
+
+// Makes plain members of those who were invited to a role on a removed admin's word, and returns
+// how many that was.
+fn end_roles_from(staff: Staff, edit db: State, edit tx: Tx, removed: Member) -> Int {
+  invitees = invited_on_word_of(db, tx.members.list().items, removed)
+  for invitee in invitees { give_role(staff, edit db, edit tx, invitee.id, :member) }
+  invitees.size
+}
+
+// A role whose giver wasn't recorded may have come from any admin who has joined.
+fn invited_on_word_of(db: State, accounts: [Member], giver: Member) -> List<Member> {
+  if giver.role < Role.admin.rank() or giver.invited { return [] }
+  accounts.filter(it => {
+    it.invited
+      and it.role > Role.member.rank()
+      and (db.role_givers.get(it.id) else giver.id) == giver.id
+  })
 }

@@ -82,7 +82,7 @@ test "someone can't avoid being marked as left by changing their name" with scen
     (admin, (ann, ann_id)) = (signed_in("admin"), invited("ann"))
     seen = seen_by(admin, ann_id)
     _ = ann.send(Server.account.rename(calls.Edit<UserName>.of("ann", "Ann Lee")))
-    admin.send(Server.people.set_disabled(seen, true))
+    _ = admin.send(Server.people.set_disabled(seen, true))
     expect ann.send(Server.account.me()) fails e and e.kind is :signed_out
   })
 }
@@ -90,7 +90,7 @@ test "someone can't avoid being marked as left by changing their name" with scen
 test "an admin can disable another, even the first, but not themselves" with scenarios {
   play(() => {
     ((ann, ann_id), first) = (invited("ann", :admin), signed_in("admin"))
-    ann.send(Server.people.set_disabled(seen_by(ann, id_of(ann, "admin")), true))
+    _ = ann.send(Server.people.set_disabled(seen_by(ann, id_of(ann, "admin")), true))
     expect first.send(Server.people.list()) fails e and e.kind is :signed_out
     expect ann.send(Server.people.set_disabled(seen_by(ann, ann_id), true)) fails e
       and e.kind is :forbidden
@@ -165,7 +165,7 @@ test "nothing in a person's menu works once someone else has changed their acces
     } else {
       (_, id) = invited("bo", :secretary)
       if stage is :left {
-        admin.send(Server.people.set_disabled(seen_by(admin, id), true))
+        _ = admin.send(Server.people.set_disabled(seen_by(admin, id), true))
       }
     }
 
@@ -291,4 +291,22 @@ test "neither way of inviting takes an address that can't be used, and each says
     expect admin.send(Server.people.invite_list("Bo, bo@example.com\nAnn, {address}")) fails e
       and e.message == "Line 2 needs a name, a comma and an email."
   })
+}
+
+test "a role from before givers were recorded goes with any admin who has joined" {
+  (admin, secretary) = (Role.admin.rank(), Role.secretary.rank())
+  accounts = [
+    Member { id: "bo", name: "", role: admin, invited: true },
+    Member { id: "cy", name: "", role: secretary, invited: true },
+    Member { id: "di", name: "", role: 0, invited: true },
+    Member { id: "ed", name: "", role: secretary },
+    Member { id: "fay", name: "", role: admin, invited: true },
+  ]
+
+  var db = State {}
+  db.role_givers.put("fay", "zed")
+  ann = Member { id: "ann", name: "", role: admin }
+  expect invited_on_word_of(db, accounts, ann).map(it => it.id) == ["bo", "cy"]
+  expect invited_on_word_of(db, accounts, Member { ..ann, role: secretary }).is_empty()
+  expect invited_on_word_of(db, accounts, Member { ..ann, invited: true }).is_empty()
 }

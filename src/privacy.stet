@@ -145,6 +145,7 @@ spec fn look_alike(db: State, other: State, member_id: Str) -> Bool {
     events: planned,
     reminded_on,
     blank_revisions,
+    role_givers,
   } = db
 
   club == other.club
@@ -152,6 +153,7 @@ spec fn look_alike(db: State, other: State, member_id: Str) -> Bool {
       names.row(id) == other.names.row(id)
         and kept.row(id) == other.details.row(id)
         and planned.row(id) == other.events.row(id)
+        and role_givers.row(id) == other.role_givers.row(id)
         and saved.row((member_id, id)) == other.answers.row((member_id, id))
     })
     and reminded_on.row(member_id) == other.reminded_on.row(member_id)

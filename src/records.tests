@@ -36,7 +36,7 @@ test "the spreadsheet has current members' answers and expiries, and runs no for
     answer(ann, "Town", "Hull")
     answer(bo, "Town", "York")
     admin = signed_in("admin")
-    admin.send(Server.people.set_disabled(seen_by(admin, bo_id), true))
+    _ = admin.send(Server.people.set_disabled(seen_by(admin, bo_id), true))
     expect admin.get("/member-details.csv").body.replace("\"", "").lines() == [
       "Name,Email,Town,Town expires",
       "Admin,admin@example.com,,",
@@ -55,7 +55,7 @@ test "someone's answers can be erased only once they've left, and nobody else's 
     expect admin.send(Server.records.erase(ann_id)) fails e
       and e.message == "They're still a member, so their answers stay."
 
-    admin.send(Server.people.set_disabled(seen_by(admin, ann_id), true))
+    _ = admin.send(Server.people.set_disabled(seen_by(admin, ann_id), true))
     tab = admin.open_tab("/people/{ann_id}")
     tab.click("Erase their answers")
     tab.click("Erase")

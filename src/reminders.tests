@@ -56,7 +56,7 @@ test "nobody is reminded who has left or hasn't joined, and a member can't remin
   play(() => {
     keep("Town", 6)
     (admin, (ann, _), (_, bo_id)) = (signed_in("admin"), invited("ann"), invited("bo"))
-    admin.send(Server.people.set_disabled(seen_by(admin, bo_id), true))
+    _ = admin.send(Server.people.set_disabled(seen_by(admin, bo_id), true))
     admin.send(Server.people.invite("cy", "cy@example.com", :member))
     wait(20s)
     since = checkpoint()

@@ -2,7 +2,7 @@
 // synced to a log on disk before the reply is sent.
 import time { Date }
 import tzdata
-import server/members
+import server/members { Member }
 import server/private_rows { Private }
 import server/saved_state
 import server/store
@@ -56,6 +56,9 @@ pub type State {
   // By member. Once their answers have been erased, their blanks have this revision, which is above
   // any that those answers had. It's one number, so it doesn't show which details they'd answered.
   pub blank_revisions: store.Table<Text, Int> = store.Table(),
+
+  // By member, the admin who gave them a role above a member's. Older roles have no row.
+  pub role_givers: store.Table<Text, Text> = store.Table(),
 }
 
 pub State is store.Tables
@@ -74,6 +77,11 @@ pub const store_options: saved_state.Options = saved_state.Options {
   },
 }
 
+// Whether someone's link would make them a secretary or an admin.
+fn awaits_role(tx: saved_state.Tx, id: Str) -> Bool {
+  tx.members.get(id) is some(member) and member.invited and member.role > Role.member.rank()
+}
+
 pub State is saved_state.Stored {
   keeps_members = true
   keeps_jobs = true
@@ -82,7 +90,8 @@ pub State is saved_state.Stored {
   // This runs after every change, whichever mutation or job made it. If a rule is broken, nothing
   // is saved. Each `proved require` has `stet prove` show that no change can break that rule.
   fn rules(before: State, after: State, edit tx: saved_state.Tx) {
-    State { club, names, details, answers, events, reminded_on, blank_revisions } = after
+    State { club, names, details, answers, events, reminded_on, blank_revisions, role_givers } =
+      after
     is_secretary = tx.role >= Role.secretary.rank()
 
     only_own_name = names.all_changes(before.names, (member_id, _, _) => member_id == tx.user_id)
@@ -94,6 +103,26 @@ pub State is saved_state.Stored {
     // can't tell that a change starts with no new roles.
     gives_no_role = tx.members.new_roles().all(it => it.role == Role.member.rank())
     tx.guard_rule("only an admin gives out roles", gives_no_role or tx.role >= Role.admin.rank())
+
+    // These two are only guarded as well, since the prover can't follow changes to the accounts.
+    is_recorded = tx.members.new_roles().all(it => {
+      not awaits_role(tx, it.id) or role_givers.get(it.id) == tx.user_id
+    })
+
+    stays_recorded = role_givers.all_changes(before.role_givers, (id, _, giver) => {
+      not awaits_role(tx, id) or giver == tx.user_id
+    })
+
+    tx.guard_rule("an invitation's role is in its giver's name", is_recorded and stays_recorded)
+
+    is_backed = role_givers.all().to_list().all(((id, giver_id)) => {
+      not awaits_role(tx, id)
+        or (tx.members.get(giver_id) is some(giver)
+          and giver.role >= Role.admin.rank()
+          and not giver.disabled)
+    })
+
+    tx.guard_rule("an invitation's role lasts only while its giver is an admin", is_backed)
 
     same_setup = club == before.club
       and details.all_changes(before.details, (_, _, _) => false)

@@ -36,8 +36,24 @@ fn is_allowed(user_id: Str, make_edit: fn(edit State)) -> Bool {
 }
 
 // Returns the new account's id.
-fn add_account(edit tx: saved_state.Tx) -> Text {
-  members.add_account(edit tx, "di@example.com", members.no_password(), database).id
+fn add_account(edit tx: saved_state.Tx, name: Str = "di") -> Text {
+  members.add_account(edit tx, "{name}@example.com", members.no_password(), database).id
+}
+
+// The same, for someone who is invited to a role.
+fn invite(edit tx: saved_state.Tx, name: Str, role: Role) -> Text {
+  id = add_account(edit tx, name: name)
+  members.set_role(edit tx, id, role.rank(), members.allowed_by_app(), database)
+  id
+}
+
+// A change by someone who has an account, and the club that it starts from.
+fn change_with_role(role: Role) -> (saved_state.Tx, State) {
+  var tx = saved_state.fake_tx("", Moment.epoch(), role.rank()), before = State {}
+  id = if role is :admin { invite(edit tx, "zed", role) } else { add_account(edit tx, name: "sam") }
+  saved_state.act_as(edit tx, id)
+  before.role_givers.put(id, id)
+  (tx, before)
 }
 
 // Returns whether the rules let this person erase Di's answer, and give her blanks this revision.
@@ -64,10 +80,40 @@ test "only a secretary can set someone else's name" {
 
 test "only an admin gives out roles" {
   (giver, given) = (each(Role.secretary, Role.admin), each(Role.member, Role.secretary, Role.admin))
-  var tx = saved_state.fake_tx("sam", Moment.epoch(), giver.rank())
-  di = add_account(edit tx)
-  members.set_role(edit tx, di, given.rank(), members.allowed_by_app(), database)
-  expect passes_rules(State {}, edit tx, _ => {}) == (giver is :admin or given is :member)
+  var (tx, before) = change_with_role(giver)
+  (me, di) = (copy tx.user_id, invite(edit tx, "di", given))
+  is_saved = passes_rules(before, edit tx, db => db.role_givers.put(di, me))
+  expect is_saved == (giver is :admin or given is :member)
+  expect is_saved or tx.broken_rule?.text() == "only an admin gives out roles"
+}
+
+test "an invitation's role is in its giver's name" {
+  var (tx, before) = change_with_role(:admin)
+  (me, ann) = (copy tx.user_id, invite(edit tx, "ann", :admin))
+  before.role_givers.put(ann, me)
+  di = invite(edit tx, "di", :secretary)
+  named = each("me", "ann", "nobody")
+  is_saved = passes_rules(before, edit tx, db => {
+    if named != "nobody" {
+      db.role_givers.put(di, if named == "me" { me } else { ann })
+    }
+  })
+
+  expect is_saved == (named == "me")
+}
+
+test "an invitation's role lasts only while its giver is an admin" {
+  var (tx, before) = change_with_role(:admin)
+  (me, di) = (copy tx.user_id, invite(edit tx, "di", each(Role.secretary, Role.admin)))
+  before.role_givers.put(di, me)
+  if each("left", "demoted") == "left" {
+    members.disable(edit tx, me, members.allowed_by_app(), database)
+  } else {
+    members.set_role(edit tx, me, Role.secretary.rank(), members.allowed_by_app(), database)
+  }
+
+  expect not passes_rules(before, edit tx, _ => {})
+  expect tx.broken_rule?.text() == "an invitation's role lasts only while its giver is an admin"
 }
 
 test "only a secretary sets up the club" {

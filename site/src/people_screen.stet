@@ -58,6 +58,13 @@ view PeopleScreen() at "/people" in Shell {
   </div>
 }
 
+// This stays until it's dismissed, since the admin may want to give those roles again.
+fn report_changed(invitations: Int) {
+  if invitations == 0 { return }
+  text = "{invitations.with_noun("invitation", "invitations")} changed to the role of member."
+  toasts.show(text, kind: :warning, duration: 0s)
+}
+
 view PersonMenu(person: Person, is_admin: Bool) {
   live decision = calls.deciding_on(person.access)
 
@@ -72,7 +79,7 @@ view PersonMenu(person: Person, is_admin: Bool) {
     <Menu class="ghost icon" aria-label="Change {person.email}">
       view label() { <Icon name={icons.ellipsis}/> }
       for role in Role.all.filter(it => is_admin and it != person.access.role) key role {
-        <MenuItem on.click={await Server.people.set_role(@decision.seen, role)}>
+        <MenuItem on.click={report_changed(await Server.people.set_role(@decision.seen, role))}>
           "Make {role.name}"
         </MenuItem>
       }
@@ -83,7 +90,10 @@ view PersonMenu(person: Person, is_admin: Bool) {
         </MenuItem>
       } else {
         <MenuItem
-          on.click={await Server.people.set_disabled(@decision.seen, not person.access.is_disabled)}
+          on.click={
+            is_leaving = not person.access.is_disabled
+            report_changed(await Server.people.set_disabled(@decision.seen, is_leaving))
+          }
         >
           if person.access.is_disabled { "Let back in" } else { "Mark as left" }
         </MenuItem>
