@@ -19,7 +19,7 @@ Answers:
 - Each answer expires one shelf life after the day that I last confirmed or corrected it. It's stale on the day that it expires, so six months from March 1 is good through August 31.
 - Confirming or correcting one detail never refreshes another, whether mine or someone else's.
 - Confirming never changes what an answer says.
-- A screen that's older than a correction or an erasure can neither confirm nor overwrite that answer.
+- However an answer is saved, a screen that's older than a correction or an erasure can neither confirm nor overwrite that answer.
 - An answer's date is the day that it was saved. Nobody can choose it.
 - For any coming date, a secretary sees every member who has a detail that will be expired or blank by then, or that no longer fits, and nobody else is counted as stale.
 - A reminder may depend on whether an answer fits, and on nothing else that it says.

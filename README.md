@@ -24,7 +24,8 @@ For every mutation and job (src/state.stet), none of which may skip its proof:
 
 Confirming, correcting and erasing (src/answers.stet, src/records.stet):
 - A confirmation or a correction is accepted just if its screen shows the current question, reply and revision, and the reply fits the question. "Nothing to declare" fits just where it's allowed. Whether a text fits is only tested.
-- That holds for these two mutations alone. The rules above would let a later one save one of its caller's own answers without checking their screen.
+- Nothing else saves an answer, whichever file it's in. src/main.stet claims that every `insert`, `put` and `update` of an answer is made inside one of those two, after the screen for that very answer has been checked, so any other fails `stet prove`. The build fails if code uses `get_to_edit`, which those claims couldn't see, or if the server makes up a screen with `Seen.of`. test/unchecked_saves.py tries each of these edits.
+- That stops at what the server is told. It doesn't catch a page that fetches a fresh snapshot and sends it unseen, server code that forges a `Seen` by decoding one, or an `upgrade` that rewrites saved rows. Nor does it stop someone from editing the claims or package.stet, so review any change to those.
 - A confirmation changes only the date. A correction saves what was typed, less the blank space at its ends.
 - Erasing is accepted just for someone who has left, and takes all of their answers and nobody else's.
 
@@ -62,5 +63,7 @@ For a hosting service, run `stet release --verify --target x86_64-linux-gnu` and
 - DATA is the folder that it saves in, which has to be on a disk that lasts. After the first start, set DATA_THERE=1, so that it won't start empty if that disk is missing. Back it up with `out/backup --from FOLDER --to NEW_FOLDER`, and never with cp.
 - ADMIN_EMAIL and ADMIN_PASSWORD add an admin. Use an address that's yours, since its mail can reset the password. If no admin can sign in, a new address adds another.
 - SMTP is the mail relay's HOST:PORT, and SMTP_LOGIN is user:password@HOST if it needs a login. MAIL_FROM is the sender's address, and SITE_URL is where a mail's links lead.
+
+When you upgrade data from before saved/0003, look under People at everyone who's invited as a secretary or an admin. An admin who was removed before the upgrade may have given those roles.
 
 The overview's "Reminded" is the day that a reminder was asked for, even if the relay is down. The mail waits for it, so after an outage a member can get two reminders in a day. After one of over three days they get none, though the overview says that they were reminded, and their next automatic one still waits 14 days.

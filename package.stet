@@ -9,6 +9,8 @@ limits src/main.stet
   may edit ($DATA or data) including $MORE_DATA
   // No change may skip the proofs of State.rules, or count as someone else's.
   nobody may use saved_state.Tx.skip_proof, saved_state.Tx.act_for
+  // main.stet's claims about saving an answer couldn't see a row that's edited in this way.
+  nobody may use store.Table.get_to_edit
   // Nobody joins without an invitation.
   nobody may use members.add_account, members.sign_up, members.sign_up_and_log_in
   nobody may use members.sign_up_by_name, members.sign_up_with_identity, members.sign_up_as_guest

@@ -1,4 +1,5 @@
-// A member confirms or corrects one of their own answers.
+// A member confirms or corrects one of their own answers. Nothing else may save one (main.stet), so
+// a new way of answering has to take a `Seen<Snapshot>` and pass it to one of these.
 import calls { Seen }
 import unicode
 import server/backend { Tx, User }
@@ -36,7 +37,8 @@ export mutation confirm(user: User, edit db: State, edit tx: Tx, seen: Seen<Snap
     fail calls.invalid("The question has changed, and this answer no longer fits. Give a new one.")
   }
 
-  db.answers.put(key, Answer { ..saved, confirmed_on: db.club.today(tx.now) })
+  today = db.club.today(tx.now)
+  _ = db.answers.update(key, answer => { answer.confirmed_on = today })
 }
 
 // Gives a first answer or a new one.
@@ -86,7 +88,8 @@ export mutation correct(
     revision: current.revision + 1,
   }
 
-  db.answers.put((tx.user_id, current.id), answer)
+  key = (copy tx.user_id, copy current.id)
+  if current.reply is none { db.answers.insert(key, answer) } else { db.answers.put(key, answer) }
 }
 
 const out_of_date = "This has changed since you saw it, so nothing was saved. Take another look."

@@ -1,6 +1,7 @@
 // Starts the server, which embeds the built page. Its settings are HOST, PORT, HOSTS, DATA,
 // STET_BEHIND_PROXY, ADMIN_EMAIL, ADMIN_PASSWORD and those in mail_settings.stet.
 
+import calls { Seen }
 import cores
 import settings
 import system
@@ -12,14 +13,42 @@ import server/earlier_pages
 import server/http
 import server/private_rows
 import server/saved_state
+import server/store
 import ./access
+import ./answers
+import ./entries { Snapshot }
 import ./people
 import ./privacy
 import ./routes
-import ./state { database }
+import ./state { Answer, database }
 
 // Only these can look inside a saved answer, and the second tells only whether it fits.
 claim never uses private_rows.read_as except [access.reply, access.fits]
+
+// An answer is only saved by these two mutations, once they've checked the screen that showed it.
+// A row can be written in three ways, and package.stet rules out a fourth.
+claim before store.Table<(Text, Text), Answer>.insert(_, key, _) inside answers.confirm,
+    answers.correct {
+  was_checked(key)
+}
+
+claim before store.Table<(Text, Text), Answer>.put(_, key, _) inside answers.confirm,
+    answers.correct {
+  was_checked(key)
+}
+
+claim before store.Table<(Text, Text), Answer>.update(_, key, _) inside answers.confirm,
+    answers.correct {
+  was_checked(key)
+}
+
+spec fn was_checked(key: (Text, Text)) -> Bool {
+  last answers.check_up_to_date(_, _, member_id, seen) returned _
+    and key == (member_id, seen.value.id)
+}
+
+// What a screen showed comes from its request. The server could make one up that's always current.
+claim never uses Seen.of
 
 fn main() {
   system.private_file_modes()  // so that this machine's other users can't read what it saves

@@ -22,20 +22,26 @@ export mutation declare_nothing(user: backend.User, edit db: State, edit tx: bac
 }
 """
 
-PUT, OUTSIDE = "db.answers.put(key, answer)", "`Table.put` may be called outside"
+MADE_UP_SCREEN = "Seen.of(entries.snapshot(db, user, tx.user_id, id))"
 
 # The file, how it saves, and what the refusal says, so that a typo here doesn't count as one.
 EDITS = [
-    ("answers", PUT, OUTSIDE),
+    ("answers", "db.answers.put(key, answer)", "put` may be called outside"),
+    ("events", "db.answers.put(key, answer)", "put` may be called outside"),
+    ("answers", "db.answers.insert(key, answer)", "insert` may be called outside"),
+    ("answers", "_ = db.answers.update(key, it => { it = answer })", "update` may be called outside"),
+    ("answers", "if edit db.answers.get_to_edit(key) is some(it) { it = answer }", "nobody may use"),
+    ("answers", f"correct(user, edit db, edit tx, {MADE_UP_SCREEN}, :nothing)", "never uses Seen.of"),
 ]
 
-for module, save, reason in EDITS:
-    with tempfile.TemporaryDirectory() as copy:
+with tempfile.TemporaryDirectory() as copy:
+    for module, save, reason in EDITS:
         shutil.copy(PROJECT / "package.stet", copy)
         for folder in ["proofs", "saved", "share", "site", "src"]:
-            shutil.copytree(PROJECT / folder, f"{copy}/{folder}")
+            shutil.copytree(PROJECT / folder, f"{copy}/{folder}", dirs_exist_ok=True)
         with open(f"{copy}/src/{module}.stet", "a") as source:
             source.write(DECLARE_NOTHING.replace("SAVE", save))
+        subprocess.run(["stet", "check", "--fix"], cwd=copy, capture_output=True)  # for the imports
         run = subprocess.run(["stet", "prove", "main"], cwd=copy, capture_output=True, text=True)
         said = run.stdout + run.stderr
         assert run.returncode != 0 and reason in said, f"`{save}` in {module}.stet got:\n{said}"
