@@ -1,8 +1,12 @@
 #!/usr/bin/env python3
-"""Runs the built server for a club of 1,000 members and 20 details, and then restarts it."""
+"""Runs the built server for a club of 1,000 members and 20 details, and then restarts it.
+
+It goes on to edit every question, and to remove an admin who gave every one of them a role.
+"""
 import contextlib
 import json
 import os
+import re
 import subprocess
 import time
 import urllib.error
@@ -62,3 +66,16 @@ with server():
     sheet = browser.open(f"{URL}/member-details.csv", timeout=60).read().decode()
     assert sheet.startswith("\ufeff"), "Excel needs a byte-order mark to read accents."
     assert len(sheet.splitlines()) == MEMBERS + 2 and sheet.count("é") == DETAILS * 1000
+
+    for detail in call("details/list"):
+        change = {"was": detail["question"], "now": detail["question"] | {"format": "phone"}}
+        call("details/update", id=detail["id"], change=change)
+    assert [it["standing"] for it in call("outlook/on_day")["members"][0]["stale"]] == ["unfit"] * DETAILS
+
+    code = re.findall(r"/reset#([\w.-]+)", open("server.log").read())[0]
+    call("reset/set_password", code=code, password=ADMIN["password"])
+    first, second = [person for person in call("people/list") if not person["is_invited"]]
+    for person in call("people/list")[1:]:
+        call("people/set_role", seen=person["access"], role="admin")
+    call("account/sign_in", email=second["email"], password=ADMIN["password"])
+    assert call("people/set_disabled", seen=first["access"], is_disabled=True) == MEMBERS - 1
