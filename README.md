@@ -38,10 +38,10 @@ Forms and the overview (share/freshness.stet, src/entries.stet, src/outlook.stet
 
 Privacy (src/privacy.stet, src/access.stet, src/main.stet):
 - Someone else's answer, its date, whether there is one, and whether they were reminded or erased make no difference to a member's replies or refusals, or to what the member's own saves leave for them to see. That covers both forms, the offers of an early check, `me`, confirming, correcting and renaming. It says nothing of timing. Signing in, passwords, that a secretary's calls refuse members, and that nobody else's save copies a secret to where a member can see it are only tested.
-- Two functions alone can look inside a saved answer. One does so only for its member or a secretary, and the code that chooses and mails reminders never reaches it. The other tells only whether the answer fits a question.
-- Changing what an answer says, but not whether it fits, makes no difference to whether someone needs a reminder, or to its subject or text. No other step of choosing, queuing or mailing one looks inside an answer.
+- Two functions alone can look inside a saved answer. One does so only for its member or a secretary, and the code that mails a reminder never reaches it. The other tells only whether the answer fits a question.
+- Changing what an answer says, but not whether it fits, makes no difference to whether someone needs a reminder, or to its subject or text. The function that queues reminders and the one that mails them look inside an answer in no other way. That doesn't stop them from comparing a saved answer with an exact guess, which any code can do.
 
-The compiler also checks that the app calls none of Stet's ways to sign up, that it never sets someone else's password or address or gets round their rank, that only src/people.stet invites, and that only src/status.stet and the privacy proofs ask whether a saved answer fits without a reader's right to it (package.stet).
+The compiler also checks that the app calls none of Stet's ways to sign up, that it never sets someone else's password or address or gets round their rank, that only src/people.stet invites, and that only src/status.stet and the privacy proofs call `access.fits` (package.stet).
 
 ## What's checked at every save
 Only an admin gives a role above a member's. That only an admin takes one away is only tested.

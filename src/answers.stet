@@ -88,6 +88,7 @@ export mutation correct(
     revision: current.revision + 1,
   }
 
+  // `put` would do for both, but main.stet can only make its claim about `insert` if that's called.
   key = (copy tx.user_id, copy current.id)
   if current.reply is none { db.answers.insert(key, answer) } else { db.answers.put(key, answer) }
 }

@@ -104,7 +104,7 @@ pub State is saved_state.Stored {
     gives_no_role = tx.members.new_roles().all(it => it.role == Role.member.rank())
     tx.guard_rule("only an admin gives out roles", gives_no_role or tx.role >= Role.admin.rank())
 
-    // These two are only guarded as well, since the prover can't follow changes to the accounts.
+    // The next two rules are about the accounts too, and are only guarded.
     is_recorded = tx.members.new_roles().all(it => {
       not awaits_role(tx, it.id) or role_givers.get(it.id) == tx.user_id
     })

@@ -56,6 +56,7 @@ pub fn of_detail(db: State, member_id: Str, detail: ListedDetail, period: Period
   }
 }
 
+// This is a step of its own so that privacy.stet's proofs can compare it in two clubs.
 pub fn of_details(db: State, member_id: Str, kept: [ListedDetail], period: Period) -> List<Status> {
   kept.map(detail => of_detail(db, member_id, detail, period))
 }

@@ -25,7 +25,8 @@ view FormScreen() at "/" in Shell {
 
 view EarlyFormScreen(day: Date) at "/before/{day}" in Shell {
   live record = await Server.entries.mine_before(day)
-  live reason = "These are blank, no longer fit, or would be too old by {locale.date(@record.period.day, :long)}."
+  live deadline = locale.date(@record.period.day, :long)
+  live reason = "These are blank, no longer fit, or would be too old by {@deadline}."
 
   <title>"Early check"</title>
   <div class="stack short-form"><ShortForm record={@record} reason={@reason}/><PrivacyNote/></div>
