@@ -1,27 +1,29 @@
 # Notes
 
 ## Open questions
-- **Was an admin removed by a release from before saved/0003, with an invitation still waiting?** Nothing records who gave those roles, and the upgrade changes none of them, so such a link gives its role until the next admin is removed. After upgrading, an admin should check everyone who's listed as an invited secretary or admin.
+None.
 
 ## Rules that always hold
 Who may see and do what:
 - A visitor can only sign in, or choose a password by a mailed link. Nobody joins without an invitation.
-- A member sees only their own answers. They also see the club's name, its questions and its coming events.
+- A member sees only their own answers. They also see the club's name, its questions and the coming events that they're going to.
+- Nothing that a plain member is shown or mailed depends on who else is going to an event, or on an event that they aren't going to.
 - Only I can give, confirm or correct my answers. A secretary may read them, as my form tells me.
-- A secretary is a member who also lists the details and their shelf lives, enters events, reads everyone's answers, sends reminders and invites members. Nobody else can.
+- A secretary is a member who also lists the details and their shelf lives, plans events, reads everyone's answers, prints an event's sheet, sends reminders and invites members. Nobody else can.
 - An admin is a secretary who also gives out roles.
 - Nobody joins as a secretary or an admin on the word of someone who is no longer an admin. When an admin is marked as left or given a lower role, everyone who hasn't accepted, and whose role they gave, becomes a plain member in the same step.
 
 Answers:
 - My form holds my details that are expired, blank or no longer fit, and no others.
 - Nobody is shown as up to date on an answer that they couldn't confirm as it stands. It counts as a blank does, for every date: on both forms, in the overview, in the offers of an early check and in reminders.
-- Editing a question never changes an answer or its date.
+- Neither editing a question nor planning an event ever changes an answer or its date.
 - Each answer expires one shelf life after the day that I last confirmed or corrected it. It's stale on the day that it expires, so six months from March 1 is good through August 31.
 - Confirming or correcting one detail never refreshes another, whether mine or someone else's.
 - Confirming never changes what an answer says.
 - However an answer is saved, a screen that's older than a correction or an erasure can neither confirm nor overwrite that answer.
 - An answer's date is the day that it was saved. Nobody can choose it.
 - For any coming date, a secretary sees every member who has a detail that will be expired or blank by then, or that no longer fits, and nobody else is counted as stale.
+- An event's overview and sheet cover exactly those going and the details needed, and no answer that will be stale on its last day is shown there as good.
 - A reminder may depend on whether an answer fits, and on nothing else that it says.
 
 ## Other rules
@@ -35,17 +37,25 @@ Answers:
 - A question, a role or a leaver's status that's put back exactly doesn't make a screen old. An answer that's changed and changed back does.
 - A role's giver is whoever last set it, by an invitation or under People. "Invite again" doesn't change that. Where none was recorded, any admin's removal counts, unless that admin was only invited and so could give no roles.
 - Those whose roles end with an admin stay invited, and their links still work. A remaining admin can give the roles again, but restoring the old admin restores none. Whoever removed the admin is told how many invitations changed, if any. People who have accepted keep their roles.
+- If an admin was removed by a release from before saved/0003, their waiting invitations keep their roles until the next admin is removed. That's a limit of the upgrade, after which an admin should check everyone who's listed as an invited secretary or admin.
 - Removing a detail erases everyone's answers to it. No two details have the same name, ignoring case, spacing and invisible characters.
 - An erased or replaced answer can stay in the server's files for a day, and stays in earlier backups.
 - "Nothing to declare" is an answer where the secretary allows it, and expires like any other. An answer can't be made blank again.
 - An answer has up to 1,000 characters, and a phone number at least five digits. Something in an answer or a name has to be visible.
 - I can confirm or correct any of my details early, under My details.
-- Before a saved event, I'm offered a second form, which adds the details that would expire by then. It leaves out any that would expire again before the day, and the secretary sees those as "too early to ask".
-- An event is for the whole club. It can't be dated in the past, and is hidden once its day is over.
+- An event's last day is its first unless another is given. It can't be before the first, or have passed, though the first may have. Answers are judged for the last day. Once that's over, the event is hidden and can't be edited.
+- An event is for the whole club or for chosen people, and needs every detail or chosen ones. The whole club and every detail are the defaults, also for events from before saved/0004, and include later additions. A chosen list never grows by itself, and an empty one means nobody, or nothing.
+- Those who are only invited can be chosen. Someone who has left isn't going, and isn't offered, but stays on a list that they were on, so they're going again if they're let back in. A withdrawn invitation or a removed detail drops off chosen lists for good.
+- An old screen never undoes another secretary's change to who's going or what's needed. Its save is refused, and a second press keeps both changes.
+- An event's form holds the needed details that are on my ordinary form, and those that would expire by its last day. It leaves out any that would expire again by then, and the secretary sees those as "too early to ask". I'm offered it as an early check if it adds anything to my ordinary form.
+- A link to an event that I'm not going to, or that's over or doesn't exist, gives my ordinary form. A link to a date, as in the whole club's reminder, gives the form of every detail for that date.
+- An event's overview, sheet and spreadsheet have only those going and the details needed. A typed date shows the whole club and every detail, even on an event's day. The overview of an event that's over or removed is the whole club's for today, and says so. Its sheet, spreadsheet and reminder are refused.
+- An event's sheet has its name, its dates and the day that it was made. It lists everyone going by name, with each needed answer in full, in the club's order. One that won't be good on the last day is marked "Blank", "No longer fits", "Expired", or "Expires" with the date.
 - Earlier answers aren't shown, so the overview of a date that has passed is today's, and says so.
 - The overview counts secretaries, admins and people who haven't yet accepted their invitation. It and the spreadsheet leave out those who have left.
 - Someone who has left can't sign in. Their answers stay until a secretary erases them, which can't be done to a current member. If they come back after that, their form is blank. One number is kept about the erased answers, so that their old screens are still refused. Erasures from before saved/0002 have no such number.
-- A reminder names the details to check, and never quotes an answer. A member's reminder is queued at most once a day, and only if they've joined and have something to check.
+- A reminder names the details to check, and never quotes an answer. A member's reminder is queued at most once a day for the whole club and once for each event, and only if they've joined and have something on that form.
+- An event's reminder goes only to those going. It names the event and its dates, and links to its form. Each event has its own "Reminded" day for each member, and its reminders neither delay nor replace any others, nor they its own. A waiting email isn't sent if its member is no longer going, or the event is removed or over.
 - "Reminded" is the day that the reminder was asked for, whenever its mail went.
 - Automatic reminders are off at first. They cover what's expired or blank, and go out at midnight UTC to those who haven't been reminded for 14 days.
 - A pasted list of invitations skips anyone who has an account. If a line can't be read, or has a second @, nobody is invited.
