@@ -52,6 +52,46 @@ test "events are listed by date, until their day is over" {
   })
 }
 
+test "answers are judged for the last day, which can't be before the first or have passed" {
+  play(() => {
+    club_in_july()
+    tab = signed_in("admin").open_tab("/overview")
+    tab.click("Add an event")
+    tab.type("Name", "Tour")
+    tab.type("Date", "2027-06-29")
+    tab.type("Last day (optional)", "2027-06-30")
+    tab.click("Save event")
+    expect tab.is_visible("That date has passed.")
+    tab.type("Date", "2027-07-30")
+    tab.type("Last day (optional)", "2027-07-29")
+    tab.click("Save event")
+    expect tab.is_visible("The last day can't be before the first.")
+
+    tab.type("Last day (optional)", "2027-08-01")  // That's when Bo's contact expires.
+    tab.click("Save event")
+    expect tab.texts(css(".event")) == ["Tour · Jul 30, 2027 to Aug 1, 2027"]
+    expect tab.is_visible("3 of 4 to chase")
+    expect signed_in("bo").open_tab("/").texts(css(".early-check strong"))
+      == ["Tour · Jul 30, 2027 to Aug 1, 2027"]
+  })
+}
+
+test "an event that has begun is listed, and can be edited, until its last day is over" {
+  play(() => {
+    admin = signed_in("admin")
+    tour = Plan { name: "Tour", day: date("2027-03-02"), until: date("2027-03-04") }
+    admin.send(Server.events.add(tour))
+    jump_to("2027-03-04", clock: "23:59")
+    (id, trek) = (admin.send(Server.events.list())[0].id, Plan { ..tour, name: "Trek" })
+    expect admin.send(Server.events.update(id, Edit.of(tour, trek))) == trek
+
+    jump_to("2027-03-05", clock: "00:00")
+    expect admin.send(Server.events.list()).is_empty()
+    extended = Edit.of(trek, Plan { ..trek, until: date("2027-03-09") })
+    expect admin.send(Server.events.update(id, extended)) fails e and e.kind is :not_found
+  })
+}
+
 test "a member is offered an early check only for an event that it would cover" {
   play(() => {
     club_in_july()

@@ -41,7 +41,10 @@ pub data Answer { reply: Private<Reply>, confirmed_on: Date, revision: Int }
 pub type EventName = Text
   where not it.is_blank() and it.char_count() <= 60, "Name the event, in up to 60 characters."
 
-pub data Event { name: EventName, day: Date }
+// `day` is its first day. With no `until`, that's its last too.
+pub data Event { name: EventName, day: Date, until: Date? = none }
+
+pub fn Event.last_day(self) -> Date { @until else @day }
 
 pub type State {
   pub club: Club = Club {},

@@ -7,6 +7,7 @@ import time { Date }
 import widgets/dialog
 import ../../src/events { ListedEvent, Plan }
 import ../../src/status { Period }
+import ./event_dates { event_dates }
 import ./layout { Field }
 
 // `on.pick` is given none for today.
@@ -17,11 +18,12 @@ pub view EventPicker(upcoming: List<ListedEvent>, period: Period, on.pick: Date?
   <div class="row events">
     <button aria-pressed={period.day == period.today} on.click={on.pick(none)}>"Today"</button>
     for listed in upcoming {
-      Plan { name, day } = listed.plan
-      <button class="event" aria-pressed={period.day == day} on.click={on.pick(day)}>
-        "{name} · {locale.date(day)}"
+      Plan { name, day, until } = listed.plan
+      last_day = until else day
+      <button class="event" aria-pressed={period.day == last_day} on.click={on.pick(last_day)}>
+        "{name} · {event_dates(day, last_day)}"
       </button>
-      if period.day == day {
+      if period.day == last_day {
         <button class="ghost icon" aria-label="Edit {name}" on.click={@editing_id = listed.id}>
           <Icon name={icons.pencil}/>
         </button>
@@ -44,7 +46,7 @@ view NewEventDialog(day: Date, on.pick: Date, on.close) {
     skip if running
 
     await Server.events.add(plan)
-    await on.pick(plan.day)
+    await on.pick(plan.until else plan.day)
     await on.close()
   }
 
@@ -56,6 +58,7 @@ view NewEventDialog(day: Date, on.pick: Date, on.close) {
       </hgroup>
       <Field label="Name" name="name" required autofocus autocomplete="off"/>
       <Field label="Date" name="day" type="date" value="{day}" required/>
+      <Field label="Last day (optional)" name="until" type="date"/>
       <footer>
         <button type="button" on.click={on.close()}>"Cancel"</button>
         <button class="primary">"Save event"</button>
@@ -80,6 +83,7 @@ view EditEventDialog(listed: ListedEvent, on.close) {
       <h2>"Edit event"</h2>
       <Field label="Name" value={edit @draft.name} required autofocus/>
       <Field label="Date" type="date" value={edit @draft.day} required/>
+      <Field label="Last day (optional)" type="date" value={edit @draft.until}/>
       <footer>
         <button
           type="button"

@@ -6,6 +6,7 @@ import ../../src/account
 import ../../src/entries { Record }
 import ../../src/events { EarlyCheck }
 import ./answer_card { AnswerCard }
+import ./event_dates { event_dates }
 import ./layout { Shell }
 
 view FormScreen() at "/" in Shell {
@@ -18,7 +19,7 @@ view FormScreen() at "/" in Shell {
       record={@record}
       reason="These are blank, no longer fit, or have grown too old to trust."
     />
-    for offer in @early_checks { <EarlyCheckOffer offer={offer}/> }
+    for offer in @early_checks key offer.event.id { <EarlyCheckOffer offer={offer}/> }
     <PrivacyNote/>
   </div>
 }
@@ -33,15 +34,15 @@ view EarlyFormScreen(day: Date) at "/before/{day}" in Shell {
 }
 
 view EarlyCheckOffer(offer: EarlyCheck) {
-  live plan = offer.plan
+  live heading = offer.event
 
   <aside class="early-check is-expiring">
     <Icon name={icons.calendar_clock}/>
     <div>
-      <strong>"{@plan.name} · {locale.date(@plan.day)}"</strong>
+      <strong>"{@heading.name} · {event_dates(@heading.first_day, @heading.last_day)}"</strong>
       <small>"{offer.count.with_noun("detail", "details")} to confirm before then."</small>
     </div>
-    <a class="button primary" href="/before/{@plan.day}" aria-label="Check early for {@plan.name}">
+    <a class="button primary" href="/before/{@heading.last_day}" aria-label="Check early for {@heading.name}">
       "Check early"
     </a>
   </aside>
