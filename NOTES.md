@@ -46,7 +46,7 @@ Answers:
 - An event's last day is its first unless another is given. It can't be before the first, or have passed, though the first may have. Answers are judged for the last day. Once that's over, the event is hidden and can't be edited.
 - An event is for the whole club or for chosen people, and needs every detail or chosen ones. The whole club and every detail are the defaults, also for events from before saved/0004, and include later additions. A chosen list never grows by itself, and an empty one means nobody, or nothing.
 - Those who are only invited can be chosen. Someone who has left isn't going, and isn't offered, but stays on a list that they were on, so they're going again if they're let back in. A withdrawn invitation or a removed detail drops off chosen lists for good.
-- An old screen never undoes another secretary's change to who's going or what's needed. Its save is refused, and a second press keeps both changes.
+- An old screen never undoes another secretary's change to who's going or what's needed. Its save is refused, and a second press keeps both changes. If either of them switched to or from the whole club, or every detail, the later change to that list is dropped.
 - An event's form holds the needed details that are on my ordinary form, and those that would expire by its last day. It leaves out any that would expire again by then, and the secretary sees those as "too early to ask". I'm offered it as an early check if it adds anything to my ordinary form.
 - A link to an event that I'm not going to, or that's over or doesn't exist, gives my ordinary form. A link to a date, as in the whole club's reminder, gives the form of every detail for that date.
 - An event's overview, sheet and spreadsheet have only those going and the details needed. A typed date shows the whole club and every detail, even on an event's day. The overview of an event that's over or removed is the whole club's for today, and says so. Its sheet, spreadsheet and reminder are refused.

@@ -83,6 +83,7 @@ h1 { font-size: 1.9rem; overflow-wrap: anywhere }
 /* The overview */
 .events button { max-width: 100%; border-radius: 2rem; white-space: normal }
 .events [aria-pressed=true] { color: var(--primary-foreground); background: var(--primary) }
+.event-editor { width: 34rem; --column-width: 10rem }
 .event-date { width: 11rem }
 .summary { display: flex; flex-wrap: wrap; align-items: center; gap: 1.25rem 3rem }
 .totals { display: grid; gap: .25rem; flex: 0 1 15rem }

@@ -130,7 +130,8 @@ fn set_up_users(name: Str) -> Customer {
 
 // The test can't make up a valid date, time zone or list of options, so it copies these.
 fn make_rare_calls(clerk: TestClient) {
-  clerk.send(Server.events.add(events.Plan { name: "Regatta", day: date("2027-09-03") }))
+  regatta = events.Plan { name: "Regatta", day: date("2027-09-03"), until: date("2027-09-04") }
+  _ = clerk.send(Server.events.add(regatta))
   settings = clerk.send(Server.club.settings())
   in_london = Settings { ..settings, time_zone: "Europe/London" }
   _ = clerk.send(Server.club.update(Edit.of(settings, in_london)))

@@ -5,6 +5,7 @@ import server/backend { Staff, Tx }
 import ../share/questions { Question }
 import ../share/visible
 import ./state { Detail, State }
+import ./events
 
 pub data ListedDetail { key id: Text, question: Question }
 
@@ -60,6 +61,7 @@ export mutation remove(_: Staff, edit db: State, seen: Seen<ListedDetail>) {
   saved = db.details.get(id) else return
   seen.check_unchanged(ListedDetail { id, question: saved.question })
   db.details.remove(id)
+  events.drop_from_lists(edit db.events, id)
   keys = db.answers.all().keys()
   for done, key in keys {
     invariant every other: (Text, Text) {

@@ -2,6 +2,8 @@
 import calls { Edit, Seen }
 import time { Date }
 import server/backend { Now, Staff, Tx, User }
+import server/store
+import ../share/selection { Selection }
 import ../share/visible
 import ./details
 import ./state { Event, State }
@@ -10,7 +12,14 @@ import ./status { Age }
 pub type EventName = state.EventName
 
 // What a secretary enters.
-pub data Plan { name: EventName, day: Date, until: Date? = none }
+pub data Plan {
+  name: EventName,
+  day: Date,
+  until: Date? = none,
+  going: Selection = :whole,
+  needs: Selection = :whole,
+}
+
 pub data ListedEvent { key id: Text, plan: Plan }
 
 // All that a member is told of an event.
@@ -53,14 +62,22 @@ fn early_checks(ages: [Age], coming: [(Text, Event)], today: Date) -> List<Early
   })
 }
 
-export mutation add(_: Staff, edit db: State, edit tx: Tx, plan: Plan) {
-  save(edit db, tx.new_id(), plan, tx.now)
+// Returns the new event's id.
+export mutation add(_: Staff, edit db: State, edit tx: Tx, plan: Plan) -> Text {
+  id = tx.new_id()
+  _ = save(edit db, tx, id, plan)
+  id
 }
 
-export mutation update(_: Staff, edit db: State, now: Now, id: Text, change: Edit<Plan>) -> Plan {
-  plan = change.over(plan_of(find(db, now, id)))
-  save(edit db, id, plan, now)
-  plan
+export mutation update(
+  _: Staff,
+  edit db: State,
+  edit tx: Tx,
+  id: Text,
+  change: Edit<Plan>,
+) -> Plan {
+  plan = change.over(plan_of(find(db, tx.now, id)))
+  save(edit db, tx, id, plan)
 }
 
 export mutation remove(_: Staff, edit db: State, seen: Seen<ListedEvent>) {
@@ -71,20 +88,37 @@ export mutation remove(_: Staff, edit db: State, seen: Seen<ListedEvent>) {
 }
 
 fn plan_of(event: Event) -> Plan {
-  Plan { name: event.name, day: event.day, until: event.until }
+  Event { name, day, until, going, needs } = event
+  Plan { name, day, until, going, needs }
 }
 
-fn save(edit db: State, id: Str, plan: Plan, now: Moment) {
+// Returns the plan as it's saved.
+fn save(edit db: State, tx: Tx, id: Str, plan: Plan) -> Plan {
   visible.check_name(plan.name, field: "name")
-  event = Event { name: plan.name, day: plan.day, until: plan.until }
+  Plan { name, day, until, going, needs } = plan
+  var event = Event { name, day, until, going, needs }
   field = if plan.until is none { "day" } else { "until" }
   if event.last_day() < event.day {
     fail calls.invalid("The last day can't be before the first.", field: field)
   }
 
-  if event.last_day() < db.club.today(now) {
+  if event.last_day() < db.club.today(tx.now) {
     fail calls.invalid("That date has passed.", field: field)
   }
 
+  // An old screen may still offer a withdrawn invitation or a removed detail.
+  event.going.retain(member_id => tx.members.get(member_id) is not none)
+  event.needs.retain(detail_id => db.details.has(detail_id))
   db.events.put(id, event)
+  plan_of(event)
+}
+
+// Takes a withdrawn invitation or a removed detail off every chosen list.
+pub fn drop_from_lists(edit planned: store.Table<Text, Event>, gone_id: Str) {
+  for id in planned.all().keys() {
+    _ = planned.update(id, event => {
+      event.going.retain(member_id => member_id != gone_id)
+      event.needs.retain(detail_id => detail_id != gone_id)
+    })
+  }
 }

@@ -9,7 +9,8 @@ import ./people { invited }
 
 with scenarios, test_tabs
 
-pub fn plan_event(name: EventName, day: Str) {
+// Returns its id.
+pub fn plan_event(name: EventName, day: Str) -> ignorable Text {
   signed_in("admin").send(Server.events.add(Plan { name, day: date(day) }))
 }
 
@@ -80,9 +81,9 @@ test "an event that has begun is listed, and can be edited, until its last day i
   play(() => {
     admin = signed_in("admin")
     tour = Plan { name: "Tour", day: date("2027-03-02"), until: date("2027-03-04") }
-    admin.send(Server.events.add(tour))
+    id = admin.send(Server.events.add(tour))
     jump_to("2027-03-04", clock: "23:59")
-    (id, trek) = (admin.send(Server.events.list())[0].id, Plan { ..tour, name: "Trek" })
+    trek = Plan { ..tour, name: "Trek" }
     expect admin.send(Server.events.update(id, Edit.of(tour, trek))) == trek
 
     jump_to("2027-03-05", clock: "00:00")

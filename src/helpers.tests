@@ -2,13 +2,16 @@
 import calls { Edit, Seen }
 import time
 import server/scenarios { TestClient, move_clock }
+import ../share/freshness { date }
 import ../share/questions { Label, Question, ShelfLife }
 import ../share/replies { ReplyText }
+import ../share/selection { Pick, Selection }
 import ./account { signed_in }
 import ./answers
 import ./details
 import ./entries { Entry }
-import ./people { invited }
+import ./events { Plan }
+import ./people { id_of, invited }
 
 // Has the club keep a detail, and returns its id.
 pub fn keep(label: Label, shelf_life: ShelfLife) -> ignorable Text {
@@ -71,4 +74,66 @@ pub fn club_in_july() {
     answer(member, "Contact", ReplyText.of("{name}'s mum") else panic("that's short enough"))
     answer(member, "Address", "1 Quay St")
   }
+}
+
+pub const medical = Question { label: "Medical", shelf_life: 6, allows_nothing: true }
+
+// Ends on 2027-08-02, and returns Camp's id. Contact and Medical expire on September 1 (Ann), 3
+// (Bo) and 4 (Cy). Bo has no Address, Di has answered nothing, and Ed is only invited.
+pub fn club_before_camp() -> ignorable Text {
+  keep("Contact", 6)
+  ask(medical)
+  keep("Address", 36)
+  signed_in("admin").send(Server.people.invite("ed", "ed@example.com", :member))
+  _ = invited("di")
+  for (name, day) in [("ann", "2027-03-01"), ("bo", "2027-03-03"), ("cy", "2027-03-04")] {
+    jump_to(day, clock: "10:00")
+    (member, _) = invited(name)
+    answer(member, "Contact", ReplyText.of("{name}'s mum") else panic("that's short enough"))
+    if name == "cy" {
+      answer_nothing(member, "Medical")
+    } else {
+      answer(member, "Medical", "Asthma")
+    }
+
+    if name != "bo" { answer(member, "Address", "1 Quay St") }
+  }
+
+  jump_to("2027-08-02")
+  camp = Plan {
+    name: "Camp",
+    day: date("2027-08-30"),
+    until: date("2027-09-03"),
+    going: people_named(["cy", "ann", "ed", "bo"]),
+    needs: details_named(["Medical", "Contact"]),
+  }
+
+  signed_in("admin").send(Server.events.add(camp))
+}
+
+pub fn people_named(names: [Str]) -> Selection {
+  admin = signed_in("admin")
+  :chosen(names.map(name => Pick { id: id_of(admin, name) }))
+}
+
+pub fn detail_named(label: Str) -> details.ListedDetail {
+  kept = signed_in("admin").send(Server.details.list())
+  kept.first_where(it => it.question.label == label) else panic("it isn't kept")
+}
+
+pub fn details_named(labels: [Str]) -> Selection {
+  :chosen(labels.map(label => Pick { id: detail_named(label).id }))
+}
+
+pub fn saved_plan(id: Str) -> Plan {
+  listed = signed_in("admin").send(Server.events.list())
+  listed.first_where(it => it.id == id)?.plan else panic("it isn't coming")
+}
+
+// Has the admin edit an event.
+pub fn replan(id: Str, change: fn(edit Plan)) {
+  before = saved_plan(id)
+  var after = copy before
+  change(edit after)
+  _ = signed_in("admin").send(Server.events.update(id, Edit.of(before, after)))
 }

@@ -17,6 +17,7 @@ import ./addresses
 import ./roles
 import ./roles { Role }
 import ./state { database, State }
+import ./events
 
 // If the role went to whoever joined first, a stranger could take over a new server. If no admin
 // can sign in, a new ADMIN_EMAIL adds another, who can then disable the old ones.
@@ -159,6 +160,7 @@ export mutation withdraw(staff: Staff, edit db: State, edit tx: Tx, seen: Seen<A
   members.withdraw_invitation(edit tx, member.id, members.as_staff(staff), database)
   db.names.remove(member.id)
   db.role_givers.remove(member.id)
+  events.drop_from_lists(edit db.events, member.id)
 }
 
 // Returns how many other people's invitations this changed.

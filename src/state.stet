@@ -8,6 +8,7 @@ import server/saved_state
 import server/store
 import ../share/questions { Question }
 import ../share/replies { Reply }
+import ../share/selection { Selection }
 import ./roles { Role }
 
 // A form shows the message that follows each `where`.
@@ -41,8 +42,15 @@ pub data Answer { reply: Private<Reply>, confirmed_on: Date, revision: Int }
 pub type EventName = Text
   where not it.is_blank() and it.char_count() <= 60, "Name the event, in up to 60 characters."
 
-// `day` is its first day. With no `until`, that's its last too.
-pub data Event { name: EventName, day: Date, until: Date? = none }
+// `day` is its first day. With no `until`, that's its last too. Someone who has left stays in
+// `going`, and is going again if they're let back in.
+pub data Event {
+  name: EventName,
+  day: Date,
+  until: Date? = none,
+  going: Selection = :whole,
+  needs: Selection = :whole,
+}
 
 pub fn Event.last_day(self) -> Date { @until else @day }
 

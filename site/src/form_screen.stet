@@ -42,7 +42,11 @@ view EarlyCheckOffer(offer: EarlyCheck) {
       <strong>"{@heading.name} · {event_dates(@heading.first_day, @heading.last_day)}"</strong>
       <small>"{offer.count.with_noun("detail", "details")} to confirm before then."</small>
     </div>
-    <a class="button primary" href="/before/{@heading.last_day}" aria-label="Check early for {@heading.name}">
+    <a
+      class="button primary"
+      href="/before/{@heading.last_day}"
+      aria-label="Check early for {@heading.name}"
+    >
       "Check early"
     </a>
   </aside>
