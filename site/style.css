@@ -79,6 +79,8 @@ h1 { font-size: 1.9rem; overflow-wrap: anywhere }
 }
 .early-check > svg { flex: none; width: 1.5rem; height: 1.5rem; color: var(--ink) }
 .early-check > div { display: grid; flex: 1; overflow-wrap: anywhere }
+.event-name { display: flex; align-items: center; gap: .5rem; font-weight: 600; overflow-wrap: anywhere }
+.event-name svg { flex: none }
 
 /* The overview */
 .events button { max-width: 100%; border-radius: 2rem; white-space: normal }

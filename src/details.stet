@@ -3,6 +3,7 @@ import calls { Edit, Seen }
 import unicode
 import server/backend { Staff, Tx }
 import ../share/questions { Question }
+import ../share/selection { Selection }
 import ../share/visible
 import ./state { Detail, State }
 import ./events
@@ -19,6 +20,10 @@ pub fn in_order(db: State) -> List<ListedDetail> {
 
   rows = db.details.all().to_list().sorted_by(((_, detail)) => detail.position)
   rows.map(((id, detail)) => ListedDetail { id, question: detail.question })
+}
+
+pub fn needed(db: State, needs: Selection) -> List<ListedDetail> {
+  in_order(db).filter(it => needs.has(it.id))
 }
 
 export query list(_: Staff, db: State) -> List<ListedDetail> { in_order(db) }

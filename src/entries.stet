@@ -4,8 +4,10 @@ import server/backend { Now, User }
 import server/private_rows { Private }
 import ../share/questions { Question }
 import ../share/replies { Reply }
+import ../share/selection { Selection }
 import ./access
 import ./details { ListedDetail }
+import ./events { Heading }
 import ./state { Answer, State }
 import ./status { Period, Status }
 
@@ -16,30 +18,43 @@ pub data Snapshot { key id: Text, question: Question, reply: Reply?, revision: I
 
 pub data Entry { snapshot: Snapshot, status: Status }
 
-// Every detail that the club keeps, in order, as it stands for one member.
+// The club's details, or those that an event needs, in order and as they stand for one member.
 pub data Record { period: Period, entries: List<Entry> }
 
 export query mine(user: User, db: State, now: Now) -> Record {
   claim if succeeds {
-    is_record_of(result, db, user.id)
+    is_record_of(result, db, user.id, :whole)
       and status.looks_ahead(result.period, db.club.today(now), none)
   }
 
-  record(db, user, user.id, status.period(db, now, none))
+  record(db, user, user.id, :whole, status.period(db, now, none))
 }
 
-// The same, looking ahead to an event.
+// The same, looking ahead to a date.
 export query mine_before(user: User, db: State, now: Now, day: Date) -> Record {
   claim if succeeds {
-    is_record_of(result, db, user.id) and status.looks_ahead(result.period, db.club.today(now), day)
+    is_record_of(result, db, user.id, :whole)
+      and status.looks_ahead(result.period, db.club.today(now), day)
   }
 
-  record(db, user, user.id, status.period(db, now, day))
+  record(db, user, user.id, :whole, status.period(db, now, day))
 }
 
-pub fn record(db: State, viewer: User, member_id: Str, period: Period) -> Record {
+pub data EventForm { event: Heading, record: Record }
+
+// This is none unless they're going, just as if there were no such event.
+export query mine_for_event(user: User, db: State, now: Now, id: Text) -> EventForm? {
+  event = try events.going_to(db, now, user.id, id)
+  period = status.period(db, now, event.last_day())
+  EventForm {
+    event: events.heading(id, event),
+    record: record(db, user, user.id, event.needs, period),
+  }
+}
+
+pub fn record(db: State, viewer: User, member_id: Str, needs: Selection, period: Period) -> Record {
   claim if succeeds {
-    is_record_of(result, db, member_id) and result.period == period
+    is_record_of(result, db, member_id, needs) and result.period == period
   }
 
   // An answer that its member couldn't confirm is on their form, and isn't shown as good.
@@ -50,7 +65,7 @@ pub fn record(db: State, viewer: User, member_id: Str, period: Period) -> Record
     }
   }
 
-  rows = rows_of(db, member_id, details.in_order(db), period)
+  rows = rows_of(db, member_id, details.needed(db, needs), period)
   Record { period, entries: show_all(viewer, rows) }
 }
 
@@ -125,15 +140,21 @@ pub spec fn can_confirm(shown: Snapshot) -> Bool {
   shown.reply is some(reply) and replies.problem(shown.question, reply) is none
 }
 
-// Whether a Record has each of the club's details once, with this member's answer and how it
+// Whether a Record has each of the needed details once, with this member's answer and how it
 // stands. That includes `is_due`, which is what puts a detail on their form.
-spec fn is_record_of(shown: Record, db: State, member_id: Str) -> Bool {
+spec fn is_record_of(shown: Record, db: State, member_id: Str, needs: Selection) -> Bool {
   misses_none = every id: Text {
-    db.details.row(id) is none or any entry in shown.entries { entry.snapshot.id == id }
+    db.details.row(id) is none
+      or not needs.has(id)
+      or any entry in shown.entries { entry.snapshot.id == id }
   }
 
-  is_true = every entry in shown.entries { is_entry_of(entry, db, member_id, shown.period) }
-  misses_none and is_true and shown.entries.size == db.details.size()
+  is_true = every entry in shown.entries {
+    needs.has(entry.snapshot.id) and is_entry_of(entry, db, member_id, shown.period)
+  }
+
+  size = db.details.entries().count(((id, _)) => needs.has(id))
+  misses_none and is_true and shown.entries.size == size
 }
 
 spec fn is_entry_of(entry: Entry, db: State, member_id: Str, period: Period) -> Bool {

@@ -1,4 +1,4 @@
-// The club's coming events. Members are asked early about whatever would run out before one.
+// The club's coming events. Those going are asked early about any needed detail that would run out.
 import calls { Edit, Seen }
 import time { Date }
 import server/backend { Now, Staff, Tx, User }
@@ -36,10 +36,18 @@ pub fn upcoming(db: State, now: Moment) -> List<(Text, Event)> {
   not_over.sorted_by(((_, event)) => event.day)
 }
 
-pub fn find(db: State, now: Moment, id: Str) -> Event {
-  event = db.events.get(id) else fail calls.not_found("That event has been removed.")
-  if event.last_day() < db.club.today(now) { fail calls.not_found("That event is over.") }
-  event
+// It's none if the event is over, or there's no such event.
+pub fn coming(db: State, now: Moment, id: Str) -> Event? {
+  event = try db.events.get(id)
+  if event.last_day() >= db.club.today(now) { event } else { none }
+}
+
+pub const over_or_removed = "That event is over, or has been removed."
+
+// Returns an event if it's still coming, and is for this member.
+pub fn going_to(db: State, now: Moment, member_id: Str, id: Str) -> Event? {
+  event = try coming(db, now, id)
+  if event.going.has(member_id) { event } else { none }
 }
 
 export query list(_: Staff, db: State, now: Now) -> List<ListedEvent> {
@@ -51,13 +59,15 @@ pub data EarlyCheck { event: Heading, count: Int }
 
 export query my_early_checks(user: User, db: State, now: Now) -> List<EarlyCheck> {
   ages = status.ages(db, user.id, details.in_order(db))
-  early_checks(ages, upcoming(db, now), db.club.today(now))
+  mine = upcoming(db, now).filter(((_, event)) => event.going.has(user.id))
+  early_checks(ages, mine, db.club.today(now))
 }
 
 // This isn't given the State, so privacy.stet's proof needn't look inside it.
-fn early_checks(ages: [Age], coming: [(Text, Event)], today: Date) -> List<EarlyCheck> {
-  coming.filter_map(((id, event)) => {
-    count = ages.count(it => it.is_due(today, event.last_day()) and not it.is_due(today, today))
+fn early_checks(ages: [Age], mine: [(Text, Event)], today: Date) -> List<EarlyCheck> {
+  mine.filter_map(((id, event)) => {
+    needed = ages.filter(it => event.needs.has(it.detail_id))
+    count = needed.count(it => it.is_due(today, event.last_day()) and not it.is_due(today, today))
     if count > 0 { some(EarlyCheck { event: heading(id, event), count }) } else { none }
   })
 }
@@ -76,8 +86,8 @@ export mutation update(
   id: Text,
   change: Edit<Plan>,
 ) -> Plan {
-  plan = change.over(plan_of(find(db, tx.now, id)))
-  save(edit db, tx, id, plan)
+  saved = coming(db, tx.now, id) else fail calls.not_found(over_or_removed)
+  save(edit db, tx, id, change.over(plan_of(saved)))
 }
 
 export mutation remove(_: Staff, edit db: State, seen: Seen<ListedEvent>) {

@@ -22,7 +22,7 @@ export query of_member(staff: Staff, request: Request, now: Now, id: Text) -> Me
     name: account.name_of(db, id),
     email: member.name,
     has_left: member.disabled,
-    record: entries.record(db, User.of_staff(staff), id, status.period(db, now, none)),
+    record: entries.record(db, User.of_staff(staff), id, :whole, status.period(db, now, none)),
   })
 }
 
@@ -78,7 +78,9 @@ fn spreadsheet(db: State, viewer: User, accounts: [Member], period: Period) -> c
   sheet.write_row(headings)
   for member in accounts.sorted_by(it => unicode.name_key(account.name_of(db, it.id))) {
     who: List<Text> = [account.name_of(db, member.id), member.name]
-    sheet.write_row(who + entries.record(db, viewer, member.id, period).entries.flat_map(cells))
+    sheet.write_row(
+      who + entries.record(db, viewer, member.id, :whole, period).entries.flat_map(cells)
+    )
   }
 
   sheet

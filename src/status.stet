@@ -79,13 +79,14 @@ pub fn stale(db: State, member_id: Str, kept: [ListedDetail], period: Period) ->
 
 // All that decides whether a form asks about one of a member's details. An answer that no longer
 // fits has no date here, like a blank.
-pub type Age { confirmed_on: Date?, shelf_life: ShelfLife }
+pub type Age { pub readonly detail_id: Text, confirmed_on: Date?, shelf_life: ShelfLife }
 
 pub fn ages(db: State, member_id: Str, kept: [ListedDetail]) -> List<Age> {
   kept.map(detail => {
     answer = db.answers.get((member_id, detail.id))
     fits = answer is some(saved) and access.fits(detail.question, saved)
     Age {
+      detail_id: detail.id,
       confirmed_on: if fits { answer?.confirmed_on } else { none },
       shelf_life: detail.question.shelf_life,
     }

@@ -4,7 +4,7 @@ import locale
 import time { Date }
 import ../../src/account
 import ../../src/entries { Record }
-import ../../src/events { EarlyCheck }
+import ../../src/events { EarlyCheck, Heading }
 import ./answer_card { AnswerCard }
 import ./event_dates { event_dates }
 import ./layout { Shell }
@@ -13,24 +13,51 @@ view FormScreen() at "/" in Shell {
   live record = await Server.entries.mine()
   live early_checks = await Server.events.my_early_checks()
 
+  <OrdinaryForm record={@record} early_checks={@early_checks}/>
+}
+
+view EventFormScreen(id: Text) at "/events/{id}" in Shell {
+  live for_event = await Server.entries.mine_for_event(id)
+  live record = await Server.entries.mine()
+  live early_checks = await Server.events.my_early_checks()
+
+  if @for_event is some(found) {
+    Heading { name, first_day, last_day, .. } = found.event
+    <title>{name}</title>
+    <div class="stack short-form">
+      <p class="event-name">
+        <Icon name={icons.calendar_clock}/>"{name} · {event_dates(first_day, last_day)}"
+      </p>
+      <ShortForm record={found.record} reason={early_reason(last_day)} event_name={name}/>
+      <PrivacyNote/>
+    </div>
+  } else {
+    <OrdinaryForm record={@record} early_checks={@early_checks}/>
+  }
+}
+
+view OrdinaryForm(record: Record, early_checks: List<EarlyCheck>) {
   <title>"To check"</title>
   <div class="stack short-form">
     <ShortForm
-      record={@record}
+      record={record}
       reason="These are blank, no longer fit, or have grown too old to trust."
     />
-    for offer in @early_checks key offer.event.id { <EarlyCheckOffer offer={offer}/> }
+    for offer in early_checks key offer.event.id { <EarlyCheckOffer offer={offer}/> }
     <PrivacyNote/>
   </div>
 }
 
 view EarlyFormScreen(day: Date) at "/before/{day}" in Shell {
   live record = await Server.entries.mine_before(day)
-  live deadline = locale.date(@record.period.day, :long)
-  live reason = "These are blank, no longer fit, or would be too old by {@deadline}."
+  live reason = early_reason(@record.period.day)
 
   <title>"Early check"</title>
   <div class="stack short-form"><ShortForm record={@record} reason={@reason}/><PrivacyNote/></div>
+}
+
+fn early_reason(day: Date) -> Text {
+  "These are blank, no longer fit, or would be too old by {locale.date(day, :long)}."
 }
 
 view EarlyCheckOffer(offer: EarlyCheck) {
@@ -44,7 +71,7 @@ view EarlyCheckOffer(offer: EarlyCheck) {
     </div>
     <a
       class="button primary"
-      href="/before/{@heading.last_day}"
+      href="/events/{@heading.id}"
       aria-label="Check early for {@heading.name}"
     >
       "Check early"
@@ -52,14 +79,14 @@ view EarlyCheckOffer(offer: EarlyCheck) {
   </aside>
 }
 
-view ShortForm(record: Record, reason: Str) {
+view ShortForm(record: Record, reason: Str, event_name: Text? = none) {
   // A card stays once it's done, so that the next one's button doesn't slide under the pointer.
   var first_asked = record.entries.filter(it => it.status.is_due).map(it => it.snapshot.id)
   live shown = record.entries.filter(it => it.status.is_due or @first_asked.has(it.snapshot.id))
   live left = @shown.count(it => it.status.is_due)
 
   if @left == 0 {
-    <AllDone record={record} has_answered={not @shown.is_empty()}/>
+    <AllDone record={record} has_answered={not @shown.is_empty()} event_name={event_name}/>
   } else {
     <hgroup>
       <h1>"{@left.with_noun("detail", "details")} to check"</h1>
@@ -84,7 +111,7 @@ view PrivacyNote() {
   </p>
 }
 
-view AllDone(record: Record, has_answered: Bool) {
+view AllDone(record: Record, has_answered: Bool, event_name: Text?) {
   live me = Server.account.me()
 
   <div class="all-done">
@@ -92,7 +119,11 @@ view AllDone(record: Record, has_answered: Bool) {
     <h1>
       if has_answered { "All done. Thank you!" } else { "You're up to date" }
     </h1>
-    if record.entries.filter_map(it => it.status.expires_on).min() is some(day) {
+    // An event's record leaves out other details, so it can't tell when the next check is.
+    if event_name is some(name) {
+      <p>"For now, there's nothing more to check for {name}."</p>
+      <a class="button" href="/my-details">"See all my details"</a>
+    } else if record.entries.filter_map(it => it.status.expires_on).min() is some(day) {
       <p>"Your next check is on {locale.date(day, :long)}."</p>
       <a class="button" href="/my-details">"See all my details"</a>
     } else {
