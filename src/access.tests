@@ -122,6 +122,7 @@ fn set_up_users(name: Str) -> Customer {
       "/_calls/records/*",
       "/_calls/reminders/*",
       "/member-details.csv",
+      "/events/:id/member-details.csv",
     ],
     refused: [(signed_out, "/_calls/account/me"), (clerk, only_for_admins)],
     leavers: [(leaver, dismissal)],

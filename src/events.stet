@@ -132,3 +132,7 @@ pub fn drop_from_lists(edit planned: store.Table<Text, Event>, gone_id: Str) {
     })
   }
 }
+
+pub spec fn is_coming(db: State, now: Moment, id: Str) -> Bool {
+  db.events.row(id) is some(event) and db.club.today(now) <= (event.until else event.day)
+}

@@ -137,3 +137,10 @@ pub fn replan(id: Str, change: fn(edit Plan)) {
   change(edit after)
   _ = signed_in("admin").send(Server.events.update(id, Edit.of(before, after)))
 }
+
+// Dinner is on Camp's last day, is for Bo and Di, and needs Address. Returns its id.
+pub fn plan_dinner() -> ignorable Text {
+  (going, needs) = (people_named(["bo", "di"]), details_named(["Address"]))
+  signed_in("admin")
+    .send(Server.events.add(Plan { name: "Dinner", day: date("2027-09-03"), going, needs }))
+}

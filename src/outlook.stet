@@ -1,11 +1,13 @@
-// The secretary's view of whose details will be stale by some day.
+// The secretary's view of whose details will be stale by some day, or for an event.
 import system
 import time { Date }
 import server/backend { Now, Request, Staff }
 import server/members { Member }
 import ./account
 import ./details { ListedDetail }
+import ./events { Heading }
 import ./reminders
+import ./scopes { Scope }
 import ./state { State, database }
 import ./status { Period, Status }
 
@@ -18,50 +20,75 @@ pub data MemberOutlook {
   may_remind: Bool,
 }
 
-pub data Outlook { period: Period, details: List<ListedDetail>, members: List<MemberOutlook> }
+pub data Outlook {
+  event: Heading?,
+  period: Period,
+  details: List<ListedDetail>,
+  members: List<MemberOutlook>,
+}
 
-export query on_day(_: Staff, request: Request, now: Now, day: Date?) -> Outlook {
-  // The report is made from every account, for the day that was asked for.
-  claim before outlook(db, given, period) {
+// This is about the event if that's still coming, and otherwise about the whole club on `day`.
+export query on_day(
+  _: Staff,
+  request: Request,
+  now: Now,
+  day: Date?,
+  event_id: Text? = none,
+) -> Outlook {
+  // The report is made from every account, for the event or the day that was asked for.
+  claim before outlook(db, given, scope) {
     last members.Members.list(_, "", system.no_limit) returned everyone
       and given == everyone.items
-      and status.looks_ahead(period, db.club.today(now), day)
+      and if event_id is some(id) and events.is_coming(db, now, id) {
+        scopes.is_of_event(scope, db, now, id)
+      } else {
+        scopes.is_of_club(scope, db, now, day)
+      }
   }
 
   accounts = database.members().list().items
-  database.read(request, db => outlook(db, accounts, status.period(db, now, day)))
+  database.read(request, db => {
+    of_event = if event_id is some(id) { scopes.of_event(db, now, id) } else { none }
+    outlook(db, accounts, of_event else scopes.of_club(db, now, day))
+  })
 }
 
-// People who have left the club aren't counted.
-fn outlook(db: State, accounts: [Member], period: Period) -> Outlook {
-  claim result.period == period
+fn outlook(db: State, accounts: [Member], scope: Scope) -> Outlook {
+  claim result.period == scope.period and result.event == scope.event
 
-  // It lists everyone who hasn't left, whatever their role and whether or not they've joined.
-  claim result.members.map(it => it.id) == accounts.filter(it => not it.disabled).map(it => it.id)
+  // It lists everyone going who hasn't left, whatever their role and whether or not they've joined.
+  claim result.members.map(it => it.id)
+    == accounts.filter(it => not it.disabled and scope.going.has(it.id)).map(it => it.id)
 
-  // Beside each are just the club's details that will be blank, unfit or expired on the day.
-  claim every member in result.members { is_stale_list(member.stale, db, member.id, period.day) }
+  // Beside each are just the needed details that will be blank, unfit or expired on the day.
+  claim every member in result.members { is_stale_list(member.stale, db, member.id, scope) }
 
-  kept = details.in_order(db)
-  listed = accounts.filter(it => not it.disabled).map(member => {
-    stale = status.stale(db, member.id, kept, period)
+  kept = details.needed(db, scope.needs)
+  listed = scope.people(accounts).map(member => {
+    stale = status.stale(db, member.id, kept, scope.period)
     MemberOutlook {
       id: member.id,
       name: account.name_of(db, member.id),
       is_invited: member.invited,
       reminded_on: db.reminded_on.get(member.id),
-      may_remind: reminders.may_remind(db, member, stale, period.today),
+      may_remind: reminders.may_remind(db, member, stale, scope.period.today),
       stale,
     }
   })
 
-  Outlook { period, details: kept, members: listed }
+  Outlook { event: scope.event, period: scope.period, details: kept, members: listed }
 }
 
-spec fn is_stale_list(stale: [Status], db: State, member_id: Str, day: Date) -> Bool {
+spec fn is_stale_list(stale: [Status], db: State, member_id: Str, scope: Scope) -> Bool {
   every id: Text {
     is_stale = db.details.row(id) is some(detail)
-      and not status.is_good_on(db, member_id, ListedDetail { id, question: detail.question }, day)
+      and scope.needs.has(id)
+      and not status.is_good_on(
+        db,
+        member_id,
+        ListedDetail { id, question: detail.question },
+        scope.period.day,
+      )
     is_stale == any it in stale { it.detail_id == id }
   }
 }

@@ -1,6 +1,7 @@
 // A secretary reads what members have answered, and erases what a leaver had.
 import calls
 import csv
+import error
 import unicode
 import server/backend { Now, Request, Staff, Tx, User }
 import server/http
@@ -9,6 +10,8 @@ import server/sheets
 import ./account
 import ./details
 import ./entries { Entry, Record }
+import ./events
+import ./scopes { Scope }
 import ./state { State, database }
 import ./status { Period }
 
@@ -55,32 +58,41 @@ export mutation erase(_: Staff, edit db: State, edit tx: Tx, id: Text) {
 
 // Every current member's answers, each beside the day that it expires.
 pub fn download(staff: Staff, request: Request) -> http.Response {
-  (now, accounts) = (Clock.now(), database.members().list().items.filter(it => not it.disabled))
-  database.read(request, db => {
-    period = status.period(db, now, none)
-    sheet = spreadsheet(db, User.of_staff(staff), accounts, period) catch _ {
-      panic("a secretary may read every answer")
-    }
+  (now, accounts) = (Clock.now(), database.members().list().items)
+  database.read(request, db => as_download(db, staff, accounts, scopes.of_club(db, now, none)))
+}
 
-    sheets.download("member-details-{period.today}.csv", sheet)
+// The same, cut down to those going to an event and the details that it needs.
+pub fn download_for_event(staff: Staff, request: Request, id: Text) -> http.Response {
+  (now, accounts) = (Clock.now(), database.members().list().items)
+  database.read(request, db => {
+    as_download(db, staff, accounts, error.found(scopes.of_event(db, now, id)))
   })
 }
 
-fn spreadsheet(db: State, viewer: User, accounts: [Member], period: Period) -> csv.Writer {
+fn as_download(db: State, staff: Staff, accounts: [Member], scope: Scope) -> http.Response {
+  rows = spreadsheet(db, User.of_staff(staff), accounts, scope) catch _ {
+    panic("a secretary may read every answer")
+  }
+
+  sheets.download("member-details-{scope.period.today}.csv", rows)
+}
+
+fn spreadsheet(db: State, viewer: User, accounts: [Member], scope: Scope) -> csv.Writer {
   var headings: List<Text> = ["Name", "Email"]
   var formats: List<csv.ColumnFormat> = [:words, :words]
-  for detail in details.in_order(db) {
+  for detail in details.needed(db, scope.needs) {
     headings += ["{detail.question.label}", "{detail.question.label} expires"]
     formats += [:codes, :general]  // A spreadsheet mustn't take a phone number for a quantity.
   }
 
   var sheet = csv.Writer.for_people(',', formats)
   sheet.write_row(headings)
-  for member in accounts.sorted_by(it => unicode.name_key(account.name_of(db, it.id))) {
+  for member in scope.people(accounts)
+      .sorted_by(it => unicode.name_key(account.name_of(db, it.id))) {
     who: List<Text> = [account.name_of(db, member.id), member.name]
-    sheet.write_row(
-      who + entries.record(db, viewer, member.id, :whole, period).entries.flat_map(cells)
-    )
+    record = entries.record(db, viewer, member.id, scope.needs, scope.period)
+    sheet.write_row(who + record.entries.flat_map(cells))
   }
 
   sheet

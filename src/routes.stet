@@ -38,6 +38,7 @@ pub fn add(edit router: backend.Router) {
   reminders.add_routes(edit router)
   reset.add_routes(edit router)
   router.read("GET /member-details.csv", records.download)
+  router.read("GET /events/:id/member-details.csv", records.download_for_event)
   backend.add_sign_out(edit router, database)
   router.background(() => account_mail.send_links(database))
   router.background(() => reminder_mail.send_queued())

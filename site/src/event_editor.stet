@@ -12,14 +12,14 @@ import ../../src/events { ListedEvent, Plan }
 import ../../src/people
 import ./layout { Field }
 
-pub view NewEventDialog(day: Date, on.pick: Date, on.close) {
+pub view NewEventDialog(day: Date, on.pick: Text, on.close) {
   var draft = Draft<Plan>.blank().preset((edit new) => new.day.set(day))
 
   action add(plan: Plan) {
     skip if running
 
-    _ = await Server.events.add(plan)
-    await on.pick(plan.until else plan.day)
+    id = await Server.events.add(plan)
+    await on.pick(id)
     await on.close()
   }
 

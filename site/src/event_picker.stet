@@ -1,25 +1,33 @@
-// The saved events, as shortcuts to their dates.
+// The coming events, each of which has an overview of its own.
 import icons { Icon }
-import time { Date }
 import ../../src/events { ListedEvent, Plan }
 import ../../src/status { Period }
 import ./event_dates { event_dates }
 import ./event_editor { EditEventDialog, NewEventDialog }
 
-// `on.pick` is given none for today.
-pub view EventPicker(upcoming: List<ListedEvent>, period: Period, on.pick: Date?) {
+// `on.pick` is given an event's id, or none for today.
+pub view EventPicker(
+  upcoming: List<ListedEvent>,
+  period: Period,
+  chosen_id: Text?,
+  on.pick: Text?,
+) {
   var is_adding = false
   var editing_id: Text? = none
 
   <div class="row events">
-    <button aria-pressed={period.day == period.today} on.click={on.pick(none)}>"Today"</button>
+    <button
+      aria-pressed={chosen_id is none and period.day == period.today}
+      on.click={on.pick(none)}
+    >
+      "Today"
+    </button>
     for listed in upcoming {
       Plan { name, day, until, .. } = listed.plan
-      last_day = until else day
-      <button class="event" aria-pressed={period.day == last_day} on.click={on.pick(last_day)}>
-        "{name} · {event_dates(day, last_day)}"
+      <button class="event" aria-pressed={listed.id == chosen_id} on.click={on.pick(listed.id)}>
+        "{name} · {event_dates(day, until else day)}"
       </button>
-      if period.day == last_day {
+      if listed.id == chosen_id {
         <button class="ghost icon" aria-label="Edit {name}" on.click={@editing_id = listed.id}>
           <Icon name={icons.pencil}/>
         </button>

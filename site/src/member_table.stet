@@ -31,10 +31,10 @@ pub view MemberTable(report: Outlook) {
 
   <DataTable table={@table} label="Members" class="members">
     view buttons() {
-      <a class="button ghost" href="/member-details.csv" download="">
+      <a class="button ghost" href={spreadsheet_link(report.event?.id)} download="">
         <Icon name={icons.download}/>"Spreadsheet"
       </a>
-      <RemindButton report={report}/>
+      if report.event is none { <RemindButton report={report}/> }
     }
     view cell(row, field) {
       member = @by_id.get(row.id) else return
@@ -45,6 +45,10 @@ pub view MemberTable(report: Outlook) {
       }
     }
   </DataTable>
+}
+
+fn spreadsheet_link(event_id: Text?) -> Href {
+  if event_id is some(id) { "/events/{id}/member-details.csv" } else { "/member-details.csv" }
 }
 
 fn by_name(take members: List<MemberOutlook>) -> List<MemberOutlook> {

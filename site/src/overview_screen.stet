@@ -1,4 +1,4 @@
-// Where a secretary picks a date, and sees whose details will be stale by then.
+// Where a secretary picks a date or an event, and sees whose details will be stale by then.
 import locale
 import time { Date }
 import ../../src/events
@@ -8,8 +8,8 @@ import ./event_picker { EventPicker }
 import ./layout { Shell }
 import ./member_table { MemberTable }
 
-view OverviewScreen(edit day: Date? = none) at "/overview" in Shell {
-  live report = await Server.outlook.on_day(@day)
+view OverviewScreen(edit day: Date? = none, edit event_id: Text? = none) at "/overview" in Shell {
+  live report = await Server.outlook.on_day(@day, event_id: @event_id)
   live upcoming = await Server.events.list()
   live period = @report.period
 
@@ -17,21 +17,41 @@ view OverviewScreen(edit day: Date? = none) at "/overview" in Shell {
   <header>
     <hgroup>
       <h1>
-        if @period.day == @period.today {
+        if @report.event is some(chosen) {
+          "Whose details will be stale for {chosen.name}?"
+        } else if @period.day == @period.today {
           "Whose details are stale today?"
         } else {
           "Whose details will be stale by {locale.date(@period.day)}?"
         }
       </h1>
-      <p>"Enter a coming event's date, to see what will need checking by then."</p>
+      <p>
+        if @report.event is none {
+          "Enter a date or choose an event, to see what will need checking by then."
+        } else {
+          "Those going and the details needed, as they'll stand on {locale.date(@period.day)}."
+        }
+      </p>
     </hgroup>
-    <label class="event-date">"Event date" <input type="date" value={edit @day}/></label>
+    <label class="event-date">
+      "Event date" <input type="date" value={edit @day} on.input={@event_id = none}/>
+    </label>
   </header>
-  <EventPicker upcoming={@upcoming} period={@period} on.pick={@day = value}/>
+  <EventPicker
+    upcoming={@upcoming}
+    period={@period}
+    chosen_id={@report.event?.id}
+    on.pick={(@day, @event_id) = (none, value)}
+  />
   if @day is some(chosen) and chosen < @period.today {
     <p class="alert warning">"That date has passed, so this shows today."</p>
   }
-  if @report.details.is_empty() {
+  if @event_id is some(id) and @report.event is none and not @upcoming.any(it => it.id == id) {
+    <p class="alert warning">
+      "That event is over or has been removed, so this shows the whole club."
+    </p>
+  }
+  if @report.details.is_empty() and @report.event is none {
     <div class="empty">
       <p>"There's nothing to go stale yet."</p>
       <a class="button primary" href="/setup">"List the details that you keep"</a>
