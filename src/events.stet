@@ -95,6 +95,7 @@ export mutation remove(_: Staff, edit db: State, seen: Seen<ListedEvent>) {
   saved = db.events.get(id) else return
   seen.check_unchanged(ListedEvent { id, plan: plan_of(saved) })
   db.events.remove(id)
+  for key in db.event_reminded_on.all().under(id).keys() { db.event_reminded_on.remove(key) }
 }
 
 fn plan_of(event: Event) -> Plan {

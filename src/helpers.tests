@@ -144,3 +144,8 @@ pub fn plan_dinner() -> ignorable Text {
   signed_in("admin")
     .send(Server.events.add(Plan { name: "Dinner", day: date("2027-09-03"), going, needs }))
 }
+
+pub fn remove_event(id: Str) {
+  signed_in("admin")
+    .send(Server.events.remove(Seen.of(events.ListedEvent { id, plan: saved_plan(id) })))
+}

@@ -48,8 +48,7 @@ export query on_day(
 
   accounts = database.members().list().items
   database.read(request, db => {
-    of_event = if event_id is some(id) { scopes.of_event(db, now, id) } else { none }
-    outlook(db, accounts, of_event else scopes.of_club(db, now, day))
+    outlook(db, accounts, scopes.find(db, now, day, event_id) else scopes.of_club(db, now, day))
   })
 }
 
@@ -70,8 +69,8 @@ fn outlook(db: State, accounts: [Member], scope: Scope) -> Outlook {
       id: member.id,
       name: account.name_of(db, member.id),
       is_invited: member.invited,
-      reminded_on: db.reminded_on.get(member.id),
-      may_remind: reminders.may_remind(db, member, stale, scope.period.today),
+      reminded_on: db.last_reminded(member.id, scope.event?.id),
+      may_remind: reminders.may_remind(db, member, stale, scope),
       stale,
     }
   })

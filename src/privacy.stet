@@ -18,8 +18,9 @@ import ./answers
 import ./details
 import ./entries { Snapshot }
 import ./events
-import ./reminder_mail
+import ./reminder_mail { Reminder }
 import ./reminders
+import ./scopes { Scope }
 import ./state { Answer, State }
 import ./status { Period }
 
@@ -30,12 +31,23 @@ pub data Secret {
   detail_id: Text,
   answer: Answer?,
   reminded_on: Date?,
+  event_id: Text,
+  event_reminded_on: Date?,
   blank_revision: Int?,
 }
 
 // Returns the same club, but for the secret.
 fn with_secret(db: State, secret: Secret) -> State {
-  Secret { member_id, detail_id, answer, reminded_on, blank_revision } = secret
+  Secret {
+    member_id,
+    detail_id,
+    answer,
+    reminded_on,
+    event_id,
+    event_reminded_on,
+    blank_revision,
+  } = secret
+
   var other = copy db
   match answer {
     some(row) => other.answers.put((member_id, detail_id), row)
@@ -45,6 +57,11 @@ fn with_secret(db: State, secret: Secret) -> State {
   match reminded_on {
     some(day) => other.reminded_on.put(member_id, day)
     none => other.reminded_on.remove(member_id)
+  }
+
+  match event_reminded_on {
+    some(day) => other.event_reminded_on.put((event_id, member_id), day)
+    none => other.event_reminded_on.remove((event_id, member_id))
   }
 
   match blank_revision {
@@ -146,6 +163,7 @@ spec fn look_alike(db: State, other: State, member_id: Str) -> Bool {
     reminded_on,
     blank_revisions,
     role_givers,
+    event_reminded_on,
   } = db
 
   club == other.club
@@ -155,6 +173,7 @@ spec fn look_alike(db: State, other: State, member_id: Str) -> Bool {
         and planned.row(id) == other.events.row(id)
         and role_givers.row(id) == other.role_givers.row(id)
         and saved.row((member_id, id)) == other.answers.row((member_id, id))
+        and event_reminded_on.row((id, member_id)) == other.event_reminded_on.row((id, member_id))
     })
     and reminded_on.row(member_id) == other.reminded_on.row(member_id)
     and blank_revisions.row(member_id) == other.blank_revisions.row(member_id)
@@ -233,20 +252,21 @@ pub fn needs_reminder_hides(
   key: (Text, Text),
   reply: Reply,
   member: Member,
-  period: Period,
+  scope: Scope,
   days_apart: Int,
 ) -> ProofOnly<Bool> fails nothing {
   claim result
 
   other = reworded(db, key, reply) else return proof_only(true)
   prove identical(details.in_order(db), details.in_order(other))
-  kept = details.in_order(db)
-  statuses = status.of_details(db, member.id, kept, period)
-  other_statuses = status.of_details(other, member.id, kept, period)
+  kept = details.needed(db, scope.needs)
+  statuses = status.of_details(db, member.id, kept, scope.period)
+  other_statuses = status.of_details(other, member.id, kept, scope.period)
   prove identical(statuses, other_statuses)
 
-  here = reminders.needs_reminder(db, member, kept, period, days_apart)
-  there = reminders.needs_reminder(other, member, details.in_order(other), period, days_apart)
+  here = reminders.needs_reminder(db, member, kept, scope, days_apart)
+  there =
+    reminders.needs_reminder(other, member, details.needed(other, scope.needs), scope, days_apart)
   proof_only(identical(here, there))
 }
 
@@ -254,8 +274,7 @@ pub fn compose_hides(
   db: State,
   key: (Text, Text),
   reply: Reply,
-  member_id: Str,
-  day: Date,
+  reminder: Reminder,
   now: Moment,
   site_url: Href,
 ) -> ProofOnly<Bool> fails nothing {
@@ -263,12 +282,14 @@ pub fn compose_hides(
 
   other = reworded(db, key, reply) else return proof_only(true)
   prove identical(details.in_order(db), details.in_order(other))
-  (kept, period) = (details.in_order(db), status.period(db, now, day))
-  statuses = status.of_details(db, member_id, kept, period)
-  other_statuses = status.of_details(other, member_id, kept, period)
-  prove identical(statuses, other_statuses)
+  if scopes.find(db, now, reminder.day, reminder.event_id) is some(scope) {
+    kept = details.needed(db, scope.needs)
+    statuses = status.of_details(db, reminder.member_id, kept, scope.period)
+    other_statuses = status.of_details(other, reminder.member_id, kept, scope.period)
+    prove identical(statuses, other_statuses)
+  }
 
-  here = reminder_mail.compose(db, member_id, day, now, site_url)
-  there = reminder_mail.compose(other, member_id, day, now, site_url)
+  here = reminder_mail.compose(db, reminder, now, site_url)
+  there = reminder_mail.compose(other, reminder, now, site_url)
   proof_only(identical(here, there))
 }

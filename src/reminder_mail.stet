@@ -12,11 +12,14 @@ import ./access
 import ./account
 import ./account_mail
 import ./details
+import ./events { Heading }
 import ./mail_settings { Mailer }
+import ./scopes { Scope }
 import ./state { State, database }
 import ./status { Period }
 
-data Reminder { member_id: Text, day: Date }
+// An event's reminder goes by the event as it is when the mail is sent, and not by `day`.
+pub data Reminder { member_id: Text, day: Date, event_id: Text? = none }
 
 Reminder is Json { is_saved = true }
 
@@ -27,10 +30,12 @@ Reminders is jobs.Queue {
   Value = Reminder
 }
 
-// This replaces any that's still waiting, so an outage doesn't end in a heap of emails.
-pub fn queue(edit tx: Tx, member_id: Str, day: Date) {
-  _ = Reminders {}.remove_for(edit tx, member_id)
-  Reminders {}.add(edit tx, member_id, Reminder { member_id, day })
+// This replaces their waiting one for the same event, or else for the whole club, so an outage
+// doesn't end in a heap of emails.
+pub fn queue(edit tx: Tx, reminder: Reminder) {
+  owner = reminder.event_id.map(id => "{reminder.member_id}/{id}") else reminder.member_id
+  _ = Reminders {}.remove_for(edit tx, owner)
+  Reminders {}.add(edit tx, owner, reminder)
 }
 
 // Runs until the server stops. `account_mail.send_links` logs what's wrong with the settings.
@@ -39,7 +44,8 @@ pub fn send_queued() {
   Reminders {}.run_calls(database, :one_peer, job => send(mailer, site_url, job.value))
 }
 
-// Each try looks again, since the member may have answered or left while the relay was down.
+// Each try looks again, since the member may have answered or left while the relay was down, or
+// the event may have changed.
 fn send(mailer: Mailer, site_url: Href, reminder: Reminder) {
   // An email can't quote an answer. privacy.stet proves that `compose` only learns whether it fits.
   claim never uses private_rows.read_as except [access.fits]
@@ -47,8 +53,7 @@ fn send(mailer: Mailer, site_url: Href, reminder: Reminder) {
 
   member = database.members().get(reminder.member_id) else return
   if member.disabled { return }
-  (subject, text) =
-    compose(database.state(), reminder.member_id, reminder.day, Clock.now(), site_url) else return
+  (subject, text) = compose(database.state(), reminder, Clock.now(), site_url) else return
   address = smtp.Address.parse_international(member.name)
     else fail jobs.give_up(error.other("a member's address can't be mailed"))
 
@@ -63,18 +68,21 @@ fn send(mailer: Mailer, site_url: Href, reminder: Reminder) {
 }
 
 // Returns the subject and the text, or none if there's nothing left to ask.
-pub fn compose(db: State, member_id: Str, day: Date, now: Moment, site_url: Href) -> (Text, Text)? {
-  period = status.period(db, now, day)
-  due = status.stale(db, member_id, details.in_order(db), period).filter(it => it.is_due)
+pub fn compose(db: State, reminder: Reminder, now: Moment, site_url: Href) -> (Text, Text)? {
+  Reminder { member_id, day, event_id } = reminder
+  scope = try scopes.find(db, now, day, event_id)
+  if not scope.going.has(member_id) { return none }
+  needed = details.needed(db, scope.needs)
+  due = status.stale(db, member_id, needed, scope.period).filter(it => it.is_due)
   if due.is_empty() { return none }
 
   text = """
     Hello {account.name_of(db, member_id)},
 
-    Please check {due.size.with_noun("detail", "details")}{deadline(period)}:
+    Please check {due.size.with_noun("detail", "details")}{occasion(scope.event, scope.period)}:
     {due.map(it => "- {it.label}").join("\n")}
 
-    {form_link(site_url, period)}
+    {form_link(site_url, scope.event, scope.period)}
 
     Thank you,
     {db.club.name}
@@ -83,11 +91,18 @@ pub fn compose(db: State, member_id: Str, day: Date, now: Moment, site_url: Href
   ("Are your details still correct?", text)
 }
 
-fn deadline(period: Period) -> Text {
-  if period.day == period.today { return "" }
-  " before {zone.format("%B %-d, %Y", period.day.start_of_day())}"
+fn occasion(event: Heading?, period: Period) -> Text {
+  if event is some(it) {
+    until = if it.last_day == it.first_day { "" } else { " to {in_words(it.last_day)}" }
+    return " for {it.name} ({in_words(it.first_day)}{until})"
+  }
+
+  if period.day == period.today { "" } else { " before {in_words(period.day)}" }
 }
 
-fn form_link(site_url: Href, period: Period) -> Href {
+fn in_words(day: Date) -> Text { zone.format("%B %-d, %Y", day.start_of_day()) }
+
+fn form_link(site_url: Href, event: Heading?, period: Period) -> Href {
+  if event is some(it) { return "{site_url}/events/{it.id}" }
   if period.day == period.today { "{site_url}/" } else { "{site_url}/before/{period.day}" }
 }

@@ -23,6 +23,11 @@ pub fn of_event(db: State, now: Moment, id: Str) -> Scope? {
   }
 }
 
+// Returns the event's, if one is named, and otherwise the whole club's on `day`.
+pub fn find(db: State, now: Moment, day: Date?, event_id: Text?) -> Scope? {
+  if event_id is some(id) { of_event(db, now, id) } else { of_club(db, now, day) }
+}
+
 // People who have left the club aren't counted, even if they're on a chosen list.
 pub fn Scope.people(self, accounts: [Member]) -> List<Member> {
   accounts.filter(it => not it.disabled and @going.has(it.id))

@@ -70,11 +70,19 @@ pub type State {
 
   // By member, the admin who gave them a role above a member's. Older roles have no row.
   pub role_givers: store.Table<Text, Text> = store.Table(),
+
+  // By event and member. `reminded_on` has only the whole club's reminders, and the automatic ones.
+  pub event_reminded_on: store.Table<(Text, Text), Date> = store.Table(),
 }
 
 pub State is store.Tables
 
 pub fn State.blank_revision(self, member_id: Str) -> Int { @blank_revisions.get(member_id) else 0 }
+
+pub fn State.last_reminded(self, member_id: Str, event_id: Text?) -> Date? {
+  id = event_id else return @reminded_on.get(member_id)
+  @event_reminded_on.get((id, member_id))
+}
 
 pub const database = saved_state.Database<State>.new()
 
@@ -101,8 +109,18 @@ pub State is saved_state.Stored {
   // This runs after every change, whichever mutation or job made it. If a rule is broken, nothing
   // is saved. Each `proved require` has `stet prove` show that no change can break that rule.
   fn rules(before: State, after: State, edit tx: saved_state.Tx) {
-    State { club, names, details, answers, events, reminded_on, blank_revisions, role_givers } =
-      after
+    State {
+      club,
+      names,
+      details,
+      answers,
+      events,
+      reminded_on,
+      blank_revisions,
+      role_givers,
+      event_reminded_on,
+    } = after
+
     is_secretary = tx.role >= Role.secretary.rank()
 
     only_own_name = names.all_changes(before.names, (member_id, _, _) => member_id == tx.user_id)
@@ -199,6 +217,11 @@ pub State is saved_state.Stored {
       or reminded_on.all_changes(before.reminded_on, (_, _, _) => false)
     kept_senders = tx.keeps_rule("only a secretary or the automatic job reminds anyone", may_send)
     proved require kept_senders
+
+    none_sent = event_reminded_on.all_changes(before.event_reminded_on, (_, _, _) => false)
+    kept_event_senders =
+      tx.keeps_rule("only a secretary reminds anyone of an event", is_secretary or none_sent)
+    proved require kept_event_senders
   }
 
   // These are true of all the rows, and a new release tests them on the rows that it starts with.

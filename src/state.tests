@@ -210,3 +210,11 @@ test "only a secretary or the automatic job reminds anyone" {
     passes_rules(before, edit tx, db => db.reminded_on.put("bo", time.date(Moment.epoch())))
   expect is_saved == (who == "sam" or (who == "" and is_automatic))
 }
+
+test "only a secretary reminds anyone of an event" {
+  (who, today) = (each("", "ann", "sam"), time.date(Moment.epoch()))
+  before = State { club: Club { reminds_automatically: true } }
+  var tx = change_by(who)
+  is_saved = passes_rules(before, edit tx, db => db.event_reminded_on.put(("camp", "ann"), today))
+  expect is_saved == (who == "sam")
+}

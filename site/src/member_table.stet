@@ -34,7 +34,7 @@ pub view MemberTable(report: Outlook) {
       <a class="button ghost" href={spreadsheet_link(report.event?.id)} download="">
         <Icon name={icons.download}/>"Spreadsheet"
       </a>
-      if report.event is none { <RemindButton report={report}/> }
+      <RemindButton report={report}/>
     }
     view cell(row, field) {
       member = @by_id.get(row.id) else return
