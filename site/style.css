@@ -121,6 +121,32 @@ h1 { font-size: 1.9rem; overflow-wrap: anywhere }
 .chips .badge { display: inline; height: auto; font-weight: 400; white-space: normal }
 .chips b { font-weight: 600 }
 
+/* An event's sheet. Its marks are boxed words, so that they need no color. */
+.event-sheet { width: 100%; max-width: 48rem; margin-inline: auto; overflow-wrap: anywhere }
+.event-sheet hgroup { margin-block: 1.25rem }
+.event-sheet hgroup p { color: inherit }
+.event-sheet section { padding-block: .75rem; border-top: 1px solid; break-inside: avoid }
+.event-sheet h2 { margin: 0; break-after: avoid }
+.event-sheet dl { display: block; margin: 0 }
+.event-sheet dl > div { display: grid; gap: 0 1rem; margin-top: .4rem; break-inside: avoid }
+@media (width > 32rem) { .event-sheet dl > div { grid-template-columns: 1fr 3fr } }
+.event-sheet dt { color: var(--muted-foreground) }
+.event-sheet dd { margin: 0 }
+.event-sheet dd span { margin-inline-end: .25rem; white-space: pre-line }
+.event-sheet dd strong {
+  display: inline-block;
+  padding-inline: .4rem;
+  border: 1px solid;
+  border-radius: 4px;
+  font-size: .85rem;
+}
+@media print {
+  .screen-only, .shell:has(.event-sheet) > header { display: none }
+  .event-sheet { max-width: none }
+  .event-sheet dt { color: inherit }
+  .event-sheet hgroup { margin-top: 0 }
+}
+
 /* Setup */
 .detail { display: flex; flex: 1; align-items: center; gap: .5rem; min-width: 0; min-height: 3.5rem }
 .detail > div { display: grid; flex: 1; min-width: 0; overflow-wrap: anywhere }

@@ -2,6 +2,7 @@
 import calls
 import csv
 import error
+import time { Date }
 import unicode
 import server/backend { Now, Request, Staff, Tx, User }
 import server/http
@@ -10,7 +11,7 @@ import server/sheets
 import ./account
 import ./details
 import ./entries { Entry, Record }
-import ./events
+import ./events { Heading }
 import ./scopes { Scope }
 import ./state { State, database }
 import ./status { Period }
@@ -27,6 +28,31 @@ export query of_member(staff: Staff, request: Request, now: Now, id: Text) -> Me
     has_left: member.disabled,
     record: entries.record(db, User.of_staff(staff), id, :whole, status.period(db, now, none)),
   })
+}
+
+pub data Attendee { key id: Text, name: Text, record: Record }
+
+// What a secretary prints, to take along to an event.
+pub data Sheet { event: Heading, made_on: Date, people: List<Attendee> }
+
+export query event_sheet(staff: Staff, request: Request, now: Now, id: Text) -> Sheet {
+  accounts = database.members().list().items
+  database.read(request, db => sheet_for(db, User.of_staff(staff), accounts, now, id))
+}
+
+fn sheet_for(db: State, viewer: User, accounts: [Member], now: Moment, id: Str) -> Sheet {
+  scope = scopes.of_event(db, now, id) else fail calls.not_found(events.over_or_removed)
+  people = scope.people(accounts).map(member => Attendee {
+    id: member.id,
+    name: account.name_of(db, member.id),
+    record: entries.record(db, viewer, member.id, scope.needs, scope.period),
+  })
+
+  Sheet {
+    event: scope.event else panic("it's an event's scope"),
+    made_on: scope.period.today,
+    people,
+  }
 }
 
 export mutation erase(_: Staff, edit db: State, edit tx: Tx, id: Text) {

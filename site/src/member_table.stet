@@ -31,6 +31,11 @@ pub view MemberTable(report: Outlook) {
 
   <DataTable table={@table} label="Members" class="members">
     view buttons() {
+      if report.event is some(chosen) {
+        <a class="button ghost" href="/events/{chosen.id}/sheet">
+          <Icon name={icons.printer}/>"Sheet to print"
+        </a>
+      }
       <a class="button ghost" href={spreadsheet_link(report.event?.id)} download="">
         <Icon name={icons.download}/>"Spreadsheet"
       </a>

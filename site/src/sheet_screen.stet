@@ -1,0 +1,63 @@
+// An event's sheet, to print and take along.
+import icons { Icon }
+import locale
+import ../../src/entries { Entry }
+import ../../src/records { Attendee }
+import ../../src/status { Status }
+import ./entry_summary { standing_text }
+import ./event_dates { event_dates }
+import ./layout { Shell }
+
+view SheetScreen(id: Text) at "/events/{id}/sheet" in Shell {
+  live sheet = await Server.records.event_sheet(id)
+  live heading = @sheet.event
+
+  <title>"Sheet for {@heading.name}"</title>
+  <div class="event-sheet">
+    <div class="row screen-only">
+      <a class="button ghost" href="/overview?event_id={id}">
+        <Icon name={icons.arrow_left}/>"Back to the event"
+      </a>
+      <button class="primary end" on.click={Window.print()}>
+        <Icon name={icons.printer}/>"Print"
+      </button>
+    </div>
+    <hgroup>
+      <h1>{@heading.name}</h1>
+      <p>{event_dates(@heading.first_day, @heading.last_day)}</p>
+      <p>"{@sheet.people.size} going · Made on {locale.date(@sheet.made_on)}"</p>
+    </hgroup>
+    for person in by_name(@sheet.people) {
+      <section>
+        <h2>{person.name}</h2>
+        <dl>
+          for entry in person.record.entries key entry.snapshot.id { <SheetLine entry={entry}/> }
+        </dl>
+      </section>
+    }
+  </div>
+}
+
+fn by_name(take people: List<Attendee>) -> List<Attendee> {
+  locale.sort_by(edit people, person => person.name)
+  people
+}
+
+view SheetLine(entry: Entry) {
+  <div>
+    <dt>{entry.snapshot.question.label}</dt>
+    <dd>
+      if entry.snapshot.reply is some(reply) { <span>{reply.wording()}</span>" " }
+      if mark(entry.status) is some(words) { <strong>{words}</strong> }
+    </dd>
+  </div>
+}
+
+// It's none for an answer that will be good on the last day.
+fn mark(status: Status) -> Text? {
+  match (status.standing, status.expires_on) {
+    (:fresh, _) => none
+    (:expiring, some(day)) => "Expires {locale.date(day)}"
+    else => standing_text(status.standing)
+  }
+}
