@@ -6,12 +6,13 @@ import server/scenarios { TestClient, kill, move_clock, start }
 import ../share/freshness { date }
 import ../share/questions { Format, Label, Question, ShelfLife }
 import ../share/replies { Reply }
+import ../share/selection { Pick, Selection }
 import ./account { signed_in }
 import ./answers
 import ./details { ListedDetail }
 import ./entries { Snapshot }
-import ./events { plan_event }
-import ./helpers { entry_for, reconfirm, saved }
+import ./events { Plan, plan_event }
+import ./helpers { entry_for, reconfirm, replan, saved }
 import ./main { play }
 import ./outlook
 import ./people { invited, seen_by }
@@ -64,6 +65,20 @@ table Gap        | days: Int {
   month          | 31
 }
 
+// Which of two people, or of two details.
+type Choice = unlisted | neither | first | second | both
+
+// Returns the chosen ids, or none if there's no list.
+fn Choice.among(self, ids: [Text]) -> List<Text>? {
+  match self {
+    :unlisted => none
+    :neither => some([])
+    :first => some([ids[0]])
+    :second => some([ids[1]])
+    :both => some([ids[1], ids[0]])
+  }
+}
+
 type Step =
   | correct(Person, Topic, Word)
   | confirm(Person, Topic)
@@ -74,6 +89,8 @@ type Step =
   | remove_and_add(Topic)
   | wait(Gap)
   | remind
+  | plan_trip(Choice, Choice, Gap)  // who's going, what it needs, and how soon it ends
+  | remind_of_trip
   | restart
 
 type Steps = List<Step> where it.size <= 12
@@ -82,12 +99,21 @@ data Said { word: Word, on: Date }
 data Kept { id: Text, topic: Topic, life: Life, kind: Kind = :line_or_nothing }
 data Account { id: Text, client: TestClient, has_left: Bool = false }
 
+data Trip {
+  id: Text,
+  last_day: Date,
+  going: List<Text>? = none,
+  needs: List<Text>? = none,
+  reminded_on: Map<Text, Date> = Map(),  // by name
+}
+
 type Model {
   admin: TestClient,  // They never answer anything.
   accounts: List<Account>,
   kept: List<Kept>,
   today: Date,
   event_day: Date,
+  trip: Trip? = none,  // It's none once it's over.
   said: Map<(Person, Topic), Said> = Map(),
   reminded_today: Set<Text> = Set(),
   old_screens: List<(Person, Snapshot)> = [],
@@ -141,6 +167,62 @@ fn Model.edit_detail(edit self, topic: Topic, change: fn(edit Kept)) {
   _ = @admin.send(Server.details.update(@kept[at].id, Edit.of(before, @kept[at].question())))
 }
 
+fn as_selection(chosen: List<Text>?) -> Selection {
+  :chosen((chosen else return :whole).map(id => Pick { id }))
+}
+
+// Edits the trip, or plans a new one if there's none.
+fn Model.plan_trip(edit self, who: Choice, what: Choice, gap: Gap) {
+  (going, needs) = (who.among(@accounts.map(it => it.id)), what.among(@kept.map(it => it.id)))
+  last_day = @today.plus_days(gap.days) else panic("it's soon")
+  plan = Plan {
+    name: "Trip",
+    day: @today,
+    until: last_day,
+    going: as_selection(going),
+    needs: as_selection(needs),
+  }
+
+  if edit @trip is some(trip) {
+    replan(trip.id, it => it = plan)
+    trip = Trip { ..trip, last_day, going, needs }
+  } else {
+    @trip = Trip { id: @admin.send(Server.events.add(plan)), last_day, going, needs }
+  }
+}
+
+fn Trip.wants(self, detail_id: Str) -> Bool { @needs?.has(detail_id) else true }
+
+// Someone who is going, with the ids of their needed details that are stale and on their form.
+data Traveler { name: Text, stale: List<Text>, form: List<Text> }
+
+fn Model.travelers(self, trip: Trip) -> List<Traveler> {
+  needed = @kept.filter(it => trip.wants(it.id))
+  var found = List<Traveler>()
+  if trip.going is none {
+    blanks = needed.map(it => it.id)
+    found.push(Traveler { name: "Admin", stale: blanks, form: blanks })
+  }
+
+  for who in @current_members() {
+    if trip.going?.has(@accounts[Int(who)].id) == false { continue }
+    stale = needed.filter(it => @is_stale(who, it, trip.last_day)).map(it => it.id)
+    form = @form(who, trip.last_day).filter(id => trip.wants(id))
+    found.push(Traveler { name: who.name, stale, form })
+  }
+
+  found
+}
+
+fn Model.remind_of_trip(edit self) {
+  var trip = @trip else return
+  reminded = @travelers(trip)
+    .filter(it => not it.form.is_empty() and trip.reminded_on.get(it.name) != @today)
+  expect @admin.send(Server.reminders.send(none, event_id: trip.id)) == reminded.size
+  for it in reminded { trip.reminded_on[it.name] = @today }
+  @trip = trip
+}
+
 // Takes a step on the server and in the model.
 fn Model.apply(edit self, step: Step) {
   match step {
@@ -192,6 +274,7 @@ fn Model.apply(edit self, step: Step) {
       move_clock(24h * gap.days)
       @today = @today.plus_days(gap.days) else panic("it's soon")
       @reminded_today = Set()
+      if @trip is some(trip) and trip.last_day < @today { @trip = none }
       @admin = signed_in("admin")
       for who in @current_members() { @accounts[Int(who)].client = signed_in(who.name) }
     }
@@ -204,6 +287,8 @@ fn Model.apply(edit self, step: Step) {
 
       expect @admin.send(Server.reminders.send(@event_day)) == @reminded_today.size - already
     }
+    :plan_trip(who, what, gap) => @plan_trip(who, what, gap)
+    :remind_of_trip => @remind_of_trip()
     :restart => {
       kill()
       start([])
@@ -221,9 +306,16 @@ fn Model.check_member(self, who: Person) {
   (form, early_form) = (@form(who, @today), @form(who, @coming_day()))
   expect due_ids(client.send(Server.entries.mine())) == form
   expect due_ids(client.send(Server.entries.mine_before(@event_day))) == early_form
-  added: List<Int> = [early_form.size - form.size]
-  expect client.send(Server.events.my_early_checks()).map(it => it.count)
-    == added.filter(it => it > 0)
+  var added: List<(Text, Int)> = [("Regatta", early_form.size - form.size)]
+  if @trip is some(trip) {
+    trip_form = @travelers(trip).first_where(it => it.name == who.name)?.form
+    expect client.send(Server.entries.mine_for_event(trip.id)).map(it => due_ids(it.record))
+      == trip_form
+    added.push(("Trip", trip_form?.count(id => not form.has(id)) else 0))
+  }
+
+  offers = client.send(Server.events.my_early_checks()).map(it => (it.event.name, it.count))
+  expect offers.sorted() == added.filter(((_, count)) => count > 0)
 }
 
 fn due_ids(record: entries.Record) -> List<Text> {
@@ -241,6 +333,22 @@ fn Model.check_overview(self) {
   expect listed.map(member => (Text(member.name), member.stale.map(it => it.detail_id))) == expected
 }
 
+fn Model.check_trip(self) {
+  trip = @trip else return
+  travelers = @travelers(trip)
+  listed = @admin.send(Server.outlook.on_day(none, event_id: trip.id)).members
+  expect listed.map(it => (it.name, it.stale.map(stale => stale.detail_id), it.reminded_on))
+    == travelers.map(it => (it.name, it.stale, copy trip.reminded_on.get(it.name)))
+
+  sheet = @admin.send(Server.records.event_sheet(trip.id))
+  expect sheet.people.map(it => it.name) == travelers.map(it => it.name)
+  needed = @kept.filter(it => trip.wants(it.id))
+  for at, person in sheet.people {
+    expect person.record.entries.map(it => (it.snapshot.id, it.status.standing is not :fresh))
+      == needed.map(it => (it.id, travelers[at].stale.has(it.id)))
+  }
+}
+
 fn Model.check_old_screens(self) {
   for (who, snapshot) in @old_screens {
     correction = Server.answers.correct(Seen.of(snapshot), :given("Bath"))
@@ -255,13 +363,14 @@ fn Model.check_old_screens(self) {
   }
 }
 
-// With these first, even a short history has answers of different ages.
+// With these first, even a short history has a trip, and answers of different ages.
 const opening: List<Step> = [
   :correct(:ann, :town, :hull),
   :correct(:sam, :boat, :york),
   :wait(:day),
   :correct(:ann, :boat, :hull),
   :correct(:sam, :town, :york),
+  :plan_trip(:both, :first, :nearly_a_month),
 ]
 
 fn check_history(steps: [Step]) {
@@ -280,6 +389,7 @@ fn check_history(steps: [Step]) {
       model.apply(step)
       model.check_old_screens()
       model.check_overview()
+      model.check_trip()
       for who in model.current_members() { model.check_member(who) }
     }
   })
@@ -293,6 +403,7 @@ test "the server agrees with a plain model of the club" (steps: Steps) with scen
 test "it agrees through a history with every kind of step" with scenarios {
   set_time_limit(2m)
   check_history([
+    :remind_of_trip,
     :correct(:ann, :town, :york),
     :erase(:ann),
     :wait(:nearly_a_month),
@@ -303,12 +414,17 @@ test "it agrees through a history with every kind of step" with scenarios {
     :erase(:ann),
     :restart,
     :leave_or_return(:ann),
+    :plan_trip(:first, :unlisted, :day),
+    :remind_of_trip,
     :remind,
     :correct(:ann, :town, :hull),
     :set_shelf_life(:town, :long),
     :wait(:month),
+    :plan_trip(:unlisted, :both, :month),
     :remove_and_add(:town),
     :remind,
+    :remind_of_trip,
+    :remind_of_trip,
     :correct(:ann, :town, :nothing),
     :correct(:sam, :town, :hull),
     :confirm(:sam, :boat),
