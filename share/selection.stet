@@ -8,6 +8,8 @@ pub data Pick { key id: Text }
 pub type Selection = whole | chosen(List<Pick>)
 
 pub fn Selection.has(self, id: Str) -> Bool {
+  claim result == (self is :whole or (self is :chosen(listed) and any it in listed { it.id == id }))
+
   :chosen(picks) = self else return true
   picks.any(pick => pick.id == id)
 }

@@ -23,6 +23,16 @@ pub fn in_order(db: State) -> List<ListedDetail> {
 }
 
 pub fn needed(db: State, needs: Selection) -> List<ListedDetail> {
+  // It has each of the club's details that's needed, and no others.
+  claim result.size == db.details.entries().count(((id, _)) => needs.has(id))
+  claim every it in result {
+    needs.has(it.id) and db.details.row(it.id)?.question == it.question
+  }
+
+  claim every id: Text {
+    db.details.row(id) is none or not needs.has(id) or any it in result { it.id == id }
+  }
+
   in_order(db).filter(it => needs.has(it.id))
 }
 

@@ -44,6 +44,17 @@ pub data EventForm { event: Heading, record: Record }
 
 // This is none unless they're going, just as if there were no such event.
 export query mine_for_event(user: User, db: State, now: Now, id: Text) -> EventForm? {
+  spec saved = db.events.row(id)
+  spec is_going = events.is_coming(db, now, id) and saved?.going.has(user.id) == true
+  claim if succeeds { (result is not none) == is_going }
+
+  // It has the needed details, as they'll stand on the last day.
+  claim if succeeds and result is some(found) and saved is some(planned) {
+    is_record_of(found.record, db, user.id, planned.needs)
+      and found.record.period.today == db.club.today(now)
+      and found.record.period.day == (planned.until else planned.day)
+  }
+
   event = try events.going_to(db, now, user.id, id)
   period = status.period(db, now, event.last_day())
   EventForm {
@@ -142,7 +153,7 @@ pub spec fn can_confirm(shown: Snapshot) -> Bool {
 
 // Whether a Record has each of the needed details once, with this member's answer and how it
 // stands. That includes `is_due`, which is what puts a detail on their form.
-spec fn is_record_of(shown: Record, db: State, member_id: Str, needs: Selection) -> Bool {
+pub spec fn is_record_of(shown: Record, db: State, member_id: Str, needs: Selection) -> Bool {
   misses_none = every id: Text {
     db.details.row(id) is none
       or not needs.has(id)

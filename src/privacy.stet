@@ -98,7 +98,7 @@ pub fn mine_hides(db: State, secret: Secret, user: User, now: Now) -> ProofOnly<
 
   // Both clubs list the same details, and so find the same rows for this member.
   prove identical(details.in_order(db), details.in_order(other))
-  (kept, period) = (details.in_order(db), status.period(db, now, none))
+  (kept, period) = (details.needed(db, :whole), status.period(db, now, none))
   rows = entries.rows_of(db, user.id, kept, period)
   other_rows = entries.rows_of(other, user.id, kept, period)
   prove identical(rows, other_rows)
@@ -122,13 +122,39 @@ pub fn mine_before_hides(
 
   // Both clubs list the same details, and so find the same rows for this member.
   prove identical(details.in_order(db), details.in_order(other))
-  (kept, period) = (details.in_order(db), status.period(db, now, day))
+  (kept, period) = (details.needed(db, :whole), status.period(db, now, day))
   rows = entries.rows_of(db, user.id, kept, period)
   other_rows = entries.rows_of(other, user.id, kept, period)
   prove identical(rows, other_rows)
 
   here = outcome(() => entries.mine_before(user, db, now, day))
   there = outcome(() => entries.mine_before(user, other, now, day))
+  proof_only(identical(here, there))
+}
+
+pub fn mine_for_event_hides(
+  db: State,
+  secret: Secret,
+  user: User,
+  now: Now,
+  id: Text,
+) -> ProofOnly<Bool> fails nothing {
+  claim result
+
+  if secret.member_id == user.id { return proof_only(true) }
+  other = with_secret(db, secret)
+
+  // Both clubs list the same details, and so find the same rows for this member.
+  prove identical(details.in_order(db), details.in_order(other))
+  if db.events.get(id) is some(event) {
+    (kept, period) = (details.needed(db, event.needs), status.period(db, now, event.last_day()))
+    rows = entries.rows_of(db, user.id, kept, period)
+    other_rows = entries.rows_of(other, user.id, kept, period)
+    prove identical(rows, other_rows)
+  }
+
+  here = outcome(() => entries.mine_for_event(user, db, now, id))
+  there = outcome(() => entries.mine_for_event(user, other, now, id))
   proof_only(identical(here, there))
 }
 

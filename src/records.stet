@@ -2,6 +2,7 @@
 import calls
 import csv
 import error
+import system
 import time { Date }
 import unicode
 import server/backend { Now, Request, Staff, Tx, User }
@@ -9,7 +10,7 @@ import server/http
 import server/members { Member }
 import server/sheets
 import ./account
-import ./details
+import ./details { ListedDetail }
 import ./entries { Entry, Record }
 import ./events { Heading }
 import ./scopes { Scope }
@@ -36,11 +37,48 @@ pub data Attendee { key id: Text, name: Text, record: Record }
 pub data Sheet { event: Heading, made_on: Date, people: List<Attendee> }
 
 export query event_sheet(staff: Staff, request: Request, now: Now, id: Text) -> Sheet {
+  // The sheet is made from every account, for the event that was asked for.
+  claim before sheet_for(_, _, given, at, event_id) {
+    last members.Members.list(_, "", system.no_limit) returned everyone
+      and given == everyone.items
+      and at == now
+      and event_id == id
+  }
+
   accounts = database.members().list().items
   database.read(request, db => sheet_for(db, User.of_staff(staff), accounts, now, id))
 }
 
 fn sheet_for(db: State, viewer: User, accounts: [Member], now: Moment, id: Str) -> Sheet {
+  spec saved = db.events.row(id)
+  claim if succeeds {
+    events.is_coming(db, now, id) and result.made_on == db.club.today(now)
+  }
+
+  // It lists everyone going who hasn't left, and nobody else.
+  claim if succeeds and saved is some(event) {
+    result.people.map(it => it.id)
+      == accounts.filter(it => not it.disabled and event.going.has(it.id)).map(it => it.id)
+  }
+
+  // Under each are their own answers to just the needed details.
+  claim if succeeds and saved is some(event) {
+    every person in result.people {
+      entries.is_record_of(person.record, db, person.id, event.needs)
+    }
+  }
+
+  // An answer goes unmarked just if it will be good on the last day.
+  claim if succeeds and saved is some(event) {
+    every person in result.people {
+      every entry in person.record.entries {
+        detail = ListedDetail { id: entry.snapshot.id, question: entry.snapshot.question }
+        (entry.status.standing is :fresh)
+          == status.is_good_on(db, person.id, detail, event.until else event.day)
+      }
+    }
+  }
+
   scope = scopes.of_event(db, now, id) else fail calls.not_found(events.over_or_removed)
   people = scope.people(accounts).map(member => Attendee {
     id: member.id,

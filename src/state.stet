@@ -194,6 +194,14 @@ pub State is saved_state.Stored {
     kept_answers = tx.keeps_rule("editing a question never changes its answers", same_questions)
     proved require kept_answers
 
+    // A removed detail leaves the events' lists, and takes its answers with it.
+    same_events = answers.all_changes(before.answers, (key, _, _) => {
+      not details.has(key.1) or events.all_changes(before.events, (_, _, _) => false)
+    })
+
+    kept_plans = tx.keeps_rule("planning an event never changes an answer", same_events)
+    proved require kept_plans
+
     is_counted = answers.all_changes(before.answers, (key, old_answer, new_answer) => {
       if not details.has(key.1) { return true }  // A removed detail's id is never used again.
       earlier = old_answer?.revision else before.blank_revision(key.0)

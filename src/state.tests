@@ -174,6 +174,19 @@ test "editing a question never changes its answers" {
   expect is_saved != (edits_question and saves_answer)
 }
 
+test "planning an event never changes an answer" {
+  (plans_event, saves_answer) = (each(false, true), each(false, true))
+  is_saved = is_allowed("sam", db => {
+    if plans_event {
+      db.events.put("race", Event { name: "Race", day: time.date(Moment.epoch()) })
+    }
+
+    if saves_answer { db.answers.put(("sam", "town"), answer("sam", "York")) }
+  })
+
+  expect is_saved != (plans_event and saves_answer)
+}
+
 test "each correction or erasure gets a higher revision" {
   revision = each(0, 1, 2)
   corrected = answer("ann", "York", revision: revision)
