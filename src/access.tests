@@ -5,15 +5,17 @@ import server/two_worlds
 import ../share/freshness { date }
 import ../share/questions { Question }
 import ../share/replies { ReplyText }
-import ./account { signed_in }
+import ./account { UserName, signed_in }
 import ./answers
 import ./club { Settings }
 import ./details { ListedDetail }
-import ./events { plan_event }
-import ./helpers { answer, entry_for, jump_to, keep }
+import ./events { ListedEvent, Plan, plan_event }
+import ./helpers { answer, entry_for, jump_to, keep, people_named }
 import ./main { play }
-import ./people { invited, seen_by }
+import ./people { id_of, invited, seen_by }
 import ./reminders
+import ./entries
+import ./records
 
 // This finds each export by itself. It fails if a member can see or change what's another's, or use
 // what's only for secretaries.
@@ -80,6 +82,73 @@ test "another member can't tell when I last confirmed an answer" with scenarios 
   })
 }
 
+test "a member can't tell that there's an event which they aren't going to" with scenarios {
+  set_time_limit(5m)
+  two_worlds.run(play, worlds => {
+    bo = club_of_two()
+    (admin, camp) = (signed_in("admin"), camp_for(["ann"]))
+
+    // It's added in both worlds, since making its id moves the simulation's random numbers on.
+    listed = ListedEvent { id: admin.send(Server.events.add(camp)), plan: camp }
+    _ = worlds.secretly(
+      owner: admin,
+      outsiders: [bo, anonymous()],
+      () => admin.post_call(Server.events.remove(Seen.of(listed))),
+    )
+
+    pry(bo)
+  })
+}
+
+test "a member can't tell who else is going" with scenarios {
+  set_time_limit(5m)
+  two_worlds.run(play, worlds => {
+    bo = club_of_two()
+    (admin, alone, together) = (signed_in("admin"), camp_for(["bo"]), camp_for(["ann", "bo"]))
+    id = admin.send(Server.events.add(alone))
+    _ = worlds.secretly(
+      owner: admin,
+      outsiders: [bo, anonymous()],
+      () => admin.post_call(Server.events.update(id, Edit.of(alone, together))),
+    )
+
+    _ = admin.post_call(Server.reminders.send(none, event_id: id))
+    pry(bo)
+  })
+}
+
+// Returns Bo. He and Ann would each be offered an early check for a camp.
+fn club_of_two() -> TestClient {
+  keep("Town", 6)
+  ((ann, _), (bo, _)) = (invited("ann"), invited("bo"))
+  answer(ann, "Town", "Hull")
+  answer(bo, "Town", "York")
+  jump_to("2027-03-09")
+  bo
+}
+
+// The two tests above can't make up these calls by themselves.
+fn pry(outsider: TestClient) {
+  admin = signed_in("admin")
+  ann = seen_by(admin, id_of(admin, "ann"))
+  _ = outsider.post_call(Server.account.rename(Edit<UserName>.of("bo", "ann")))
+  _ = outsider.post_call(Server.people.invite_list("Ann, ann@example.com"))
+  _ = outsider.post_call(Server.people.invite_again(ann))
+  _ = outsider.post_call(Server.people.withdraw(ann))
+  _ = outsider.post_call(Server.people.set_role(ann, :secretary))
+  _ = outsider.post_call(Server.people.set_disabled(ann, true))
+  _ = outsider.post_call(Server.records.erase(ann.value.id))
+}
+
+fn camp_for(names: [Str]) -> Plan {
+  Plan {
+    name: "Camp",
+    day: date("2027-09-03"),
+    until: date("2027-09-04"),
+    going: people_named(names),
+  }
+}
+
 // List what a lower role may use after `except`, so that a route that's added later is refused too.
 const only_for_admins = """
   /_calls/people/* except /_calls/people/list /_calls/people/invite /_calls/people/withdraw
@@ -109,6 +178,8 @@ fn set_up_users(name: Str) -> Customer {
   answer(leaver, "Town", "York")
   _ = clerk.send(Server.people.invite_list("New, new-{name}@example.com"))
   dismissal = admin.new_call(Server.people.set_disabled(seen_by(admin, leaver_id), true))
+  camp = clerk.send(Server.events.add(camp_for([name])))
+  expect user.send(Server.entries.mine_for_event(camp)) is not none
   make_rare_calls(clerk)
   Customer {
     people: [user],
@@ -131,7 +202,7 @@ fn set_up_users(name: Str) -> Customer {
 
 // The test can't make up a valid date, time zone or list of options, so it copies these.
 fn make_rare_calls(clerk: TestClient) {
-  regatta = events.Plan { name: "Regatta", day: date("2027-09-03"), until: date("2027-09-04") }
+  regatta = Plan { name: "Regatta", day: date("2027-09-03"), until: date("2027-09-04") }
   _ = clerk.send(Server.events.add(regatta))
   settings = clerk.send(Server.club.settings())
   in_london = Settings { ..settings, time_zone: "Europe/London" }

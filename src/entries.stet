@@ -55,12 +55,9 @@ export query mine_for_event(user: User, db: State, now: Now, id: Text) -> EventF
       and found.record.period.day == (planned.until else planned.day)
   }
 
-  event = try events.going_to(db, now, user.id, id)
-  period = status.period(db, now, event.last_day())
-  EventForm {
-    event: events.heading(id, event),
-    record: record(db, user, user.id, event.needs, period),
-  }
+  event = try events.as_seen_by(user.id, id, try events.coming(db, now, id))
+  period = status.period(db, now, event.heading.last_day)
+  EventForm { event: event.heading, record: record(db, user, user.id, event.needs, period) }
 }
 
 pub fn record(db: State, viewer: User, member_id: Str, needs: Selection, period: Period) -> Record {

@@ -22,18 +22,11 @@ pub data Plan {
 
 pub data ListedEvent { key id: Text, plan: Plan }
 
-// All that a member is told of an event.
+// What screens and emails call an event by.
 pub data Heading { key id: Text, name: Text, first_day: Date, last_day: Date }
 
 pub fn heading(id: Str, event: Event) -> Heading {
   Heading { id, name: event.name, first_day: event.day, last_day: event.last_day() }
-}
-
-// Returns each event with its id, the soonest first. One is still coming on its last day.
-pub fn upcoming(db: State, now: Moment) -> List<(Text, Event)> {
-  today = db.club.today(now)
-  not_over = db.events.all().to_list().filter(((_, event)) => event.last_day() >= today)
-  not_over.sorted_by(((_, event)) => event.day)
 }
 
 // It's none if the event is over, or there's no such event.
@@ -44,31 +37,57 @@ pub fn coming(db: State, now: Moment, id: Str) -> Event? {
 
 pub const over_or_removed = "That event is over, or has been removed."
 
-// Returns an event if it's still coming, and is for this member.
-pub fn going_to(db: State, now: Moment, member_id: Str, id: Str) -> Event? {
-  event = try coming(db, now, id)
-  if event.going.has(member_id) { event } else { none }
+// The soonest is first. An event is still coming on its last day.
+export query list(_: Staff, db: State, now: Now) -> List<ListedEvent> {
+  today = db.club.today(now)
+  not_over = db.events.all().to_list().filter(((_, event)) => event.last_day() >= today)
+  listed = not_over.map(((id, event)) => ListedEvent { id, plan: plan_of(event) })
+  listed.sorted_by(it => it.plan.day)
 }
 
-export query list(_: Staff, db: State, now: Now) -> List<ListedEvent> {
-  upcoming(db, now).map(((id, event)) => ListedEvent { id, plan: plan_of(event) })
+// All that a member's screens may depend on, about an event that they're going to.
+pub data MyEvent { heading: Heading, needs: Selection }
+
+pub fn as_seen_by(member_id: Str, id: Str, event: Event) -> MyEvent? {
+  if not event.going.has(member_id) { return none }
+  MyEvent { heading: heading(id, event), needs: event.needs }
 }
+
+pub fn of_member(db: State, member_id: Str) -> List<MyEvent> {
+  // It has each event that they're going to, once, and no others.
+  claim result.strictly_sorted(by_id)
+  claim every it in result {
+    db.events.row(it.heading.id) is some(event)
+      and as_seen_by(member_id, it.heading.id, event) == it
+  }
+
+  claim every id: Text {
+    if db.events.row(id) is some(event) and as_seen_by(member_id, id, event) is some(it) {
+      result.has(it)
+    }
+  }
+
+  db.events.all().to_list().filter_map(((id, event)) => as_seen_by(member_id, id, event))
+}
+
+pub spec fn by_id(a: MyEvent, b: MyEvent) -> Bool { a.heading.id < b.heading.id }
 
 // `count` is how many of a member's details are good today, and worth confirming before the event.
 pub data EarlyCheck { event: Heading, count: Int }
 
 export query my_early_checks(user: User, db: State, now: Now) -> List<EarlyCheck> {
   ages = status.ages(db, user.id, details.in_order(db))
-  mine = upcoming(db, now).filter(((_, event)) => event.going.has(user.id))
-  early_checks(ages, mine, db.club.today(now))
+  early_checks(ages, of_member(db, user.id), db.club.today(now))
 }
 
 // This isn't given the State, so privacy.stet's proof needn't look inside it.
-fn early_checks(ages: [Age], mine: [(Text, Event)], today: Date) -> List<EarlyCheck> {
-  mine.filter_map(((id, event)) => {
+fn early_checks(ages: [Age], mine: [MyEvent], today: Date) -> List<EarlyCheck> {
+  not_over = mine.filter(it => it.heading.last_day >= today)
+  not_over.sorted_by(it => it.heading.first_day).filter_map(event => {
     needed = ages.filter(it => event.needs.has(it.detail_id))
-    count = needed.count(it => it.is_due(today, event.last_day()) and not it.is_due(today, today))
-    if count > 0 { some(EarlyCheck { event: heading(id, event), count }) } else { none }
+    count =
+      needed.count(it => it.is_due(today, event.heading.last_day) and not it.is_due(today, today))
+    if count > 0 { some(EarlyCheck { event: event.heading, count }) } else { none }
   })
 }
 

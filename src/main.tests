@@ -2,7 +2,7 @@
 import test_tabs
 import server/scenarios
 import ./account { signed_in }
-import ./helpers { club_in_july }
+import ./helpers { club_before_camp, club_in_july, people_named, replan }
 
 // Starts the server and runs a scene.
 pub fn play(scene: fn()) {
@@ -22,5 +22,15 @@ test "no screen panics at random presses" with scenarios, test_tabs {
   play(() => {
     club_in_july()
     signed_in("admin").open_tab(each("/", "/overview", "/people", "/setup")).run_random_steps(40)
+  })
+}
+
+test "none of an event's screens panics at random presses" with scenarios, test_tabs {
+  set_time_limit(3m)
+  play(() => {
+    camp = club_before_camp()
+    address: Text = each("/overview?event_id={camp}", "/events/{camp}", "/events/{camp}/sheet")
+    replan(camp, plan => plan.going = people_named(["admin", "ann", "ed"]))
+    signed_in("admin").open_tab(address).run_random_steps(40)
   })
 }

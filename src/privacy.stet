@@ -1,6 +1,7 @@
 // Proves that what a member is sent doesn't depend on anyone else's answers: on what they say, on
-// their dates, or on whether there are any. Each proof calls an export in two clubs that differ
-// only in a secret. Add one for each new export that takes a `User` and the State.
+// their dates, or on whether there are any. Nor does it depend on who else is going to an event, or
+// on one that they aren't going to. Each proof calls an export in two clubs that differ only in a
+// secret. Add one for each new export that takes a `User` and the State.
 //
 // The last two prove that a reminder depends on whether an answer fits, and on nothing else that it
 // says.
@@ -21,19 +22,31 @@ import ./events
 import ./reminder_mail { Reminder }
 import ./reminders
 import ./scopes { Scope }
-import ./state { Answer, State }
+import ./state { Answer, Event, State }
 import ./status { Period }
 
 // All that's saved about one member's answer to one detail, where none means that there's no row.
-// A reminder counts too, since it shows that they had something to check.
+// A reminder counts too, since it shows that they had something to check. So does one event's row.
 pub data Secret {
   member_id: Text,
   detail_id: Text,
   answer: Answer?,
   reminded_on: Date?,
   event_id: Text,
+  event: Event?,
   event_reminded_on: Date?,
   blank_revision: Int?,
+}
+
+// Someone may know all of an event that they're going to, except who else is.
+fn known_to(member_id: Str, row: Event?) -> Event? {
+  event = try row
+  if event.going.has(member_id) { Event { ..event, going: :whole } } else { none }
+}
+
+fn Secret.is_kept_from(self, db: State, member_id: Str) -> Bool {
+  @member_id != member_id
+    and known_to(member_id, @event) == known_to(member_id, db.events.get(@event_id))
 }
 
 // Returns the same club, but for the secret.
@@ -44,6 +57,7 @@ fn with_secret(db: State, secret: Secret) -> State {
     answer,
     reminded_on,
     event_id,
+    event,
     event_reminded_on,
     blank_revision,
   } = secret
@@ -57,6 +71,11 @@ fn with_secret(db: State, secret: Secret) -> State {
   match reminded_on {
     some(day) => other.reminded_on.put(member_id, day)
     none => other.reminded_on.remove(member_id)
+  }
+
+  match event {
+    some(row) => other.events.put(event_id, row)
+    none => other.events.remove(event_id)
   }
 
   match event_reminded_on {
@@ -82,7 +101,7 @@ fn outcome<T, E>(call: fn() -> T fails E) -> Outcome<T, E> {
 pub fn me_hides(db: State, secret: Secret, user: User) -> ProofOnly<Bool> fails nothing {
   claim result
 
-  if secret.member_id == user.id { return proof_only(true) }
+  if not secret.is_kept_from(db, user.id) { return proof_only(true) }
   other = with_secret(db, secret)
   here = outcome(() => account.me(user, db))
   there = outcome(() => account.me(user, other))
@@ -93,7 +112,7 @@ pub fn mine_hides(db: State, secret: Secret, user: User, now: Now) -> ProofOnly<
     fails nothing {
   claim result
 
-  if secret.member_id == user.id { return proof_only(true) }
+  if not secret.is_kept_from(db, user.id) { return proof_only(true) }
   other = with_secret(db, secret)
 
   // Both clubs list the same details, and so find the same rows for this member.
@@ -117,7 +136,7 @@ pub fn mine_before_hides(
 ) -> ProofOnly<Bool> fails nothing {
   claim result
 
-  if secret.member_id == user.id { return proof_only(true) }
+  if not secret.is_kept_from(db, user.id) { return proof_only(true) }
   other = with_secret(db, secret)
 
   // Both clubs list the same details, and so find the same rows for this member.
@@ -141,7 +160,7 @@ pub fn mine_for_event_hides(
 ) -> ProofOnly<Bool> fails nothing {
   claim result
 
-  if secret.member_id == user.id { return proof_only(true) }
+  if not secret.is_kept_from(db, user.id) { return proof_only(true) }
   other = with_secret(db, secret)
 
   // Both clubs list the same details, and so find the same rows for this member.
@@ -162,13 +181,13 @@ pub fn my_early_checks_hides(db: State, secret: Secret, user: User, now: Now) ->
     fails nothing {
   claim result
 
-  if secret.member_id == user.id { return proof_only(true) }
+  if not secret.is_kept_from(db, user.id) { return proof_only(true) }
   other = with_secret(db, secret)
 
   // Both clubs list the same details and events, and so find the same dates for this member.
   prove identical(details.in_order(db), details.in_order(other))
-  (coming, other_coming) = (events.upcoming(db, now), events.upcoming(other, now))
-  prove identical(coming, other_coming)
+  (mine, other_mine) = (events.of_member(db, user.id), events.of_member(other, user.id))
+  proof same_members_sorted(mine, other_mine, events.by_id)
   kept = details.in_order(db)
   (ages, other_ages) = (status.ages(db, user.id, kept), status.ages(other, user.id, kept))
   prove identical(ages, other_ages)
@@ -196,7 +215,7 @@ spec fn look_alike(db: State, other: State, member_id: Str) -> Bool {
     and (every id: Text {
       names.row(id) == other.names.row(id)
         and kept.row(id) == other.details.row(id)
-        and planned.row(id) == other.events.row(id)
+        and known_to(member_id, planned.row(id)) == known_to(member_id, other.events.row(id))
         and role_givers.row(id) == other.role_givers.row(id)
         and saved.row((member_id, id)) == other.answers.row((member_id, id))
         and event_reminded_on.row((id, member_id)) == other.event_reminded_on.row((id, member_id))
@@ -214,7 +233,7 @@ pub fn confirm_hides(
 ) -> ProofOnly<Bool> fails nothing {
   claim result
 
-  if secret.member_id == tx.user_id { return proof_only(true) }
+  if not secret.is_kept_from(db, tx.user_id) { return proof_only(true) }
   var other = with_secret(db, secret), other_tx = copy tx
   here = outcome(() => answers.confirm(user, edit db, edit tx, seen))
 
@@ -235,7 +254,7 @@ pub fn correct_hides(
 ) -> ProofOnly<Bool> fails nothing {
   claim result
 
-  if secret.member_id == tx.user_id { return proof_only(true) }
+  if not secret.is_kept_from(db, tx.user_id) { return proof_only(true) }
   var other = with_secret(db, secret), other_tx = copy tx
   here = outcome(() => answers.correct(user, edit db, edit tx, seen, reply))
 
@@ -254,13 +273,68 @@ pub fn rename_hides(
 ) -> ProofOnly<Bool> fails nothing {
   claim result
 
-  if secret.member_id == user.id { return proof_only(true) }
+  if not secret.is_kept_from(db, user.id) { return proof_only(true) }
   var other = with_secret(db, secret)
   here = outcome(() => account.rename(user, edit db, change))
 
   // allow(lost-edit): the other club is only compared.
   there = outcome(() => account.rename(user, edit other, change))
   proof_only(identical(here, there) and look_alike(db, other, user.id))
+}
+
+// Whether a secretary's press would queue a reminder for this member.
+fn would_remind(db: State, member: Member, now: Moment, day: Date?, event_id: Text?) -> Bool {
+  scope = scopes.find(db, now, day, event_id) else return false
+  reminders.needs_reminder(db, member, details.needed(db, scope.needs), scope, 1)
+}
+
+pub fn would_remind_hides(
+  db: State,
+  secret: Secret,
+  member: Member,
+  now: Moment,
+  day: Date?,
+  event_id: Text?,
+) -> ProofOnly<Bool> fails nothing {
+  claim result
+
+  if not secret.is_kept_from(db, member.id) { return proof_only(true) }
+  other = with_secret(db, secret)
+  prove identical(details.in_order(db), details.in_order(other))
+  if scopes.find(db, now, day, event_id) is some(scope) {
+    kept = details.needed(db, scope.needs)
+    statuses = status.of_details(db, member.id, kept, scope.period)
+    other_statuses = status.of_details(other, member.id, kept, scope.period)
+    prove identical(statuses, other_statuses)
+  }
+
+  here = would_remind(db, member, now, day, event_id)
+  there = would_remind(other, member, now, day, event_id)
+  proof_only(identical(here, there))
+}
+
+pub fn mail_hides(
+  db: State,
+  secret: Secret,
+  reminder: Reminder,
+  now: Moment,
+  site_url: Href,
+) -> ProofOnly<Bool> fails nothing {
+  claim result
+
+  if not secret.is_kept_from(db, reminder.member_id) { return proof_only(true) }
+  other = with_secret(db, secret)
+  prove identical(details.in_order(db), details.in_order(other))
+  if scopes.find(db, now, reminder.day, reminder.event_id) is some(scope) {
+    kept = details.needed(db, scope.needs)
+    statuses = status.of_details(db, reminder.member_id, kept, scope.period)
+    other_statuses = status.of_details(other, reminder.member_id, kept, scope.period)
+    prove identical(statuses, other_statuses)
+  }
+
+  here = reminder_mail.compose(db, reminder, now, site_url)
+  there = reminder_mail.compose(other, reminder, now, site_url)
+  proof_only(identical(here, there))
 }
 
 // Returns the same club, but for what one answer says. It's none if that changes whether it fits.
