@@ -1,6 +1,7 @@
 #!/usr/bin/env python3
 """Runs the built server for a club of 1,000 members and 20 details, and then restarts it.
 
+It has a trip for all of them, which it plans, prints and sends a reminder for.
 It goes on to edit every question, and to remove an admin who gave every one of them a role.
 """
 import contextlib
@@ -59,6 +60,10 @@ with server():
     assert call("people/invite_list", lines=lines) == MEMBERS
     for entry in call("entries/mine")["entries"]:
         call("answers/correct", seen=entry["snapshot"], reply={"given": "é" * 1000})
+    plan = {"name": "Trip", "day": "9999-12-30", "until": "9999-12-31"}
+    plan["going"] = {"chosen": [{"id": person["id"]} for person in call("people/list")]}
+    plan["needs"] = {"chosen": [{"id": detail["id"]} for detail in call("details/list")]}
+    trip = call("events/add", plan=plan)
 
 with server():
     stale_counts = [len(member["stale"]) for member in call("outlook/on_day")["members"]]
@@ -67,10 +72,19 @@ with server():
     assert sheet.startswith("\ufeff"), "Excel needs a byte-order mark to read accents."
     assert len(sheet.splitlines()) == MEMBERS + 2 and sheet.count("é") == DETAILS * 1000
 
+    assert browser.open(f"{URL}/events/{trip}/member-details.csv", timeout=60).read().decode() == sheet
+    going = call("outlook/on_day", event_id=trip)["members"]
+    assert [len(member["stale"]) for member in going] == [DETAILS] * (MEMBERS + 1)
+    printed = call("records/event_sheet", id=trip)["people"]
+    marks = [entry["status"]["standing"] for person in printed for entry in person["record"]["entries"]]
+    assert marks == ["expiring"] * DETAILS + ["blank"] * DETAILS * MEMBERS
+
     for detail in call("details/list"):
         change = {"was": detail["question"], "now": detail["question"] | {"format": "phone"}}
         call("details/update", id=detail["id"], change=change)
     assert [it["standing"] for it in call("outlook/on_day")["members"][0]["stale"]] == ["unfit"] * DETAILS
+    assert len(call("entries/mine_for_event", id=trip)["record"]["entries"]) == DETAILS
+    assert call("reminders/send", event_id=trip) == 1
 
     code = re.findall(r"/reset#([\w.-]+)", open("server.log").read())[0]
     call("reset/set_password", code=code, password=ADMIN["password"])
