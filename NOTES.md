@@ -15,7 +15,7 @@ Who may see and do what:
 
 Answers:
 - My form holds my details that are expired, blank or no longer fit, and no others.
-- Nobody is shown as up to date on an answer that they couldn't confirm as it stands. It counts as a blank does, for every date: on both forms, in the overview, in the offers of an early check and in reminders.
+- Nobody is shown as up to date on an answer that they couldn't confirm as it stands. It counts as a blank does, for every date: on every form, in the overview, in the offers of an early check and in reminders.
 - Neither editing a question nor planning an event ever changes an answer or its date.
 - Each answer expires one shelf life after the day that I last confirmed or corrected it. It's stale on the day that it expires, so six months from March 1 is good through August 31.
 - Confirming or correcting one detail never refreshes another, whether mine or someone else's.
