@@ -54,6 +54,7 @@ export query on_day(
 
 fn outlook(db: State, accounts: [Member], scope: Scope) -> Outlook {
   claim result.period == scope.period and result.event == scope.event
+  claim result.details == details.needed(db, scope.needs)
 
   // It lists everyone going who hasn't left, whatever their role and whether or not they've joined.
   claim result.members.map(it => it.id)
