@@ -140,6 +140,7 @@ h1 { font-size: 1.9rem; overflow-wrap: anywhere }
   border-radius: 4px;
   font-size: .85rem;
 }
+.event-sheet section > p { margin: .4rem 0 0; font-size: .9rem }
 @media print {
   .screen-only, .shell:has(.event-sheet) > header { display: none }
   .event-sheet { max-width: none }

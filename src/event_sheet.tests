@@ -14,7 +14,7 @@ import ./records
 
 with scenarios, test_tabs
 
-fn sheet_of(id: Str) -> BrowserTab { signed_in("admin").open_tab("/events/{id}/sheet") }
+pub fn sheet_of(id: Str) -> BrowserTab { signed_in("admin").open_tab("/events/{id}/sheet") }
 
 test "it has each needed answer of everyone going, and marks what won't be good on the last day" {
   play(() => {

@@ -111,6 +111,38 @@ pub fn club_before_camp() -> ignorable Text {
   signed_in("admin").send(Server.events.add(camp))
 }
 
+// Ends on 2027-08-02, and returns Camp's id. All four members are going, and it needs every detail.
+// Their answers are from July 1 and last a year, and many are "Nothing to declare".
+pub fn club_with_little_to_declare() -> ignorable Text {
+  jump_to("2027-07-01")
+  keep("Contact", 12)
+  labels: List<Label> = ["Medical", "Allergies", "Diet"]
+  for label in labels { ask(Question { label, shelf_life: 12, allows_nothing: true }) }
+
+  (ann, bo, cy, di) = (invited("ann").0, invited("bo").0, invited("cy").0, invited("di").0)
+  answer(ann, "Contact", "Mum")
+  answer_nothing(ann, "Medical")
+  answer(ann, "Allergies", "Nuts")
+  answer_nothing(ann, "Diet")
+  answer(bo, "Contact", "Dad")
+  for label in labels { answer_nothing(bo, label) }
+  answer(cy, "Contact", "Gran")
+  answer(cy, "Medical", "none")
+  answer(cy, "Allergies", "Nothing to declare")
+  answer(cy, "Diet", "Vegan")
+  answer_nothing(di, "Medical")
+
+  jump_to("2027-08-02")
+  camp = Plan {
+    name: "Camp",
+    day: date("2027-08-30"),
+    until: date("2027-09-03"),
+    going: people_named(["ann", "bo", "cy", "di"]),
+  }
+
+  signed_in("admin").send(Server.events.add(camp))
+}
+
 pub fn people_named(names: [Str]) -> Selection {
   admin = signed_in("admin")
   :chosen(names.map(name => Pick { id: id_of(admin, name) }))

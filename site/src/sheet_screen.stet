@@ -28,11 +28,16 @@ view SheetScreen(id: Text) at "/events/{id}/sheet" in Shell {
       <p>"{@sheet.people.size} going · Made on {locale.date(@sheet.made_on)}"</p>
     </hgroup>
     for person in by_name(@sheet.people) {
+      lines = arrange(person.record.entries)
       <section>
         <h2>{person.name}</h2>
         <dl>
-          for entry in person.record.entries key entry.snapshot.id { <SheetLine entry={entry}/> }
+          for entry in lines.own key entry.snapshot.id { <SheetLine entry={entry}/> }
         </dl>
+        if not lines.gathered.is_empty() {
+          names = lines.gathered.map(it => it.snapshot.question.label)
+          <p class="muted">"Nothing to declare: {names.join(" · ")}"</p>
+        }
       </section>
     }
   </div>
@@ -41,6 +46,21 @@ view SheetScreen(id: Text) at "/events/{id}/sheet" in Shell {
 fn by_name(take people: List<Attendee>) -> List<Attendee> {
   locale.sort_by(edit people, person => person.name)
   people
+}
+
+// One person's details. Those that are `gathered` share the last line, which has just their names.
+data Lines { own: List<Entry>, gathered: List<Entry> }
+
+fn arrange(entries: [Entry]) -> Lines {
+  Lines {
+    own: entries.filter(it => not is_gathered(it)),
+    gathered: entries.filter(is_gathered),
+  }
+}
+
+// The last line has no marks, so a stale answer would look good there.
+fn is_gathered(entry: Entry) -> Bool {
+  entry.snapshot.reply is some(:nothing) and entry.status.standing is :fresh
 }
 
 view SheetLine(entry: Entry) {
