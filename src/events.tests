@@ -1,9 +1,12 @@
-import test_tabs { css }
-import server/scenarios
+import test_tabs { BrowserTab, css }
+import server/scenarios { wait }
 import ../share/freshness { date }
 import ../share/questions { Label, ShelfLife }
 import ./account { signed_in }
-import ./helpers { answer, club_in_july, jump_to, keep, saved }
+import ./helpers {
+  answer, club_in_july, club_with_little_to_declare, jump_to, keep, people_named, remove_event,
+  replan, saved, saved_plan,
+}
 import ./main { play }
 import ./people { invited }
 
@@ -38,7 +41,61 @@ test "a secretary saves an event, but not in the past, and then moves and remove
 
     tab.click("Edit Regatta")
     tab.click("Remove event")
+    tab.click("Yes, remove it")
     expect tab.count(css(".event")) == 0
+  })
+}
+
+fn edit_camp(id: Str) -> BrowserTab {
+  tab = signed_in("admin").open_tab("/overview?event_id={id}")
+  tab.click("Edit Camp")
+  tab
+}
+
+test "removing an event asks first by its saved name, and backing out changes nothing" {
+  play(() => {
+    camp = club_with_little_to_declare()
+    (plan, tab) = (saved_plan(camp), edit_camp(camp))
+    tab.type("Name", "Trek")
+    tab.click("Remove event")
+    expect tab.is_visible("Remove “Camp”?") and tab.is_focused("Keep it")
+    if each(false, true) { tab.press("escape") } else { tab.click("Keep it") }
+    expect not tab.is_visible("Remove “Camp”?") and tab.value("Name") == "Trek"
+    expect saved_plan(camp) == plan
+    expect tab.texts(css(".person strong")).sorted() == ["ann", "bo", "cy", "di"]
+
+    tab.click("Remove event")
+    tab.click("Yes, remove it")
+    expect tab.count(css(".event")) == 0 and not tab.is_visible("Save event")
+    expect signed_in("admin").send(Server.events.list()).is_empty()
+  })
+}
+
+test "a yes doesn't remove an event that another secretary changed while it was being asked" {
+  play(() => {
+    camp = club_with_little_to_declare()
+    tab = edit_camp(camp)
+    tab.click("Remove event")
+    replan(camp, plan => plan.going = people_named(["ann"]))
+    wait(each(0s, 10s, 20m))
+    tab.click("Yes, remove it")
+    expect saved_plan(camp).going == people_named(["ann"])
+
+    tab.click("Remove event")
+    tab.click("Yes, remove it")
+    expect signed_in("admin").send(Server.events.list()).is_empty()
+  })
+}
+
+test "the question goes if another secretary removes the event first" {
+  play(() => {
+    camp = club_with_little_to_declare()
+    tab = edit_camp(camp)
+    tab.click("Remove event")
+    remove_event(camp)
+    wait(10s)
+    expect tab.is_visible("This page changed before you could answer “Remove “Camp”?”")
+    expect not tab.is_visible("Yes, remove it") and tab.count(css(".event")) == 0
   })
 }
 

@@ -51,6 +51,19 @@ pub view EditEventDialog(listed: ListedEvent, on.close) {
     @last_seen = listed.plan
   }
 
+  action remove() {
+    skip if running
+
+    is_sure = await dialog.confirm(
+      "Remove “{listed.plan.name}”?",
+      detail: "Who's going and what it needs will be lost. Members' answers stay.",
+      accept: "Yes, remove it",
+      decline: "Keep it",
+      is_destructive: true,
+    )
+    if is_sure { await Server.events.remove(@decision.seen) }
+  }
+
   <dialog.Dialog class="event-editor" aria-label="Edit event" on.close={on.close()}>
     <form
       edits={edit @draft}
@@ -63,13 +76,7 @@ pub view EditEventDialog(listed: ListedEvent, on.close) {
       <h2>"Edit event"</h2>
       <PlanFields plan={edit @draft}/>
       <footer>
-        <button
-          type="button"
-          class="ghost danger"
-          on.click={await Server.events.remove(@decision.seen)}
-        >
-          "Remove event"
-        </button>
+        <button type="button" class="ghost danger" on.click={remove()}>"Remove event"</button>
         <button type="button" on.click={on.close()}>"Cancel"</button>
         <button class="primary">"Save event"</button>
       </footer>
