@@ -7,8 +7,8 @@ import ./account { signed_in }
 import ./details
 import ./events { plan_event }
 import ./helpers {
-  answer, ask, medical, club_before_camp, detail_named, jump_to, keep, people_named, plan_dinner,
-  replan,
+  answer, ask, medical, club_before_camp, club_with_little_to_declare, detail_named, details_named,
+  jump_to, keep, people_named, plan_dinner, replan,
 }
 import ./main { play }
 import ./people { id_of, invited, seen_by }
@@ -49,10 +49,23 @@ test "choosing an event narrows the overview, even after a reload, and a typed d
     expect tab.texts(css(".person strong")) == ["bo", "di"]
     expect tab.texts(css(".chips .badge")) == ["Address is blank", "Address is blank"]
 
-    tab.type("Event date", "2027-09-03")
+    tab.type("Whole club on", "2027-09-03")
     expect tab.is_visible("5 of 6 to chase") and tab.count(css(".events [aria-pressed=true]")) == 0
     expect tab.texts(css(".person strong")) == ["Admin", "bo", "di", "ed", "ann", "cy"]
     expect tab.count(css(".badge", text: "Address is blank")) == 4
+  })
+}
+
+test "with an event chosen, the empty date field is labelled as the whole club's" {
+  play(() => {
+    camp = club_with_little_to_declare()
+    if each(false, true) { replan(camp, plan => plan.needs = details_named(["Diet"])) }
+    tab = overview_of(camp)
+    expect tab.value("Whole club on") == "" and not tab.screen().contains("Event date")
+    tab.type("Whole club on", "2027-09-03")
+    expect tab.texts(css("h1")) == ["Whose details will be stale by Sep 3, 2027?"]
+    expect tab.texts(css(".person strong")).sorted() == ["Admin", "ann", "bo", "cy", "di"]
+    expect tab.texts(css(".detail-bars > span")) == ["Contact", "Medical", "Allergies", "Diet"]
   })
 }
 

@@ -15,9 +15,9 @@ test "a secretary enters a date, and sees who will be stale by then" {
     expect tab.texts(css(".totals p")) == ["2 of 4 to chase", "2 fully up to date"]
 
     // Bo's contact is good until the day before it expires.
-    tab.type("Event date", "2027-07-31")
+    tab.type("Whole club on", "2027-07-31")
     expect tab.texts(css(".totals p"))[0] == "2 of 4 to chase"
-    tab.type("Event date", "2027-08-01")
+    tab.type("Whole club on", "2027-08-01")
     expect tab.texts(css("h1")) == ["Whose details will be stale by Aug 1, 2027?"]
     expect tab.texts(css(".totals p"))
       == ["3 of 4 to chase", "2 already, and 1 more by then", "1 fully up to date"]
@@ -43,7 +43,7 @@ test "a date that has passed shows today, and a distant one says that it's too e
     expect tab.is_visible("That date has passed, so this shows today.")
     expect tab.texts(css(".totals p"))[0] == "2 of 4 to chase"
 
-    tab.type("Event date", "9999-12-31")
+    tab.type("Whole club on", "9999-12-31")
     expect tab.texts(css(".totals p"))[0] == "4 of 4 to chase"
     expect tab.is_visible("Contact expires Oct 1, 2027, too early to ask")
   })

@@ -47,7 +47,7 @@ test "the overview counts it as stale on any date, and a secretary can still rea
     expect tab.texts(css(".totals p")) == ["2 of 3 to chase", "1 fully up to date"]
     expect tab.texts(css(".chips .badge")) == chips
 
-    tab.type("Event date", "2027-06-01")
+    tab.type("Whole club on", "2027-06-01")
     expect tab.texts(css(".totals p"))
       == ["2 of 3 to chase", "2 already, and 0 more by then", "1 fully up to date"]
     expect tab.texts(css(".chips .badge")) == chips

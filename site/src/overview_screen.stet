@@ -34,7 +34,7 @@ view OverviewScreen(edit day: Date? = none, edit event_id: Text? = none) at "/ov
       </p>
     </hgroup>
     <label class="event-date">
-      "Event date" <input type="date" value={edit @day} on.input={@event_id = none}/>
+      "Whole club on" <input type="date" value={edit @day} on.input={@event_id = none}/>
     </label>
   </header>
   <EventPicker
