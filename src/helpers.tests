@@ -117,7 +117,9 @@ pub fn club_with_little_to_declare() -> ignorable Text {
   jump_to("2027-07-01")
   keep("Contact", 12)
   labels: List<Label> = ["Medical", "Allergies", "Diet"]
-  for label in labels { ask(Question { label, shelf_life: 12, allows_nothing: true }) }
+  for label in labels {
+    ask(Question { label, shelf_life: 12, allows_nothing: true })
+  }
 
   (ann, bo, cy, di) = (invited("ann").0, invited("bo").0, invited("cy").0, invited("di").0)
   answer(ann, "Contact", "Mum")

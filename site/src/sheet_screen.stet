@@ -52,10 +52,23 @@ fn by_name(take people: List<Attendee>) -> List<Attendee> {
 data Lines { own: List<Entry>, gathered: List<Entry> }
 
 fn arrange(entries: [Entry]) -> Lines {
-  Lines {
-    own: entries.filter(it => not is_gathered(it)),
-    gathered: entries.filter(is_gathered),
+  // Just the button's answers that will be good are gathered, and the order is kept.
+  claim result.gathered
+    == entries.filter(it => it.snapshot.reply == some(:nothing) and it.status.standing == :fresh)
+  claim result.own
+    == entries.filter(it => it.snapshot.reply != some(:nothing) or it.status.standing != :fresh)
+
+  // No detail is lost or repeated.
+  claim is_permutation(result.own + result.gathered, entries)
+
+  // Nothing that was typed, and no answer that needs a mark, is hidden behind a name.
+  claim every entry in entries {
+    if entry.snapshot.reply is some(:given(_)) or entry.status.standing is not :fresh {
+      result.own.has(entry)
+    }
   }
+
+  Lines { own: entries.filter(it => not is_gathered(it)), gathered: entries.filter(is_gathered) }
 }
 
 // The last line has no marks, so a stale answer would look good there.
@@ -75,6 +88,8 @@ view SheetLine(entry: Entry) {
 
 // It's none for an answer that will be good on the last day.
 fn mark(status: Status) -> Text? {
+  claim (result is none) == (status.standing is :fresh)
+
   match (status.standing, status.expires_on) {
     (:fresh, _) => none
     (:expiring, some(day)) => "Expires {locale.date(day)}"
