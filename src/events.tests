@@ -71,6 +71,18 @@ test "removing an event asks first by its saved name, and backing out changes no
   })
 }
 
+test "the question about the longest name fits a phone" {
+  play(() => {
+    name = EventName.of("W".repeat(60)) else panic("that's the longest")
+    tab = signed_in("admin").open_tab("/overview?event_id={plan_event(name, "2027-03-09")}")
+    tab.resize(360, 740)
+    tab.click("Edit {name}")
+    tab.click("Remove event")
+    expect tab.is_visible("Remove “{name}”?")
+    expect not tab.overflows_horizontally(css("dialog[open]"))
+  })
+}
+
 test "a yes doesn't remove an event that another secretary changed while it was being asked" {
   play(() => {
     camp = club_with_little_to_declare()
