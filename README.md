@@ -12,7 +12,7 @@ Open http://127.0.0.1:8081, sign in with those, and go to Setup and then People.
 The server is in src/, the page in site/, and what both use in share/. Start reading at share/freshness.stet, src/state.stet and src/answers.stet.
 
 ## What's proved
-These are about the server. They rely on Stet's store and sign-in, and say nothing of a call that panics, which saves nothing.
+These are about the server, apart from one about the sheet's lines. They rely on Stet's store and sign-in, and say nothing of a call that panics, which saves nothing.
 
 For every mutation and job (src/state.stet), none of which may skip its proof:
 - Only its member saves an answer. Only a secretary erases one, and only if its member has left or its detail is removed. A removed detail takes all of its answers with it.
@@ -36,6 +36,7 @@ Forms, the overview and the sheet (share/freshness.stet, src/entries.stet, src/o
 - No form or record shows an answer as good if it couldn't be confirmed. It stands as "no longer fits" just if it fails the test that a confirmation makes, whatever the date.
 - The overview is made from every account, for the day that was asked for, or today if that has passed. It lists everyone who hasn't left, each with just the details that will be blank or expired by then, or that no longer fit. A coming event's has just those going and the details needed, for its last day. That the query then sends it as it is, and the dates beside those details, are only tested.
 - An event's sheet is made from every account. It has just those going who haven't left, each with their own answers to just the needed details, and an answer stands as good just if it will be on the last day. That the query then sends it as it is and doesn't refuse a coming event, its heading, the names and their order, and the words of the marks are only tested.
+- On the page, each of a person's details goes either to a line of its own or to their "Nothing to declare" line, exactly once and in the order that it was sent (site/src/sheet_screen.stet). It goes to that line just if it was answered by the button and stands as good, so nothing that was typed ever does. An answer gets a mark just if it doesn't stand as good. Drawing those lines and marks, and wrapping them, are only tested.
 - Someone may be reminded just if they've joined, haven't left, have something to check, and have waited long enough (src/reminders.stet). For an event they also have to be going, and only that event's reminders count. Giving that test the right details and number of days, noting the day, and queuing and sending the mail, are only tested.
 
 Privacy (src/privacy.stet, src/access.stet, src/main.stet):
@@ -52,7 +53,7 @@ Only an admin gives a role above a member's. That only an admin takes one away i
 Whoever gives such a role to someone who hasn't accepted is recorded, and no change is saved that leaves it waiting on the word of someone who has left or is no longer an admin. That doesn't cover a role from before saved/0003, which has no recorded giver. That those end with any admin's removal, and that nobody else's role does, are only tested.
 
 ## What's only tested
-Everything on the page, including that it draws the details that are marked for the form and sends back what it showed. So is planning an event, which includes checking its dates, merging two secretaries' changes and dropping withdrawn invitations and removed details from its lists. So too are the counts in the offers of an early check, invitations, decisions on the People screen and the spreadsheets. The tests include old screens, simultaneous saves, lost replies, crashes and direct calls by the wrong person. src/model.tests compares the server with a plain model over generated histories of a club and its trips, src/invited_roles.tests does the same for invitations and roles, src/old_typing.tests interrupts a correction in generated ways, and test/large_club.py runs the built server with 1,000 invited members and a trip for them all.
+Everything else on the page, including that it draws the details that are marked for the form, sends back what it showed and asks before removing an event. So is planning an event, which includes checking its dates, merging two secretaries' changes and dropping withdrawn invitations and removed details from its lists. So too are the counts in the offers of an early check, invitations, decisions on the People screen and the spreadsheets. The tests include old screens, simultaneous saves, lost replies, crashes and direct calls by the wrong person. src/model.tests compares the server with a plain model over generated histories of a club and its trips, src/invited_roles.tests does the same for invitations and roles, src/old_typing.tests interrupts a correction in generated ways, and test/large_club.py runs the built server with 1,000 invited members and a trip for them all.
 
 ## Stet's parts
 The page uses Stet's look, data_table, sortable, dialog, toasts, menus, combobox, avatar and icons. It leaves out tabs, since the overview's date may match none of the events, and tooltips, since many members will be on phones and the dates are written out instead. An event's sheet is a list and not a data_table, since long answers to many details would make a table too wide for paper.
