@@ -12,40 +12,59 @@ Open http://127.0.0.1:8081, sign in with those, and go to Setup and then People.
 The server is in src/, the page in site/, and what both use in share/. Start reading at share/freshness.stet, src/state.stet and src/answers.stet.
 
 ## What's proved
-These are about the server, apart from one about the sheet's lines. They rely on Stet's store and sign-in, and say nothing of a call that panics, which saves nothing.
+The proofs are about the server, apart from one about the sheet's lines. They rely on Stet's store and sign-in, and say nothing of a call that panics, which saves nothing. An answer is *good* on a day if it fits its question and hasn't expired by then.
 
-For every mutation and job (src/state.stet), none of which may skip its proof:
-- Only its member saves an answer. Only a secretary erases one, and only if its member has left or its detail is removed. A removed detail takes all of its answers with it.
-- Saving one answer never changes another, or its date. Nor does editing a question change the answers to it, or their dates. Adding, editing or removing an event changes no answer or date.
-- An answer is dated with the club's today. Working out today in a time zone is only tested.
-- Giving, changing or erasing an answer raises its revision, which never goes back while the detail is kept.
+Whatever changes the data (src/state.stet):
+- Only you can save your answers. Only a secretary can erase them, and only if you've left or the detail is removed. Removing a detail erases every answer to it.
+- Saving one answer never changes another, or its date. Editing a question, or adding, editing or removing an event, changes no answer or date.
+- An answer is dated the day that it's saved.
+- Giving, changing or erasing an answer makes every earlier screen of it out of date, even if it's later changed back.
 - Only a secretary changes the details, the events, the club's settings or someone else's name.
-- Only a secretary marks someone as reminded, or the server itself while automatic reminders are on. For an event, only a secretary does.
+- Only a secretary marks someone as reminded. While automatic reminders are on, the server may too, but never for an event.
 
-Confirming, correcting and erasing (src/answers.stet, src/records.stet):
-- A confirmation or a correction is accepted just if its screen shows the current question, reply and revision, and the reply fits the question. "Nothing to declare" fits just where it's allowed. Whether a text fits is only tested.
-- Nothing else saves an answer, whichever file it's in. src/main.stet claims that every `insert`, `put` and `update` of an answer is made inside one of those two, after the screen for that very answer has been checked, so any other fails `stet prove`. The build fails if code uses `get_to_edit`, which those claims couldn't see, or if the server makes up a screen with `Seen.of`. test/unchecked_saves.py tries each of these edits.
-- That stops at what the server is told. It doesn't catch a page that fetches a fresh snapshot and sends it unseen, server code that forges a `Seen` by decoding one, or an `upgrade` that rewrites saved rows. Nor does it stop someone from editing the claims or package.stet, so review any change to those.
-- A confirmation changes only the date. A correction saves what was typed, less the blank space at its ends.
-- Erasing is accepted just for someone who has left, and takes all of their answers and nobody else's.
+Confirming, correcting and erasing (src/answers.stet, src/records.stet, src/main.stet):
+- A confirmation or a correction is accepted if its screen is up to date and the answer fits the question, and is refused otherwise. "Nothing to declare" fits only where it's allowed.
+- Nothing else saves an answer, so no save skips that check.
+- A confirmation changes only the date. A correction saves what was sent, less any blank space at its ends.
+- Erasing someone's answers works once they've left, and never before. It takes all of theirs and nobody else's.
 
-Forms, the overview and the sheet (share/freshness.stet, src/entries.stet, src/outlook.stet, src/records.stet):
-- An answer expires its shelf life in calendar months after its own date, and nobody is asked again on the day that they answered.
-- A member is sent each of the club's details, with their own answer, its date and its expiry. Those that are marked for their form are the blank and expired ones, and those that no longer fit. On the form for a date, so are those that would expire by then, unless today's answer would too. Their order, and that these queries aren't refused, are only tested.
-- An event's form is the same for its last day, with just the needed details. A member gets it just if they're going and it isn't over.
-- No form or record shows an answer as good if it couldn't be confirmed. It stands as "no longer fits" just if it fails the test that a confirmation makes, whatever the date.
-- The overview is made from every account, for the day that was asked for, or today if that has passed. It lists everyone who hasn't left, each with just the details that will be blank or expired by then, or that no longer fit. A coming event's has just those going and the details needed, for its last day. That the query then sends it as it is, and the dates beside those details, are only tested.
-- An event's sheet is made from every account. It has just those going who haven't left, each with their own answers to just the needed details, and an answer stands as good just if it will be on the last day. That the query then sends it as it is and doesn't refuse a coming event, its heading, the names and their order, and the words of the marks are only tested.
-- On the page, each of a person's details goes either to a line of its own or to their "Nothing to declare" line, exactly once and in the order that it was sent (site/src/sheet_screen.stet). It goes to that line just if it was answered by the button and stands as good, so nothing that was typed ever does. An answer gets a mark just if it doesn't stand as good. Drawing those lines and marks, and wrapping them, are only tested.
-- Someone may be reminded just if they've joined, haven't left, have something to check, and have waited long enough (src/reminders.stet). For an event they also have to be going, and only that event's reminders count. Giving that test the right details and number of days, noting the day, and queuing and sending the mail, are only tested.
+A member's forms (share/freshness.stet, src/entries.stet):
+- An answer expires its shelf life, in calendar months, after its own date. So it never expires on the day that it was saved.
+- Your form asks about exactly those details that are blank, expired or no longer fit. Each comes with your own answer, its date and its expiry.
+- The form for a date adds those that would expire by then, unless an answer given today would too.
+- An event's form is the form for its last day, with only the details that it needs. You get it only if you're going and it isn't over.
+- An answer that you couldn't confirm is never called up to date. It's marked "No longer fits", whatever its date.
+
+The overview, the sheet and reminders (src/outlook.stet, src/records.stet, site/src/sheet_screen.stet, src/reminders.stet):
+- The overview lists everyone who hasn't left, each with exactly those details that won't be good on the chosen day. A day that has passed counts as today.
+- An event's overview and sheet have exactly those going who haven't left, and the details needed, judged for its last day.
+- The sheet has each person's own answers. Those that won't be good on the last day are marked, and no others.
+- Each needed detail appears once under each person. It joins their "Nothing to declare" line if they pressed that button and the answer will be good. Any other, including anything typed, has a line of its own.
+- Someone is due a reminder if they've joined, haven't left, have something to check and have waited long enough since the last one, and otherwise they aren't. For an event they also have to be going, and only that event's reminders count.
 
 Privacy (src/privacy.stet, src/access.stet, src/main.stet):
-- Someone else's answer, its date, whether there is one, and whether they were reminded or erased make no difference to a member's replies or refusals, or to what the member's own saves leave for them to see. Nor does who else is going to an event, or whether there's one that the member isn't going to, or its name, dates or lists. That covers all three forms, the offers of an early check, `me`, confirming, correcting and renaming. It says nothing of timing. Signing in, passwords, that a secretary's calls refuse members, and that nobody else's save copies a secret to where a member can see it are only tested.
-- Those things make no difference either to whether a member needs the reminder that a secretary sends, or to any reminder's subject or text.
-- Two functions alone can look inside a saved answer. One does so only for its member or a secretary, and the code that mails a reminder never reaches it. The other tells only whether the answer fits a question.
-- Changing what an answer says, but not whether it fits, makes no difference to whether someone needs a reminder, or to its subject or text. The function that queues reminders and the one that mails them look inside an answer in no other way. That doesn't stop them from comparing a saved answer with an exact guess, which any code can do.
+- Your forms, your offers of an early check, your account's name and role, and confirming, correcting or renaming tell you nothing of anyone else's answers. That includes their dates, whether there are any, and whether they were erased or their member was reminded.
+- Nor do they tell you who else is going to an event, or anything about one that you aren't going to.
+- None of those secrets affects what your reminder says, or whether you're due the one that a secretary sends.
+- A reminder never quotes an answer. What an answer says affects it only through whether the answer fits.
+- Server code can read an answer only for its member or a secretary. Otherwise it can learn only whether the answer fits a question, or equals an exact guess.
 
-The compiler also checks that the app calls none of Stet's ways to sign up, that it never sets someone else's password or address or gets round their rank, that only src/people.stet invites, and that only src/status.stet and the privacy proofs call `access.fits` (package.stet).
+The compiler also checks that the app uses none of Stet's ways to sign up, to set someone else's password or address, or to act on someone of a higher rank, and that only src/people.stet invites (package.stet).
+
+### Where the proofs stop
+These parts of the rules above are only tested:
+- Working out today in the club's time zone, and whether a typed answer fits its question.
+- That a form, the overview or the sheet is sent and not refused, and that the overview and the sheet are sent as they were worked out.
+- The names beside the answers on the overview and the sheet, an event's heading, and the order of people and details.
+- The overview's totals and bars, and the reason and date that it gives for each stale detail.
+- A secretary's page for one member, including that it has that member's answers.
+- Drawing any of this on the page, including the words of the sheet's marks and how its lines wrap.
+- Giving the reminder rule the right details and number of days, and then noting the day and mailing those who are due.
+- Signing in and passwords, that a secretary's calls refuse members, and that nobody else's save copies a secret to where a member can see it.
+
+Nothing is proved about what a member could learn from timing.
+
+For whoever changes the code: the old-screen check trusts what the page says that it showed. The proofs wouldn't catch a page that fetches the latest answer and sends it back unseen, server code that forges a `Seen` by decoding one, or an `upgrade` that rewrites saved rows. test/unchecked_saves.py shows six other ways round it that are caught. Review any change to the claims or to package.stet, since that could switch a check off.
 
 ## What's checked at every save
 Only an admin gives a role above a member's. That only an admin takes one away is only tested.
