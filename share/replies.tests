@@ -20,6 +20,34 @@ test "an answer has up to 1,000 characters, and a phone number at least five dig
   expect fits(:phone, "12 345") and not fits(:phone, "12 34")
 }
 
+test "an email answer can be any address that an account can have" {
+  // An invitation can't have the last of each, but ADMIN_EMAIL can.
+  mailbox = each("ann", "Zoë", "李", "o'neil+club", "a/b", "a%b")
+  domain = each("example.com", "müller.example", "xn--mller-kva.example", "مثال.مصر", "-☃.example")
+  address = ReplyText.of("{mailbox}@{domain}") else panic("that's short enough")
+  expect fits(:email, address)
+  expect not fits(:email, each("zoë", "zoë@müller", "zoë @example.com", "zoë@a@example.com"))
+}
+
+table Mark     | text: Str | is_digit: Bool {
+  ascii        | "7"       | true
+  arabic       | "٧"       | true
+  persian      | "۷"       | true
+  devanagari   | "७"       | true
+  full_width   | "７"      | true
+  mathematical | "𝟕"       | true
+  dash         | "-"       | false
+  letter       | "ب"       | false
+  fraction     | "½"       | false
+}
+
+type Dialed = List<Mark> where 1 <= it.size <= 10
+
+test "a phone number is whole just if it has five digits, in whatever scripts" (marks: Dialed) {
+  number = ReplyText.of(marks.map(it => it.text).join("")) else panic("that's short enough")
+  expect fits(:phone, number) == (marks.count(it => it.is_digit) >= 5)
+}
+
 // Characters that leave no ink, from several parts of Unicode.
 pub table Inkless    | text: Str {
   space              | " "
