@@ -43,7 +43,8 @@ Answers:
 - Removing a detail erases everyone's answers to it. No two details have the same name, ignoring case, spacing and invisible characters.
 - An erased or replaced answer can stay in the server's files for a day, and stays in earlier backups.
 - "Nothing to declare" is an answer where the secretary allows it, and expires like any other. An answer can't be made blank again.
-- An answer has up to 1,000 characters, and a phone number at least five digits. Something in an answer or a name has to be visible.
+- An answer has up to 1,000 characters. Something in an answer or a name has to be visible.
+- A phone number has at least five digits, in any script. An email answer can be any address that an account can have. Both are kept as typed.
 - I can confirm or correct any of my details early, under My details.
 - An event's last day is its first unless another is given. It can't be before the first, or have passed, though the first may have. Answers are judged for the last day. Once that's over, the event is hidden and can't be edited.
 - An event is for the whole club or for chosen people, and needs every detail or chosen ones. The whole club and every detail are the defaults, also for events from before saved/0004, and include later additions. A chosen list never grows by itself, and an empty one means nobody, or nothing.

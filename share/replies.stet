@@ -1,6 +1,7 @@
 // What a member says in answer to a question.
 import email { Email }
 import unicode
+import server/account
 import ./questions { Format, Question }
 import ./visible
 
@@ -34,9 +35,21 @@ fn format_problem(format: Format, text: Str) -> Text? {
     :line | :phone | :email if text.has('\n') => "Keep this answer to one line."
 
     // People write numbers in many ways, and add notes such as "evenings only".
-    :phone if text.bytes.count(byte => byte.is_digit()) < 5 => "Enter a whole phone number."
-    :email if Email.read(text) is none => "Enter an email address, such as ann@example.com."
+    :phone if not has_five_digits(text) => "Enter a whole phone number."
+    :email if Email.read(text) is none and not account.is_email(text) =>
+      "Enter an email address, such as ann@example.com."
     :choice(lines) if not questions.has_option(lines, text) => "Choose one of the options."
     else => none
   }
+}
+
+// The digits can be in any script.
+fn has_five_digits(text: Str) -> Bool {
+  var count = 0
+  for char in text.chars {
+    if unicode.is_digit(char) { count += 1 }
+    if count == 5 { return true }
+  }
+
+  false
 }

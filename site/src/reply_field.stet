@@ -11,7 +11,9 @@ pub view ReplyField(question: Question, saved: Reply?, autofocus: Bool) {
     match question.format {
       :line => <Line type="text" aria-label={@label} value={@line} autofocus={autofocus}/>
       :phone => <Line type="tel" aria-label={@label} value={@line} autofocus={autofocus}/>
-      :email => <Line type="email" aria-label={@label} value={@line} autofocus={autofocus}/>
+
+      // As in EmailField, type="email" would refuse or rewrite an address with accents.
+      :email => <Line inputmode="email" autocapitalize="none" spellcheck="false" aria-label={@label} value={@line} autofocus={autofocus}/>
       :paragraph => <textarea
         name="text"
         aria-label={@label}
