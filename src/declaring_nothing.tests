@@ -1,9 +1,12 @@
 // "Nothing to declare" never replaces a member's words until they've been shown them and said yes.
 import test_tabs { BrowserTab, css }
 import server/scenarios { wait }
+import ../share/questions { Format, Question }
 import ./account { signed_in }
-import ./helpers { answer, club_with_little_to_declare, saved }
+import ./helpers { answer, answer_nothing, ask, club_with_little_to_declare, jump_to, saved }
 import ./main { play }
+import ./people { invited }
+import ../share/replies
 
 with scenarios, test_tabs
 
@@ -82,5 +85,101 @@ test "a yes doesn't replace a correction that was made while it was asking" {
     expect press_nothing(tab, "Allergies") == question_about("Allergies", "“Nuts and sesame”")
     tab.click(yes)
     expect saved(ann, "Allergies") == "Nothing to declare, 2027-08-02"
+  })
+}
+
+// `earlier` is an answer that fits. `entered` can be put in the field, though it may not fit.
+table Kind  | earlier: Str      | entered: Str {
+  line      | "Nuts"            | "Sesame"
+  paragraph | "Nuts"            | "Sesame"
+  phone     | "07700 900123"    | "077"
+  email     | "mum@example.com" | "dad@"
+  choice    | "Canoe"           | "Kayak"
+}
+
+fn Kind.question(self) -> Question {
+  format: Format = match self {
+    :line => :line
+    :paragraph => :paragraph
+    :phone => :phone
+    :email => :email
+    :choice => :choice("Canoe\nKayak")
+  }
+
+  Question { label: "Notes", format, shelf_life: 1, allows_nothing: true }
+}
+
+type Earlier = blank | nothing | good | expired | unfit
+type Typing = untouched | emptied | spaces | words
+type Decision = go_back | escape | agree
+
+// Gives Ann an earlier answer, and returns its words if it has any.
+fn answer_earlier(kind: Kind, earlier: Earlier) -> Text? {
+  ask(if earlier is :unfit { Kind.paragraph.question() } else { kind.question() })
+  (ann, _) = invited("ann")
+  if earlier is :nothing { answer_nothing(ann, "Notes") }
+  if earlier is :blank | :nothing { return none }
+
+  words: Text = if earlier is :unfit { "Wasp\nstings" } else { kind.earlier }
+  answer(ann, "Notes", replies.ReplyText.of(words) else panic("that's short enough"))
+  ask(kind.question())
+  words.replace("\n", " ")
+}
+
+// Returns the words that this leaves in the field, if it adds any.
+fn fill_in(tab: BrowserTab, kind: Kind, typing: Typing) -> Text? {
+  match (kind, typing) {
+    (:choice, :words) => tab.click(kind.entered)
+    (:choice, _) | (_, :untouched) => {}
+    (_, :emptied) => tab.type("Notes", "")
+    (_, :spaces) => tab.type("Notes", "  ")
+    (_, :words) => tab.type("Notes", kind.entered)
+  }
+
+  if typing is :words { Text(kind.entered) } else { none }
+}
+
+fn field_contents(tab: BrowserTab, kind: Kind) -> Text {
+  if kind is :choice {
+    "{tab.is_checked("Canoe")} {tab.is_checked("Kayak")}"
+  } else {
+    tab.value("Notes")
+  }
+}
+
+test "whatever is saved or in the field, no words are lost until they're quoted and agreed to" (
+  kind: Kind,
+  earlier: Earlier,
+  typing: Typing,
+  decision: Decision,
+) {
+  set_time_limit(5m)
+  play(() => {
+    earlier_words = answer_earlier(kind, earlier)
+    today = if earlier is :expired { "2027-04-02" } else { "2027-03-02" }
+    jump_to(today)
+    ann = signed_in("ann")
+    tab = ann.open_tab(if earlier is :blank | :expired { "/" } else { "/my-details" })
+    if tab.is_visible("Change Notes") { tab.click("Change Notes") }
+    at_stake = [earlier_words, fill_in(tab, kind, typing)].filter_map(it => it)
+    before = (saved(ann, "Notes"), field_contents(tab, kind))
+
+    asked = press_nothing(tab, "Notes")
+    expect asked.is_empty() == at_stake.is_empty()
+    if not at_stake.is_empty() {
+      expect saved(ann, "Notes") == before.0
+      expect asked.contains("Notes") and at_stake.all(words => asked.contains("“{words}”"))
+      match decision {
+        :go_back => tab.click("Go back")
+        :escape => tab.press("escape")
+        :agree => tab.click(yes)
+      }
+    }
+
+    if at_stake.is_empty() or decision is :agree {
+      expect saved(ann, "Notes") == "Nothing to declare, {today}"
+    } else {
+      expect (saved(ann, "Notes"), field_contents(tab, kind)) == before
+    }
   })
 }
