@@ -20,6 +20,7 @@ Answers:
 - Each answer expires one shelf life after the day that I last confirmed or corrected it. It's stale on the day that it expires, so six months from March 1 is good through August 31.
 - Confirming or correcting one detail never refreshes another, whether mine or someone else's.
 - Confirming never changes what an answer says.
+- On the page, "Nothing to declare" never replaces my words until I've been shown them and said yes.
 - However an answer is saved, a screen that's older than a correction or an erasure can neither confirm nor overwrite that answer.
 - An answer's date is the day that it was saved. Nobody can choose it.
 - For any coming date, a secretary sees every member who has a detail that will be expired or blank by then, or that no longer fits, and nobody else is counted as stale.
@@ -34,7 +35,7 @@ Answers:
 - A new shelf life applies to a detail's answers at once.
 - An answer that no longer fits can be replaced but not confirmed. Screens mark it "No longer fits", even if it has also expired, and show its wording and when it was confirmed, with no expiry. The spreadsheet has "no longer fits" in place of that date. If an edit makes it fit again, it stands by its old date.
 - A screen from before a question was edited can't confirm or correct its answer either.
-- If an answer is corrected elsewhere while my field for it is open, my next save is refused and I'm shown the correction. A second press replaces it.
+- If an answer is corrected elsewhere while my field for it is open, my next save is refused and I'm shown the correction. A second press replaces it, though "Nothing to declare" still asks.
 - A decision on the People screen is refused if that person's role, or whether they've left, has changed since it was shown.
 - A question, a role or a leaver's status that's put back exactly doesn't make a screen old. An answer that's changed and changed back does.
 - A role's giver is whoever last set it, by an invitation or under People. "Invite again" doesn't change that. Where none was recorded, any admin's removal counts, unless that admin was only invited and so could give no roles.
@@ -43,6 +44,7 @@ Answers:
 - Removing a detail erases everyone's answers to it. No two details have the same name, ignoring case, spacing and invisible characters.
 - An erased or replaced answer can stay in the server's files for a day, and stays in earlier backups.
 - "Nothing to declare" is an answer where the secretary allows it, and expires like any other. An answer can't be made blank again.
+- The "Nothing to declare" button asks first if it would lose words: a saved answer that was typed or chosen, even a stale one, or anything visible in the field. The question names the detail and quotes them, both if they differ. Backing out saves nothing and keeps what's in the field. If the answer is corrected elsewhere while the question is open, a yes is refused, and my next press asks about the correction.
 - An answer has up to 1,000 characters. Something in an answer or a name has to be visible.
 - A phone number has at least five digits, in any script. An email answer can be any address that an account can have. Both are kept as typed.
 - I can confirm or correct any of my details early, under My details.

@@ -19,6 +19,10 @@ pub fn Reply.wording(self) -> Text {
   }
 }
 
+// What a member is told if their screen is older than a correction.
+pub const out_of_date =
+  "This has changed since you saw it, so nothing was saved. Take another look."
+
 // Returns why a reply doesn't answer the question, or none if it does.
 pub fn problem(question: Question, reply: Reply) -> Text? {
   claim if reply is :nothing { (result is none) == question.allows_nothing }

@@ -4,7 +4,7 @@ import calls { Seen }
 import unicode
 import server/backend { Tx, User }
 import server/private_rows { Private }
-import ../share/replies { Reply, ReplyText }
+import ../share/replies { Reply, ReplyText, out_of_date }
 import ./entries { Snapshot, is_current }
 import ./state { Answer, State }
 
@@ -92,8 +92,6 @@ export mutation correct(
   key = (copy tx.user_id, copy current.id)
   if current.reply is none { db.answers.insert(key, answer) } else { db.answers.put(key, answer) }
 }
-
-const out_of_date = "This has changed since you saw it, so nothing was saved. Take another look."
 
 // Refuses a screen that's behind, and returns what's saved.
 fn check_up_to_date(db: State, user: User, member_id: Str, seen: Seen<Snapshot>) -> Snapshot {

@@ -1,12 +1,12 @@
 // "Nothing to declare" never replaces a member's words until they've been shown them and said yes.
 import test_tabs { BrowserTab, css }
 import server/scenarios { wait }
-import ../share/questions { Format, Question }
+import ../share/questions { Format, Label, Question }
 import ./account { signed_in }
 import ./helpers { answer, answer_nothing, ask, club_with_little_to_declare, jump_to, saved }
 import ./main { play }
 import ./people { invited }
-import ../share/replies
+import ../share/replies { ReplyText }
 
 with scenarios, test_tabs
 
@@ -88,6 +88,37 @@ test "a yes doesn't replace a correction that was made while it was asking" {
   })
 }
 
+test "a yes doesn't replace a first answer that was given while it was asking" {
+  play(() => {
+    club_with_little_to_declare()
+    di = signed_in("di")
+    tab = di.open_tab("/")
+    tab.type("Allergies", "Penicillin")
+    _ = press_nothing(tab, "Allergies")
+    answer(di, "Allergies", "Wasps")
+    wait(each(0s, 5s))
+    if tab.is_visible(yes) { tab.click(yes) }
+    wait(5s)
+    expect saved(di, "Allergies") == "Wasps, 2027-08-02" and tab.is_visible("Wasps")
+  })
+}
+
+test "a double click isn't a yes, and the question about the longest answer fits a phone" {
+  play(() => {
+    label = Label.of("W".repeat(80)) else panic("that's the longest")
+    words = ReplyText.of("W".repeat(1_000)) else panic("that's the longest")
+    ask(Question { label, allows_nothing: true })
+    (ann, _) = invited("ann")
+    answer(ann, label, words)
+    tab = ann.open_tab("/my-details")
+    tab.resize(360, 740)
+    tab.click("Change {label}")
+    tab.double_click("Nothing to declare: {label}")
+    expect saved(ann, label) == "{words}, 2027-03-01" and tab.is_visible("You'll lose “{words}”.")
+    expect not tab.overflows_horizontally(css("dialog[open]"))
+  })
+}
+
 // `earlier` is an answer that fits. `entered` can be put in the field, though it may not fit.
 table Kind  | earlier: Str      | entered: Str {
   line      | "Nuts"            | "Sesame"
@@ -121,7 +152,7 @@ fn answer_earlier(kind: Kind, earlier: Earlier) -> Text? {
   if earlier is :blank | :nothing { return none }
 
   words: Text = if earlier is :unfit { "Wasp\nstings" } else { kind.earlier }
-  answer(ann, "Notes", replies.ReplyText.of(words) else panic("that's short enough"))
+  answer(ann, "Notes", ReplyText.of(words) else panic("that's short enough"))
   ask(kind.question())
   words.replace("\n", " ")
 }

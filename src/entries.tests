@@ -65,6 +65,8 @@ test "a new member picks an option, declares nothing, and is told of a mistake" 
     }
 
     tab = invited("ann").0.open_tab("/")
+    tab.click("Save Boat")
+    expect tab.is_visible("This is required.")
     tab.click("Kayak")
     tab.click("Save Boat")
     tab.click("Nothing to declare: Allergies")

@@ -5,7 +5,7 @@ import server/scenarios { move_clock, wait }
 import ../share/questions { Question }
 import ./account { sign_in_by_form, signed_in }
 import ./details
-import ./helpers { answer, entry_for, keep }
+import ./helpers { answer, ask, entry_for, keep }
 import ./main { play }
 import ./people { invited }
 
@@ -81,6 +81,11 @@ fn check_old_typing(first: Interruption, later: [Interruption], press: Press) {
     // Now that she's been told, she may go ahead.
     wait(2s)
     laptop.click(press.button)
+    if press is :nothing {
+      expect laptop.is_visible("You'll lose “York” and “Bath”.") and saved_town() == "York"
+      laptop.click("Yes, nothing to declare")
+    }
+
     expect saved_town() == press.saves and not laptop.is_visible(press.button)
   })
 }
@@ -97,4 +102,23 @@ test "old typing is stopped once before it replaces a correction" (
 test "it's stopped after each kind of interruption, even if another card is saved first" {
   set_time_limit(3m)
   check_old_typing(each(Interruption.all), [:other_card], each(Press.all))
+}
+
+test "a yes to “Nothing to declare” is stopped too, whatever happens while it's being asked" {
+  set_time_limit(3m)
+  play(() => {
+    ask(Question { label: "Town", allows_nothing: true })
+    (ann, _) = invited("ann")
+    answer(ann, "Town", "Hull")
+    laptop = ann.open_tab("/my-details")
+    laptop.click("Change Town")
+    laptop.click(Press.nothing.button)
+
+    // No other card can be reached behind the question.
+    interruption = each(Interruption.all.filter(it => it is not :other_card))
+    interrupt(laptop, interruption, () => answer(signed_in("ann"), "Town", "York"))
+    laptop.click("Yes, nothing to declare")
+    expect saved_town() == "York"
+    expect laptop.has_text(css("body"), "has changed since") and laptop.is_visible("York")
+  })
 }

@@ -2,7 +2,9 @@
 import calls { Seen }
 import icons { Icon }
 import time { Date }
+import widgets/dialog
 import ../../share/replies { Reply, ReplyText }
+import ../../share/visible
 import ../../src/answers
 import ../../src/entries { Entry, Snapshot }
 import ./entry_summary { EntrySummary }
@@ -54,22 +56,63 @@ view CorrectionForm(shown: Snapshot, autofocus: Bool, may_cancel: Bool, on.close
   // What the member set out to replace. It only catches up once a save has been refused, whereas
   // `calls.deciding_on` forgets a change after a sign-in or a long pause.
   var replacing = shown
+  var refused: Snapshot? = none
 
-  fn send(reply: Reply) {
-    // allow(unchecked-edit): a refresh doesn't change `replacing`.
-    await Server.answers.correct(Seen.of(@replacing), reply) catch refusal {
-      if refusal.code == "changed_elsewhere" { @replacing = shown }
+  // The correction that caused a refusal may only be drawn afterwards.
+  task catch_up {
+    restart on shown, @refused
+
+    if @refused == @replacing { @replacing = shown }
+  }
+
+  fn send(replaced: Snapshot, reply: Reply) {
+    // allow(unchecked-edit): only a refusal lets `replacing` change.
+    await Server.answers.correct(Seen.of(replaced), reply) catch refusal {
+      if refusal.code == "changed_elsewhere" { @refused = replaced }
       fail refusal
     }
 
     await on.close()
   }
 
-  fn send_text(text: ReplyText) { await send(:given(text)) }
+  fn send_text(text: ReplyText) { await send(@replacing, :given(text)) }
+
+  // The options can't be `required`, since that would stop "Nothing to declare" too.
+  fn send_choice(text: ReplyText?) {
+    await send_text(text else fail calls.invalid("This is required.", field: "text"))
+  }
+
+  fn declare_nothing(text: Text?) {
+    replaced = copy @replacing
+
+    // Otherwise the question would quote words that have already gone.
+    if replaced != shown {
+      @refused = replaced
+      fail calls.invalid(replies.out_of_date)
+    }
+
+    lost = words_at_stake(replaced.reply, text else "")
+    is_sure = lost.is_empty()
+      or await dialog.confirm(
+        "Answer “Nothing to declare” for {@label}?",
+        detail: "You'll lose {lost.map(words => "“{words}”").join(" and ")}.",
+        accept: "Yes, nothing to declare",
+        decline: "Go back",
+        is_destructive: true,
+      )
+    if is_sure { await send(replaced, :nothing) }
+  }
 
   // Answers can be sensitive, and a club's computer may be shared.
   // allow(unchecked-edit): the server refuses it unless `replacing` is still what's saved.
-  <form key={shown.id} data-never-store="" on.submit={await send_text(form)}>
+  <form
+    key={shown.id}
+    data-never-store=""
+    on.submit={
+      is_choice = shown.question.format is :choice(_)
+      if is_choice { await send_choice(form) } else { await send_text(form) }
+    }
+  >
     <ReplyField question={shown.question} saved={shown.reply} autofocus={autofocus}/>
     <div class="row">
       <button class="primary" aria-label="Save {@label}">"Save"</button>
@@ -77,7 +120,7 @@ view CorrectionForm(shown: Snapshot, autofocus: Bool, may_cancel: Bool, on.close
         <button
           type="button"
           aria-label="Nothing to declare: {@label}"
-          on.click={await send(:nothing)}
+          on.click={await declare_nothing(form)}
         >
           "Nothing to declare"
         </button>
@@ -87,4 +130,13 @@ view CorrectionForm(shown: Snapshot, autofocus: Bool, may_cancel: Bool, on.close
       }
     </div>
   </form>
+}
+
+// What's saved, and then what's in the field if that reads differently.
+fn words_at_stake(saved: Reply?, in_field: Str) -> List<Text> {
+  var found = List<Text>()
+  if saved is some(:given(words)) { found.push(words) }
+  typed = visible.part(in_field)
+  if not typed.is_empty() and found.all(it => visible.part(it) != typed) { found.push(in_field) }
+  found
 }

@@ -13,7 +13,14 @@ pub view ReplyField(question: Question, saved: Reply?, autofocus: Bool) {
       :phone => <Line type="tel" aria-label={@label} value={@line} autofocus={autofocus}/>
 
       // As in EmailField, type="email" would refuse or rewrite an address with accents.
-      :email => <Line inputmode="email" autocapitalize="none" spellcheck="false" aria-label={@label} value={@line} autofocus={autofocus}/>
+      :email => <Line
+        inputmode="email"
+        autocapitalize="none"
+        spellcheck="false"
+        aria-label={@label}
+        value={@line}
+        autofocus={autofocus}
+      />
       :paragraph => <textarea
         name="text"
         aria-label={@label}
@@ -24,7 +31,7 @@ pub view ReplyField(question: Question, saved: Reply?, autofocus: Bool) {
         <legend class="sr-only">{@label}</legend>
         for option in options_in(lines) {
           <label>
-            <input name="text" type="radio" value={option} checked={option == @text} required/>
+            <input name="text" type="radio" value={option} checked={option == @text}/>
             {option}
           </label>
         }
