@@ -2,12 +2,13 @@
 import calls { Edit }
 import test_tabs { BrowserTab, css }
 import server/scenarios { TestClient }
+import ../share/replies { ReplyText }
 import ./account { UserName, signed_in }
 import ./event_sheet { sheet_of }
 import ./events { plan_event }
-import ./helpers { club_with_little_to_declare }
+import ./helpers { answer, club_with_little_to_declare, keep }
 import ./main { play }
-import ./people
+import ./people { invited }
 
 with scenarios, test_tabs
 
@@ -53,5 +54,39 @@ test "a long address can be read in full, on a phone and in print" {
       expect tab.texts(shown) == [address]
       expect not tab.overflows_horizontally(shown) and not tab.overflows_horizontally(css("html"))
     }
+  })
+}
+
+// `reads` is how a name looks on a page. These are in alphabetical order.
+table Name    | typed: UserName | reads: Str {
+  ann         | "Ann Lee"       | "Ann Lee"
+  john        | "John Smith"    | "John Smith"
+  john_padded | " John Smith "  | "John Smith"
+  john_spaced | "John  Smith"   | "John Smith"
+  zoe         | "Zoë"           | "Zoë"
+}
+
+type Mailbox = bo | cy | di | ed
+type Joiners = List<(Mailbox, Name)> where it.size <= 5
+
+test "in whatever order people join, each answer is under its member's name and address" (
+  joiners: Joiners,
+) {
+  set_time_limit(3m)
+  play(() => {
+    keep("Notes", 12)
+    var joined = Map<Text, Str>()
+    for (mailbox, name) in joiners {
+      if joined.has(mailbox.name) { continue }
+      (member, _) = invited(mailbox.name)
+      rename(member, name.typed)
+      answer(member, "Notes", ReplyText.of("by {mailbox.name}") else panic("that's short enough"))
+      joined[mailbox.name] = name.reads
+    }
+
+    in_order = joined.map((mailbox, name) => (Text(name), Text(mailbox))).sorted()
+    expect printed(sheet_of(plan_event("Regatta", "2027-09-03")))
+      == ["Admin|admin@example.com"]
+        + in_order.map(((name, mailbox)) => "{name}|{mailbox}@example.com|by {mailbox}")
   })
 }
