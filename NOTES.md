@@ -56,7 +56,7 @@ Answers:
 - An event's form holds the needed details that are on my ordinary form, and those that would expire by its last day. It leaves out any that would expire again by then, and the secretary sees those as "too early to ask". I'm offered it as an early check if it adds anything to my ordinary form.
 - A link to an event that I'm not going to, or that's over or doesn't exist, gives my ordinary form. A link to a date, as in the whole club's reminder, gives the form of every detail for that date.
 - An event's overview, sheet and spreadsheet have only those going and the details needed. The overview's date field is labelled "Whole club on", whether or not an event is chosen. A date that's typed there shows the whole club and every detail, even on an event's day. The overview of an event that's over or removed is the whole club's for today, and says so. Its sheet, spreadsheet and reminder are refused.
-- An event's sheet has its name, its dates and the day that it was made. It lists everyone going by name. Under each, the needed answers that aren't gathered (below) are in full, in the club's order. One that won't be good on the last day is marked "Blank", "No longer fits", "Expired", or "Expires" with the date.
+- An event's sheet has its name, its dates and the day that it was made. It lists everyone going by name, with their sign-in address quietly beside it, on screen and on paper. A long address wraps, and people whose names read the same are in order of address. Under each, the needed answers that aren't gathered (below) are in full, in the club's order. One that won't be good on the last day is marked "Blank", "No longer fits", "Expired", or "Expires" with the date.
 - On the sheet, answers that were given by the "Nothing to declare" button, and will be good on the last day, have no lines of their own. The person's entry ends with one quiet line of those details' names, in the club's order, as in "Nothing to declare: Medical · Diet". It's left out if there are none. It wraps, and is the same on a phone and on paper. Anything typed keeps its own line, even those very words.
 - Earlier answers aren't shown, so the overview of a date that has passed is today's, and says so.
 - The overview counts secretaries, admins and people who haven't yet accepted their invitation. It and the spreadsheet leave out those who have left.

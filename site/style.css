@@ -127,7 +127,8 @@ dialog :is(h2, p) { overflow-wrap: anywhere }
 .event-sheet hgroup { margin-block: 1.25rem }
 .event-sheet hgroup p { color: inherit }
 .event-sheet section { padding-block: .75rem; border-top: 1px solid; break-inside: avoid }
-.event-sheet h2 { margin: 0; break-after: avoid }
+.event-sheet .who { display: flex; flex-wrap: wrap; align-items: baseline; gap: 0 .6rem; break-after: avoid }
+.event-sheet h2 { margin: 0 }
 .event-sheet dl { display: block; margin: 0 }
 .event-sheet dl > div { display: grid; gap: 0 1rem; margin-top: .4rem; break-inside: avoid }
 @media (width > 32rem) { .event-sheet dl > div { grid-template-columns: 1fr 3fr } }

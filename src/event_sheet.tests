@@ -42,7 +42,7 @@ test "it has each needed answer of everyone going, and marks what won't be good 
   })
 }
 
-test "it leaves out whoever has left, and has only names if nothing is needed" {
+test "it leaves out whoever has left, and has only names and addresses if nothing is needed" {
   play(() => {
     (camp, admin) = (club_before_camp(), signed_in("admin"))
     admin.send(Server.people.withdraw(seen_by(admin, id_of(admin, "ed"))))
@@ -52,11 +52,12 @@ test "it leaves out whoever has left, and has only names if nothing is needed" {
 
     keep("Contact", 6)
     tab = sheet_of(camp)
-    expect tab.texts(css(".event-sheet section")) == ["ann", "bo", "cy"]
+    expect tab.texts(css(".event-sheet section"))
+      == ["ann ann@example.com", "bo bo@example.com", "cy cy@example.com"]
 
     _ = admin.send(Server.people.set_disabled(seen_by(admin, id_of(admin, "ann")), true))
     tab.reload()
-    expect tab.texts(css(".event-sheet section")) == ["bo", "cy"]
+    expect tab.texts(css(".event-sheet section")) == ["bo bo@example.com", "cy cy@example.com"]
   })
 }
 

@@ -31,7 +31,7 @@ export query of_member(staff: Staff, request: Request, now: Now, id: Text) -> Me
   })
 }
 
-pub data Attendee { key id: Text, name: Text, record: Record }
+pub data Attendee { key id: Text, name: Text, email: Text, record: Record }
 
 // What a secretary prints, to take along to an event.
 pub data Sheet { event: Heading, made_on: Date, people: List<Attendee> }
@@ -61,6 +61,13 @@ fn sheet_for(db: State, viewer: User, accounts: [Member], now: Moment, id: Str) 
       == accounts.filter(it => not it.disabled and event.going.has(it.id)).map(it => it.id)
   }
 
+  // Each has the address that they sign in with.
+  claim if succeeds {
+    every person in result.people {
+      any member in accounts { member.id == person.id and member.name == person.email }
+    }
+  }
+
   // Under each are their own answers to just the needed details.
   claim if succeeds and saved is some(event) {
     every person in result.people {
@@ -83,6 +90,7 @@ fn sheet_for(db: State, viewer: User, accounts: [Member], now: Moment, id: Str) 
   people = scope.people(accounts).map(member => Attendee {
     id: member.id,
     name: account.name_of(db, member.id),
+    email: member.name,
     record: entries.record(db, viewer, member.id, scope.needs, scope.period),
   })
 

@@ -1,6 +1,7 @@
 // An event's sheet, to print and take along.
 import icons { Icon }
 import locale
+import ../../share/visible
 import ../../src/entries { Entry }
 import ../../src/records { Attendee }
 import ../../src/status { Status }
@@ -30,7 +31,7 @@ view SheetScreen(id: Text) at "/events/{id}/sheet" in Shell {
     for person in by_name(@sheet.people) {
       lines = arrange(person.record.entries)
       <section>
-        <h2>{person.name}</h2>
+        <div class="who"><h2>{person.name}</h2>" "<small class="muted">{person.email}</small></div>
         <dl>
           for entry in lines.own key entry.snapshot.id { <SheetLine entry={entry}/> }
         </dl>
@@ -43,8 +44,10 @@ view SheetScreen(id: Text) at "/events/{id}/sheet" in Shell {
   </div>
 }
 
+// Those whose names read the same stay in order of address.
 fn by_name(take people: List<Attendee>) -> List<Attendee> {
-  locale.sort_by(edit people, person => person.name)
+  locale.sort_by(edit people, person => person.email)
+  locale.sort_by(edit people, person => visible.part(person.name))
   people
 }
 
