@@ -1,9 +1,9 @@
 // Nobody's role is raised from the People menu without a yes to a question that names them.
 import test_tabs { BrowserTab, css }
-import server/scenarios { wait }
-import ./account { signed_in }
+import server/scenarios { move_clock, wait }
+import ./account { sign_in_by_form, signed_in }
 import ./main { play }
-import ./people { invited, seen_by }
+import ./people { Stage, add_bo, invited, open_menu, seen_by }
 import ./roles { Role }
 
 with scenarios, test_tabs
@@ -45,5 +45,63 @@ test "a yes is refused if another admin marks them as left while it's asking" {
     wait(5s)
     tab.click("Yes, make admin")
     expect role_of(id) is :member and tab.has_text(css("body"), "changed")
+  })
+}
+
+// This reads the menu, so it covers an item that's added later.
+test "no item in anyone's menu raises their role before a yes to a question that names them" {
+  set_time_limit(5m)
+  play(() => {
+    (admin, role) = (signed_in("admin"), each(Role.all))
+    id = add_bo(each(Stage.all), role)
+    tab = admin.open_tab("/people")
+    item = each(open_menu(tab))
+    tab.click(item)
+    wait(5s)
+    everyone = admin.send(Server.people.list())
+    expect everyone.all(it => it.id != id or it.access.role.rank() <= role.rank())
+
+    asked = tab.texts(css("dialog")).join("")
+    expect asked.is_empty() == (item is not "Make secretary" | "Make admin")
+    if asked.is_empty() { return }
+    expect role_of(id) == role and asked.contains("“bo”") and asked.contains("bo@example.com")
+    tab.click(css("dialog button:last-of-type"))
+    expect "Make {role_of(id).name}" == item
+  })
+}
+
+type Meanwhile = unheard | heard | long_pause | session_ends
+
+test "however long the question is open, a yes doesn't outlast a change to their access" {
+  set_time_limit(3m)
+  play(() => {
+    (admin, (_, id)) = (signed_in("admin"), invited("bo"))
+    tab = admin.open_tab("/people")
+    _ = choose(tab, "bo", "Make admin")
+    seen = seen_by(admin, id)
+    change = each(Server.people.set_disabled(seen, true), Server.people.set_role(seen, :secretary))
+    meanwhile = each(Meanwhile.all)
+    if meanwhile is :unheard { tab.set_network(:offline) }
+    _ = admin.send(change)
+    match meanwhile {
+      :unheard => tab.set_network(:ok)
+      :heard => wait(5s)
+      :long_pause => wait(11m)
+      :session_ends => {
+        move_clock(24h * 31)
+        wait(10s)
+        sign_in_by_form(tab, "admin", "a-password")
+        wait(5s)
+      }
+    }
+
+    tab.click("Yes, make admin")
+    expect role_of(id) is not :admin and tab.has_text(css("body"), "changed")
+
+    // Now that they've been told, they may go ahead.
+    wait(2s)
+    _ = choose(tab, "bo", "Make admin")
+    tab.click("Yes, make admin")
+    expect role_of(id) is :admin
   })
 }

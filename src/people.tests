@@ -146,10 +146,23 @@ test "inviting again from an old screen doesn't bring back a withdrawn admin"
   })
 }
 
-type Stage = invited | joined | left
+pub type Stage = invited | joined | left
+
+// Returns his id.
+pub fn add_bo(stage: Stage, role: Role) -> ignorable Text {
+  admin = signed_in("admin")
+  if stage is :invited {
+    admin.send(Server.people.invite("bo", "bo@example.com", role))
+    return id_of(admin, "bo")
+  }
+
+  (_, id) = invited("bo", role)
+  if stage is :left { _ = admin.send(Server.people.set_disabled(seen_by(admin, id), true)) }
+  id
+}
 
 // Opens Bo's menu, and returns what it offers.
-fn open_menu(tab: BrowserTab) -> List<Text> {
+pub fn open_menu(tab: BrowserTab) -> List<Text> {
   tab.click("Change bo@example.com")
   tab.texts(css("[role=menuitem]"))
 }
@@ -159,16 +172,8 @@ test "nothing in a person's menu works once someone else has changed their acces
     with scenarios, test_tabs {
   set_time_limit(5m)
   play(() => {
-    (admin, stage) = (signed_in("admin"), each(Stage.all))
-    if stage is :invited {
-      admin.send(Server.people.invite("bo", "bo@example.com", :secretary))
-    } else {
-      (_, id) = invited("bo", :secretary)
-      if stage is :left {
-        _ = admin.send(Server.people.set_disabled(seen_by(admin, id), true))
-      }
-    }
-
+    admin = signed_in("admin")
+    add_bo(each(Stage.all), :secretary)
     at_first = admin.send(Server.people.list())
     (slow, quick) = (admin.open_tab("/people"), admin.open_tab("/people", browser: "phone"))
     slow_item = each(open_menu(slow))
