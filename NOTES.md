@@ -11,6 +11,7 @@ Who may see and do what:
 - Only I can give, confirm or correct my answers. A secretary may read them, as my form tells me.
 - A secretary is a member who also lists the details and their shelf lives, plans events, reads everyone's answers, prints an event's sheet, sends reminders and invites members. Nobody else can.
 - An admin is a secretary who also gives out roles.
+- Nobody's role is raised from the People menu without a yes to a question that names them.
 - Nobody joins as a secretary or an admin on the word of someone who is no longer an admin. When an admin is marked as left or given a lower role, everyone who hasn't accepted, and whose role they gave, becomes a plain member in the same step.
 
 Answers:
@@ -37,6 +38,7 @@ Answers:
 - A screen from before a question was edited can't confirm or correct its answer either.
 - If an answer is corrected elsewhere while my field for it is open, my next save is refused and I'm shown the correction. A second press replaces it, though "Nothing to declare" still asks.
 - A decision on the People screen is refused if that person's role, or whether they've left, has changed since it was shown.
+- "Make secretary" and "Make admin" ask first, even about an admin. The question gives the person's name and address, and says that they'll be able to read everyone's answers. Backing out changes nothing. If their role, or whether they've left, changes while it's open, a yes is refused.
 - A question, a role or a leaver's status that's put back exactly doesn't make a screen old. An answer that's changed and changed back does.
 - A role's giver is whoever last set it, by an invitation or under People. "Invite again" doesn't change that. Where none was recorded, any admin's removal counts, unless that admin was only invited and so could give no roles.
 - Those whose roles end with an admin stay invited, and their links still work. A remaining admin can give the roles again, but restoring the old admin restores none. Whoever removed the admin is told how many invitations changed, if any. People who have accepted keep their roles.

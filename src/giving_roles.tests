@@ -1,7 +1,8 @@
 // Nobody's role is raised from the People menu without a yes to a question that names them.
+import calls { Edit }
 import test_tabs { BrowserTab, css }
 import server/scenarios { move_clock, wait }
-import ./account { sign_in_by_form, signed_in }
+import ./account { UserName, sign_in_by_form, signed_in }
 import ./main { play }
 import ./people { Stage, add_bo, invited, open_menu, seen_by }
 import ./roles { Role }
@@ -45,6 +46,18 @@ test "a yes is refused if another admin marks them as left while it's asking" {
     wait(5s)
     tab.click("Yes, make admin")
     expect role_of(id) is :member and tab.has_text(css("body"), "changed")
+  })
+}
+
+test "a yes is about the person who was named, though the rows move while it's asking" {
+  play(() => {
+    ((bo, id), (_, other_id)) = (invited("bo"), invited("cy"))
+    tab = signed_in("admin").open_tab("/people")
+    _ = choose(tab, "bo", "Make secretary")
+    _ = bo.send(Server.account.rename(Edit<UserName>.of("bo", "Robert")))
+    wait(5s)
+    tab.click("Yes, make secretary")
+    expect role_of(id) is :secretary and role_of(other_id) is :member
   })
 }
 

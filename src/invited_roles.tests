@@ -5,7 +5,7 @@ import server/scenarios { Checkpoint, TestClient, anonymous, checkpoint, kill, s
 import ./account { mailed_code, signed_in }
 import ./main { play }
 import ./outlook
-import ./people { id_of, invited, seen_by }
+import ./people { id_of, invited, press_item, seen_by }
 import ./reset
 import ./roles { Role }
 
@@ -23,7 +23,7 @@ fn accept(name: Str, since: Checkpoint) {
 
 fn choose(tab: BrowserTab, name: Str, item: Str) {
   tab.click("Change {name}@example.com")
-  tab.click(item)
+  press_item(tab, item)
 }
 
 // Ann is an admin, and only Ed accepts her invitation. Returns the other admin's People screen.
@@ -81,7 +81,8 @@ test "a role doesn't go with the secretary who sent the invitation" {
 test "the count is shown even if the removed admin's row has left the table" {
   play(() => {
     tab = after_anns_invitations(checkpoint())
-    (search, item) = each(("Joined", "Mark as left"), ("Admin", "Make member"))
+    (search, item) =
+      each(("Joined", "Mark as left"), ("Admin", "Make member"), ("Admin", "Make secretary"))
     tab.type(css("input[type=search]"), search)
     wait(2s)
     choose(tab, "ann", item)

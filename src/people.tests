@@ -157,7 +157,10 @@ pub fn add_bo(stage: Stage, role: Role) -> ignorable Text {
   }
 
   (_, id) = invited("bo", role)
-  if stage is :left { _ = admin.send(Server.people.set_disabled(seen_by(admin, id), true)) }
+  if stage is :left {
+    _ = admin.send(Server.people.set_disabled(seen_by(admin, id), true))
+  }
+
   id
 }
 
@@ -165,6 +168,12 @@ pub fn add_bo(stage: Stage, role: Role) -> ignorable Text {
 pub fn open_menu(tab: BrowserTab) -> List<Text> {
   tab.click("Change bo@example.com")
   tab.texts(css("[role=menuitem]"))
+}
+
+// Presses an item of an open menu, and says yes if it asks.
+pub fn press_item(tab: BrowserTab, item: Str) {
+  tab.click(item)
+  if item is "Make secretary" | "Make admin" { tab.click("Yes, {item.lower_ascii()}") }
 }
 
 // This reads the menu, so it covers an item that's added later.
@@ -179,8 +188,8 @@ test "nothing in a person's menu works once someone else has changed their acces
     slow_item = each(open_menu(slow))
     quick_item = each(open_menu(quick).filter(it => it != "Invite again"))  // That changes nothing.
     slow.set_network(:late_request(1s))
-    slow.click(slow_item)
-    quick.click(quick_item)
+    press_item(slow, slow_item)
+    press_item(quick, quick_item)
     changed = admin.send(Server.people.list())
     expect changed != at_first
 

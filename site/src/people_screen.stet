@@ -3,6 +3,7 @@ import calls
 import fields
 import icons { Icon }
 import extra/data_table { DataTable }
+import widgets/dialog
 import widgets/menus { Menu, MenuItem }
 import widgets/toasts
 import ../../src/account
@@ -75,13 +76,25 @@ view PersonMenu(person: Person, is_admin: Bool) {
     toasts.show("A new invitation is on its way.", kind: :success)
   }
 
+  fn give_role(role: Role) {
+    // A yes goes by their access as it was before the question, however long that's open.
+    seen = copy @decision.seen
+    is_sure = role is :member
+      or await dialog.confirm(
+        "Make “{person.name}” {if role is :admin { "an" } else { "a" }} {role.name}?",
+        detail: "They sign in as {person.email}, and will be able to read everyone's answers.",
+        accept: "Yes, make {role.name}",
+        decline: "Go back",
+        is_destructive: true,
+      )
+    if is_sure { report_changed(await Server.people.set_role(seen, role)) }
+  }
+
   if person.may_change {
     <Menu class="ghost icon" aria-label="Change {person.email}">
       view label() { <Icon name={icons.ellipsis}/> }
       for role in Role.all.filter(it => is_admin and it != person.access.role) key role {
-        <MenuItem on.click={report_changed(await Server.people.set_role(@decision.seen, role))}>
-          "Make {role.name}"
-        </MenuItem>
+        <MenuItem on.click={await give_role(role)}>"Make {role.name}"</MenuItem>
       }
       if person.is_invited {
         <MenuItem on.click={invite_again()}>"Invite again"</MenuItem>
