@@ -5,9 +5,9 @@ import ./account { signed_in }
 import ./helpers { club_before_camp, club_in_july, people_named, replan }
 
 // Starts the server and runs a scene.
-pub fn play(scene: fn()) {
+pub fn play(admin_email: Str = "admin@example.com", scene: fn()) {
   settings: [Str] = [
-    "ADMIN_EMAIL=admin@example.com",
+    "ADMIN_EMAIL={admin_email}",
     "ADMIN_PASSWORD=a-password",
     "SMTP={scenarios.mail_relay_address("smtp")}",
     "MAIL_FROM=app@example.com",
