@@ -9,6 +9,29 @@ pub fn is_usable(address: Str) -> Bool {
   account.is_email(address) and smtp.Address.parse_international(address) is not none
 }
 
+// Spells an address's domain in ASCII, as in zoë@xn--mller-kva.example for zoë@müller.example.
+pub fn in_ascii(address: Str) -> Text {
+  (owner, some(domain)) = address.cut_last('@') else return address
+  if not account.is_email(address) { return address }
+
+  // `with_ascii_domain` gives up at an accent before the @, or a full-width letter after it.
+  stand_in = smtp.Address.parse_international("x@{unicode.nfkc(domain)}") else return address
+  "{owner}{stand_in.with_ascii_domain().as_str()[1..]}"
+}
+
+// This is the same for every spelling of an address. Accounts ignore case too.
+pub fn mailbox(address: Str) -> Text { unicode.fold_simple(in_ascii(address)) }
+
+// Returns the ids of the accounts that have the same mailbox as another.
+pub fn sharing_a_mailbox(everyone: Members) -> List<Text> {
+  var ids = Map<Text, List<Text>>()
+  for member in everyone.list().items {
+    ids.get_or_insert(mailbox(member.name), []).push(member.id)
+  }
+
+  ids.values().filter(it => it.size > 1).flat_map(it => it)
+}
+
 // Returns an address as its account would spell it. A domain is saved in ASCII, as in
 // zoe@xn--mller-kva.example for zoe@müller.example, though an older account's may not be.
 pub fn as_saved(everyone: Members, typed: Str) -> Text {

@@ -2,7 +2,7 @@
 import server/scenarios {
   Checkpoint, TestClient, anonymous, as_user, becomes_true, checkpoint, last_as_reply, start,
 }
-import ./account
+import ./account { signed_in }
 import ./main { play }
 import ./people
 import ./reset
@@ -36,4 +36,66 @@ test "the first admin is found by either spelling of her domain, and isn't invit
       and e.code == "taken"
     expect zoe.send(Server.people.list()).size == 1
   })
+}
+
+// `domain` is the one that the spelling stands for.
+table Spelling | typed: Str              | domain: Str {
+  accented     | "müller.example"        | "müller"
+  capitals     | "MÜLLER.example"        | "müller"
+  decomposed   | "mu\u{308}ller.example" | "müller"
+  ascii        | "xn--mller-kva.example" | "müller"
+  plain        | "muller.example"        | "muller"
+  full_width   | "ｍuller.example"       | "muller"
+}
+
+table Owner | typed: Str | folded: Str {
+  plain     | "zoe"      | "zoe"
+  accented  | "zoë"      | "zoë"
+  capitals  | "ZOË"      | "zoë"
+}
+
+type Way = admin_email | form | list
+type Additions = List<(Way, Owner, Spelling)> where it.size <= 4
+
+fn check_additions(additions: [(Way, Owner, Spelling)]) {
+  play(() => {
+    admin = signed_in("admin")
+    var added = Set<(Text, Text)>()
+    for (way, owner, spelling) in additions {
+      address: Text = "{owner.typed}@{spelling.typed}"
+      is_new = added.add((owner.folded, spelling.domain))
+      since = checkpoint()
+      match way {
+        :admin_email => start(["ADMIN_EMAIL={address}"])
+        :form => {
+          status = admin.post_call(Server.people.invite("Zoe", address, :member)).status()
+          expect status == if is_new { 200 } else { 409 }
+        }
+        :list => {
+          count = admin.send(Server.people.invite_list("Zoe, {address}"))
+          expect count == if is_new { 1 } else { 0 }
+        }
+      }
+
+      if is_new and way is not :admin_email { follow_link(since) }
+      expect admin.send(Server.people.list()).size == 1 + added.size
+      for other in Spelling.all.filter(it => it.domain == spelling.domain) {
+        expect sign_in("{owner.typed}@{other.typed}") is not none
+      }
+    }
+  })
+}
+
+test "however accounts are added, a mailbox has one, and every spelling finds it" (
+  additions: Additions,
+) {
+  set_time_limit(3m)
+  check_additions(additions)
+}
+
+test "that holds for each two ways of adding the same mailbox, in either order of spelling" {
+  set_time_limit(3m)
+  (first, second) = each((Spelling.accented, Spelling.ascii), (Spelling.ascii, Spelling.accented))
+  owner = each(Owner.plain, Owner.accented)
+  check_additions([(each(Way.all), owner, first), (each(Way.all), owner, second)])
 }

@@ -9,6 +9,7 @@ import server/store
 import ../share/questions { Question }
 import ../share/replies { Reply }
 import ../share/selection { Selection }
+import ./addresses
 import ./roles { Role }
 
 // A form shows the message that follows each `where`.
@@ -133,7 +134,7 @@ pub State is saved_state.Stored {
     gives_no_role = tx.members.new_roles().all(it => it.role == Role.member.rank())
     tx.guard_rule("only an admin gives out roles", gives_no_role or tx.role >= Role.admin.rank())
 
-    // The next two rules are about the accounts too, and are only guarded.
+    // The next three rules are about the accounts too, and are only guarded.
     is_recorded = tx.members.new_roles().all(it => {
       not awaits_role(tx, it.id) or role_givers.get(it.id) == tx.user_id
     })
@@ -152,6 +153,17 @@ pub State is saved_state.Stored {
     })
 
     tx.guard_rule("an invitation's role lasts only while its giver is an admin", is_backed)
+
+    // An account gets its name as it's added. Older data may have two for a mailbox, and both stay.
+    is_first = names.all_changes(before.names, (_, earlier, _) => earlier is not none)
+      or addresses.sharing_a_mailbox(tx.members)
+        .all(id => before.names.has(id) or not names.has(id))
+
+    tx.guard_rule(
+      "no mailbox gets a second account",
+      is_first,
+      message: "That address already has an account, under another spelling.",
+    )
 
     same_setup = club == before.club
       and details.all_changes(before.details, (_, _, _) => false)

@@ -116,6 +116,22 @@ test "an invitation's role lasts only while its giver is an admin" {
   expect tx.broken_rule?.text() == "an invitation's role lasts only while its giver is an admin"
 }
 
+test "no mailbox gets a second account, though two that it already has may stay" {
+  var (tx, before) = change_with_role(:secretary)
+  ids = ["zoë@müller.example", "Zoë@xn--mller-kva.example", "zoe@müller.example"].map(address => {
+    copy members.add_account(edit tx, address, members.no_password(), database).id
+  })
+
+  new = each(0, 1, 2)
+  for at, id in ids {
+    if at != new { before.names.put(id, "Zoë") }
+  }
+
+  is_saved = passes_rules(before, edit tx, db => db.names.put(ids[new], "Zoë"))
+  expect is_saved == (new == 2)
+  expect is_saved or tx.broken_rule?.text().contains("under another spelling") == true
+}
+
 test "only a secretary sets up the club" {
   who = each("ann", "sam")
   race = Event { name: "Race", day: time.date(Moment.epoch()) }
