@@ -6,6 +6,7 @@
 ## Rules that always hold
 Who may see and do what:
 - A visitor can only sign in, or choose a password by a mailed link. Nobody joins without an invitation.
+- No mailbox gets a second account through another spelling of its domain.
 - A member sees only their own answers. They also see the club's name, its questions and the coming events that they're going to.
 - Nothing that a plain member is shown or mailed depends on who else is going to an event, or on an event that they aren't going to.
 - Only I can give, confirm or correct my answers. A secretary may read them, as my form tells me.
@@ -68,4 +69,6 @@ Answers:
 - "Reminded" is the day that the reminder was asked for, whenever its mail went.
 - Automatic reminders are off at first. They cover what's expired or blank, and go out at midnight UTC to those who haven't been reminded for 14 days.
 - A pasted list of invitations skips anyone who has an account. If a line can't be read, or has a second @, nobody is invited.
-- An account's address may have accents. A domain such as müller.example is saved and shown as xn--mller-kva.example, and either spelling signs in.
+- An account's address may have accents. Either spelling of its domain, such as müller.example and xn--mller-kva.example, finds the account for signing in, reset links and invitations, however and whenever it was added. So do capitals and full-width letters. An invitation saves and shows the xn-- spelling, and ADMIN_EMAIL its own.
+- If ADMIN_EMAIL is another spelling of an account's address, nobody is added or given a role, and the log says why.
+- Where older data has an account under each spelling, both stay, and each spelling finds its own.

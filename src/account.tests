@@ -1,7 +1,7 @@
 // Scenes get their users from `signed_in`, and from `invited` in people.tests.
 import test_tabs { BrowserTab, open_tab }
 import server/scenarios {
-  Checkpoint, TestClient, anonymous, as_user, becomes_true, checkpoint, last_as_reply,
+  Checkpoint, TestClient, anonymous, as_user, becomes_true, checkpoint, last_as_reply, start,
 }
 import ./main { play }
 import ./people { invited }
@@ -59,14 +59,15 @@ test "wrong passwords slow down both spellings of an address, whether or not it'
     with scenarios {
   play(() => {
     signed_in("admin").send(Server.people.invite("Zoë", "zoe@xn--mller-kva.example", :member))
-    name = each("zoe", "stranger")
+    start(["ADMIN_EMAIL=zoë@müller.example"])
+    name = each("zoe", "zoë", "stranger", "strängér")
     for _ in 0..10 {
       _ = anonymous()
         .post_call(Server.account.sign_in("{name}@xn--mller-kva.example", "a-wrong-one"))
     }
 
-    start = Clock.now()
+    began = Clock.now()
     _ = anonymous().post_call(Server.account.sign_in("{name}@müller.example", "a-wrong-one"))
-    expect Clock.now() - start >= 1s
+    expect Clock.now() - began >= 1s
   })
 }

@@ -12,7 +12,7 @@ pub fn is_usable(address: Str) -> Bool {
 // Spells an address's domain in ASCII, as in zoë@xn--mller-kva.example for zoë@müller.example.
 pub fn in_ascii(address: Str) -> Text {
   (owner, some(domain)) = address.cut_last('@') else return address
-  if not account.is_email(address) { return address }
+  if domain.bytes.all(byte => byte < 128) or not account.is_email(address) { return address }
 
   // `with_ascii_domain` gives up at an accent before the @, or a full-width letter after it.
   stand_in = smtp.Address.parse_international("x@{unicode.nfkc(domain)}") else return address
@@ -32,11 +32,17 @@ pub fn sharing_a_mailbox(everyone: Members) -> List<Text> {
   ids.values().filter(it => it.size > 1).flat_map(it => it)
 }
 
-// Returns an address as its account would spell it. A domain is saved in ASCII, as in
-// zoe@xn--mller-kva.example for zoe@müller.example, though an older account's may not be.
+// Returns an address as its account spells it, or as a new one would. An invitation saves its
+// domain in ASCII, but ADMIN_EMAIL and earlier releases may not have.
 pub fn as_saved(everyone: Members, typed: Str) -> Text {
   address = unicode.trim(typed)
+  (converted, wanted) = (in_ascii(address), mailbox(address))
+
+  // Every account is looked at, so that this takes as long for a member as for a stranger.
+  spellings = everyone.list().items.map(it => Text(it.name)).filter(it => mailbox(it) == wanted)
+
+  // Where older data has an account under each spelling, each keeps its own.
   if everyone.by_name(address) is not none { return address }
-  in_ascii = smtp.Address.parse_international(address)?.with_ascii_domain() else return address
-  in_ascii.as_str()
+  if everyone.by_name(converted) is not none { return converted }
+  spellings.first() else converted
 }

@@ -1,9 +1,13 @@
 // No mailbox gets a second account through another spelling of its domain.
+import tasks
+import server/members
+import server/saved_state
 import server/scenarios {
   Checkpoint, TestClient, anonymous, as_user, becomes_true, checkpoint, last_as_reply, start,
 }
 import ./account { signed_in }
-import ./main { play }
+import ./main { play, scene_settings }
+import ./state { database }
 import ./people
 import ./reset
 
@@ -35,6 +39,64 @@ test "the first admin is found by either spelling of her domain, and isn't invit
     expect zoe.send(Server.people.invite("Zoe", "zoe@xn--mller-kva.example", :member)) fails e
       and e.code == "taken"
     expect zoe.send(Server.people.list()).size == 1
+  })
+}
+
+test "a restart with another spelling in ADMIN_EMAIL gives a member no role, and says why" {
+  play(() => {
+    (admin, since) = (signed_in("admin"), checkpoint())
+    admin.send(Server.people.invite("Zoe", "zoe@müller.example", :member))
+    start(["ADMIN_EMAIL=zoe@müller.example"])
+    expect admin.send(Server.people.list()).map(it => it.access.role) == [:admin, :member]
+    expect since.was_logged("under another spelling")
+  })
+}
+
+// Gives Zoe two accounts, as an earlier release could.
+fn add_both_accounts() {
+  with saved_state.Store = database.open(state.store_options) {
+    members.add_admin_from_env("ADMIN_EMAIL", "ADMIN_PASSWORD", database)
+    members.add_admin_from_env("SECOND_EMAIL", "SECOND_PASSWORD", database)
+  }
+}
+
+fn main_on_older_data() -> u8 {
+  add_both_accounts() catch e { panic("{e}") }
+  main.main()
+}
+
+test "where older data has an account under each spelling, each keeps its own" {
+  (first, second) = each(
+    ("zoe@müller.example", "zoe@xn--mller-kva.example"),
+    ("zoë@xn--mller-kva.example", "zoë@müller.example"),
+  )
+
+  settings = scene_settings(first) + ["SECOND_EMAIL={second}", "SECOND_PASSWORD=second-password"]
+  scenarios.run(main_on_older_data, settings: settings, () => {
+    expect sign_in(second, password: "second-password") is not none
+    since = checkpoint()
+    anonymous().send(Server.reset.send_link(second))
+    follow_link(since, password: "third-password")
+    expect sign_in(second, password: "third-password") is not none
+
+    zoe = sign_in(first) else panic("its password is as it was")
+    expect zoe.send(Server.people.invite_list("Zoe, {first}\nZoe, {second}\nBo, bo@example.com"))
+      == 1
+    expect zoe.send(Server.people.list()).map(it => it.email) == [first, second, "bo@example.com"]
+  })
+}
+
+test "a pasted list that has both spellings invites one, and two invitations at once add one" {
+  play(() => {
+    admin = signed_in("admin")
+    lines = "Zoë, zoë@müller.example\nZoë, zoë@xn--mller-kva.example"
+    expect admin.send(Server.people.invite_list(lines)) == 1
+
+    racing = ["åsa@müller.example", "åsa@xn--mller-kva.example"]
+    simulate(only: [], () => {
+      _ = tasks.map_index(2, i => admin.post_call(Server.people.invite("Åsa", racing[i], :member)))
+      expect admin.send(Server.people.list()).size == 3
+    })
   })
 }
 

@@ -6,15 +6,17 @@ import ./helpers { club_before_camp, club_in_july, people_named, replan }
 
 // Starts the server and runs a scene.
 pub fn play(admin_email: Str = "admin@example.com", scene: fn()) {
-  settings: [Str] = [
+  scenarios.run(main, settings: scene_settings(admin_email), scene)
+}
+
+pub fn scene_settings(admin_email: Str) -> List<Text> {
+  [
     "ADMIN_EMAIL={admin_email}",
     "ADMIN_PASSWORD=a-password",
     "SMTP={scenarios.mail_relay_address("smtp")}",
     "MAIL_FROM=app@example.com",
     "SITE_URL=https://app.example",
   ]
-
-  scenarios.run(main, settings: settings, scene)
 }
 
 test "no screen panics at random presses" with scenarios, test_tabs {

@@ -20,7 +20,8 @@ import ./state { database, State }
 import ./events
 
 // If the role went to whoever joined first, a stranger could take over a new server. If no admin
-// can sign in, a new ADMIN_EMAIL adds another, who can then disable the old ones.
+// can sign in, a new ADMIN_EMAIL adds another, who can then disable the old ones. `State.rules`
+// refuses another spelling of an address that has an account, and the server only logs that.
 pub fn add_first_admin() {
   members.add_admin_from_env_with(
     "ADMIN_EMAIL",
@@ -72,17 +73,21 @@ data Invitation { name: UserName, email: Text, role: Role }
 
 Invitation is backend.Change {
   fn save(self, staff: Staff, edit db: State, edit tx: Tx) {
-    if @role is not :member { roles.check_at_least(staff.role, :admin) }
-    visible.check_name(@name, field: "name")
-    address = addresses.as_saved(tx.members, @email)
-    if not addresses.is_usable(address) {
-      fail calls.invalid("Enter an email address, such as ann@example.com.", field: "email")
-    }
-
-    member = password_reset.invite(edit tx, address, members.as_staff(staff), database)
-    give_role(staff, edit db, edit tx, member.id, @role)
-    db.names.put(member.id, @name)
+    @send_to(addresses.as_saved(tx.members, @email), staff, edit db, edit tx)
   }
+}
+
+// `address` is its email, spelled as the account has it or will.
+fn Invitation.send_to(self, address: Str, staff: Staff, edit db: State, edit tx: Tx) {
+  if @role is not :member { roles.check_at_least(staff.role, :admin) }
+  visible.check_name(@name, field: "name")
+  if not addresses.is_usable(address) {
+    fail calls.invalid("Enter an email address, such as ann@example.com.", field: "email")
+  }
+
+  member = password_reset.invite(edit tx, address, members.as_staff(staff), database)
+  give_role(staff, edit db, edit tx, member.id, @role)
+  db.names.put(member.id, @name)
 }
 
 // Invites everyone in a pasted list who has no account yet, and returns how many that was. If any
@@ -117,13 +122,10 @@ data Invitations { wanted: List<Invitation> }
 
 Invitations is backend.Change {
   fn save(self, staff: Staff, edit db: State, edit tx: Tx) -> Int {
-    var count = 0
+    var taken = Set.of(tx.members.list().items.map(it => addresses.mailbox(it.name))), count = 0
     for invitation in @wanted {
-      if tx.members.by_name(addresses.as_saved(tx.members, invitation.email)) is not none {
-        continue
-      }
-
-      invitation.save(staff, edit db, edit tx)
+      if not taken.add(addresses.mailbox(invitation.email)) { continue }
+      invitation.send_to(addresses.in_ascii(invitation.email), staff, edit db, edit tx)
       count += 1
     }
 
