@@ -1,8 +1,12 @@
-// What each kind of detail takes for an answer.
+// What each kind of detail takes for an answer, and what a name can be.
+import calls { Edit }
 import test_tabs { css }
 import server/scenarios
 import ../share/questions { Question }
-import ./helpers { ask }
+import ../share/replies { ReplyText }
+import ./account { signed_in }
+import ./events { Plan, plan_event }
+import ./helpers { answer, ask, saved, saved_plan }
 import ./main { play }
 import ./people { invited }
 
@@ -37,5 +41,28 @@ test "a phone detail takes five digits in any script, and keeps them as typed" {
     tab.type("Mobile", number)
     tab.click("Save Mobile")
     expect tab.texts(css(".reply")) == [number] and tab.texts(css(".standing")) == ["Up to date"]
+  })
+}
+
+test "a one-line answer can't have a carriage return or a NUL, and a paragraph keeps its lines" {
+  play(() => {
+    ask(Question { label: "Town" })
+    ask(Question { label: "Address", format: :paragraph })
+    (ann, _) = invited("ann")
+    broken: ReplyText = each("a\rb", "a\u{0}b")
+    expect answer(ann, "Town", broken) fails e and e.message == "Keep this answer to one line."
+    answer(ann, "Address", "a\r\nb")
+    expect saved(ann, "Town") == "blank" and saved(ann, "Address") == "a\r\nb, 2027-03-01"
+  })
+}
+
+test "an event can't be added or renamed with a line break in its name" {
+  play(() => {
+    (admin, id) = (signed_in("admin"), plan_event("Camp", "2027-09-03"))
+    camp = saved_plan(id)
+    broken = Plan { ..camp, name: "Summer\ncamp" }
+    expect admin.send(Server.events.add(broken)) fails e and e.field == "name"
+    expect admin.send(Server.events.update(id, Edit.of(camp, broken))) fails e and e.field == "name"
+    expect admin.send(Server.events.list()).map(it => it.plan) == [camp]
   })
 }
