@@ -48,6 +48,32 @@ test "a phone number is whole just if it has five digits, in whatever scripts" (
   expect fits(:phone, number) == (marks.count(it => it.is_digit) >= 5)
 }
 
+// Unicode's line breaks and NUL, and then some characters that may be in a line.
+pub table Between     | text: Str  | is_one_line: Bool {
+  line_feed           | "\n"       | false
+  carriage_return     | "\r"       | false
+  vertical_tab        | "\u{b}"    | false
+  form_feed           | "\u{c}"    | false
+  next_line           | "\u{85}"   | false
+  line_separator      | "\u{2028}" | false
+  paragraph_separator | "\u{2029}" | false
+  nul                 | "\u{0}"    | false
+  tab                 | "\t"       | true
+  no_break_space      | "\u{a0}"   | true
+  joiner              | "\u{200d}" | true
+  ellipsis            | "…"        | true
+}
+
+test "only a paragraph takes a line break or a NUL" {
+  between = each(Between.all)
+  text = ReplyText.of("01482{between.text}123456") else panic("that's short enough")
+  expect fits(each(Format.line, Format.phone), text) == between.is_one_line
+  expect fits(:paragraph, text)
+
+  address = ReplyText.of("a{between.text}b@example.com") else panic("that's short enough")
+  expect between.is_one_line or not fits(:email, address)
+}
+
 // Characters that leave no ink, from several parts of Unicode.
 pub table Inkless    | text: Str {
   space              | " "

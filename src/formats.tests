@@ -2,13 +2,16 @@
 import calls { Edit }
 import test_tabs { css }
 import server/scenarios
-import ../share/questions { Question }
-import ../share/replies { ReplyText }
-import ./account { signed_in }
-import ./events { Plan, plan_event }
-import ./helpers { answer, ask, saved, saved_plan }
+import ../share/questions { Label, Question }
+import ../share/replies { Between, ReplyText }
+import ./account { UserName, signed_in }
+import ./club { Settings }
+import ./details
+import ./events { EventName, Plan, plan_event }
+import ./helpers { answer, ask, keep, saved, saved_plan }
 import ./main { play }
 import ./people { invited }
+import ./state { ClubName }
 
 with scenarios, test_tabs
 
@@ -64,5 +67,47 @@ test "an event can't be added or renamed with a line break in its name" {
     expect admin.send(Server.events.add(broken)) fails e and e.field == "name"
     expect admin.send(Server.events.update(id, Edit.of(camp, broken))) fails e and e.field == "name"
     expect admin.send(Server.events.list()).map(it => it.plan) == [camp]
+  })
+}
+
+// Every call that saves a name. Each of those names goes in a reminder.
+type Naming = add_event | rename_event | add_detail | rename_detail | club | myself | invite
+
+// Returns whether the server takes the name.
+fn Naming.takes(self, name: Str) -> Bool {
+  (some(event), some(label), some(club_name), some(person)) = (
+    EventName.of(name),
+    Label.of(name),
+    ClubName.of(name),
+    UserName.of(name),
+  ) else panic("that's short enough")
+
+  (admin, event_id, detail_id) =
+    (signed_in("admin"), plan_event("Camp", "2027-09-03"), keep("Town", 12))
+  camp = saved_plan(event_id)
+  reply = match self {
+    :add_event => admin.post_call(Server.events.add(Plan { ..camp, name: event }))
+    :rename_event =>
+      admin.post_call(Server.events.update(event_id, Edit.of(camp, Plan { ..camp, name: event })))
+    :add_detail => admin.post_call(Server.details.add(Question { label }))
+    :rename_detail => admin.post_call(
+      Server.details.update(detail_id, Edit.of(Question { label: "Town" }, Question { label }))
+    )
+    :club => admin.post_call(
+      Server.club.update(Edit.of(Settings { name: "Our club" }, Settings { name: club_name }))
+    )
+    :myself => admin.post_call(Server.account.rename(Edit<UserName>.of("Admin", person)))
+    :invite => admin.post_call(Server.people.invite(person, "bo@example.com", :member))
+  }
+
+  expect reply.status() is 200 | 400
+  reply.status() == 200
+}
+
+test "a name is taken just if it's on one line, whichever call saves it" {
+  set_time_limit(3m)
+  play(() => {
+    (naming, between) = (each(Naming.all), each(Between.all))
+    expect naming.takes("a{between.text}b") == between.is_one_line
   })
 }
