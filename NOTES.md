@@ -49,6 +49,8 @@ Answers:
 - "Nothing to declare" is an answer where the secretary allows it, and expires like any other. An answer can't be made blank again.
 - The "Nothing to declare" button asks first if it would lose words: a saved answer that was typed or chosen, even a stale one, or anything visible in the field. The question names the detail and quotes them, both if they differ. Backing out saves nothing and keeps what's in the field. If the answer is corrected elsewhere while the question is open, a yes is refused, and my next press asks about the correction.
 - An answer has up to 1,000 characters. Something in an answer or a name has to be visible.
+- A one-line answer, which includes a phone number or an email address, can't have a line break of any kind, or a NUL. A saved one that does no longer fits. A paragraph can have them.
+- A new name for an event, a detail, a person or the club can't have a line break or a NUL either. One that's already saved stays, and doesn't hold up other edits.
 - A phone number has at least five digits, in any script. An email answer can be any address that an account can have. Both are kept as typed.
 - I can confirm or correct any of my details early, under My details.
 - An event's last day is its first unless another is given. It can't be before the first, or have passed, though the first may have. Answers are judged for the last day. Once that's over, the event is hidden and can't be edited.

@@ -36,7 +36,7 @@ pub fn problem(question: Question, reply: Reply) -> Text? {
 fn format_problem(format: Format, text: Str) -> Text? {
   if visible.is_blank(text) { return "Enter an answer." }
   match format {
-    :line | :phone | :email if text.has('\n') => "Keep this answer to one line."
+    :line | :phone | :email if not visible.is_one_line(text) => "Keep this answer to one line."
 
     // People write numbers in many ways, and add notes such as "evenings only".
     :phone if not has_five_digits(text) => "Enter a whole phone number."

@@ -33,6 +33,24 @@ test "a text is blank just if no part of it shows" (text: Text) {
   expect is_blank(text) == part(text).is_empty()
 }
 
-pub fn check_name(name: Str, field: Str? = none) {
+// Unicode's line breaks, and NUL, at which some programs stop reading.
+pub fn ends_line(char: Char) -> Bool {
+  char is '\u{0}' | '\n' | '\u{b}' | '\u{c}' | '\r' | '\u{85}' | '\u{2028}' | '\u{2029}'
+}
+
+pub fn is_one_line(text: Str) -> Bool {
+  for char in text.chars {
+    if ends_line(char) { return false }
+  }
+
+  true
+}
+
+// `was` is the saved name. It may have a line break, which mustn't hold up an edit to something
+// else.
+pub fn check_name(name: Str, was: Str? = none, field: Str? = none) {
   if is_blank(name) { fail calls.invalid("Enter a name.", field: field) }
+  if name != was and not is_one_line(name) {
+    fail calls.invalid("Keep the name to one line.", field: field)
+  }
 }

@@ -20,7 +20,7 @@ export query settings(_: Staff, db: State) -> Settings { settings_of(db.club) }
 
 export mutation update(_: Staff, edit db: State, change: Edit<Settings>) -> Settings {
   Settings { name, time_zone, reminds_automatically } = change.over(settings_of(db.club))
-  visible.check_name(name, field: "name")
+  visible.check_name(name, was: db.club.name, field: "name")
   if time_zone is some(zone) and tzdata.load(zone) is none {
     fail calls.invalid("Choose a time zone from the list.", field: "time_zone")
   }

@@ -97,7 +97,7 @@ pub fn find(db: State, id: Str) -> Detail {
 }
 
 fn check_label(db: State, id: Str, label: Str) {
-  visible.check_name(label, field: "label")
+  visible.check_name(label, was: db.details.get(id)?.question.label, field: "label")
   wanted = label_key(label)
   if in_order(db).any(other => other.id != id and label_key(other.question.label) == wanted) {
     fail calls.invalid("The club already keeps a detail with that name.", field: "label")

@@ -224,6 +224,16 @@ test "an address that now has to fit on one line has commas between its lines" {
   })
 }
 
+test "a saved answer with any line break or a NUL no longer fits one line, and one press mends it" {
+  play(() => {
+    text: ReplyText = each("a\rb", "a\u{0}b", "a\u{2028}b")
+    tab = after_reformatting(text, :line)
+    expect tab.texts(css(".standing")) == ["No longer fits"]
+    tab.click("Save Home")
+    expect tab.texts(css(".reply")) == ["a, b"] and tab.texts(css(".standing")) == ["Up to date"]
+  })
+}
+
 test "every kind of text field starts with the saved answer's words, each apart from the next" {
   set_time_limit(2m)
   play(() => {

@@ -124,7 +124,7 @@ fn plan_of(event: Event) -> Plan {
 
 // Returns the plan as it's saved.
 fn save(edit db: State, tx: Tx, id: Str, plan: Plan) -> Plan {
-  visible.check_name(plan.name, field: "name")
+  visible.check_name(plan.name, was: db.events.get(id)?.name, field: "name")
   Plan { name, day, until, going, needs } = plan
   var event = Event { name, day, until, going, needs }
   field = if plan.until is none { "day" } else { "until" }

@@ -1,4 +1,5 @@
 import test_tabs { BrowserTab, css }
+import server/saved_state
 import server/scenarios { wait }
 import ../share/freshness { date }
 import ../share/questions { Label, ShelfLife }
@@ -109,6 +110,15 @@ test "the question goes if another secretary removes the event first" {
     expect tab.is_visible("This page changed before you could answer “Remove “Camp”?”")
     expect not tab.is_visible("Yes, remove it") and tab.count(css(".event")) == 0
   })
+}
+
+test "an older event with a line break in its name can be moved, but not given another such name" {
+  var db = State {}
+  db.events.put("camp", Event { name: "Summer\ncamp", day: date("2027-09-03") })
+  tx = saved_state.fake_tx("sam", Moment.epoch(), 1)
+  moved = Plan { name: "Summer\ncamp", day: date("2027-09-04") }
+  expect save(edit db, tx, "camp", moved) == moved
+  expect save(edit db, tx, "camp", Plan { ..moved, name: "Autumn\ncamp" }) fails _
 }
 
 test "events are listed by date, until their day is over" {

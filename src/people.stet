@@ -114,8 +114,10 @@ fn parse_invitation(line: Str) -> Invitation? {
   (before, after) = with_commas.cut_last(',')
   if before.has('@') { return none }  // There's no telling which of two addresses is meant.
   email = unicode.trim(try after)
-  if visible.is_blank(before) or not addresses.is_usable(email) { return none }
-  Invitation { name: try UserName.of(unicode.trim(before)), email, role: :member }
+  name = try UserName.of(unicode.trim(before))
+  if visible.is_blank(name) or not visible.is_one_line(name) { return none }
+  if not addresses.is_usable(email) { return none }
+  Invitation { name, email, role: :member }
 }
 
 data Invitations { wanted: List<Invitation> }

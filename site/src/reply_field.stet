@@ -1,6 +1,8 @@
 // The field that suits a question. Its form reads it as `text`.
+import unicode
 import ../../share/questions { Question, options_in }
 import ../../share/replies { Reply }
+import ../../share/visible
 
 pub view ReplyField(question: Question, saved: Reply?, autofocus: Bool) {
   live text: Text = if saved is some(:given(words)) { words } else { "" }
@@ -44,8 +46,8 @@ view Line(...input) {<input name="text" autocomplete="off" .../>}
 
 // An input drops line breaks, which would make Flat 2 and 14 Quay St into Flat 214.
 fn on_one_line(text: Str) -> Text {
-  with_newlines = text.replace("\r", "\n")
-  lines = with_newlines.lines().map(line => line.trim()).filter(line => not line.is_empty())
+  parts = unicode.split_where(text, visible.ends_line)
+  lines = parts.map(line => line.trim()).filter(line => not line.is_empty())
   lines.join("\n").replace(",\n", "\n").replace("\n", ", ")
 }
 
