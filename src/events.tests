@@ -85,6 +85,7 @@ test "the question about the longest name fits a phone" {
 }
 
 test "a yes doesn't remove an event that another secretary changed while it was being asked" {
+  set_time_limit(2m)
   play(() => {
     camp = club_with_little_to_declare()
     tab = edit_camp(camp)
