@@ -1,7 +1,7 @@
 # Notes
 
 ## Open questions
-- Should a "Nothing to declare" that won't be good on an event's last day join the sheet's gathered line? The ticket for the shorter sheet gathers every one, in a line of just names. That would show a stale answer as good, which a rule below forbids. So for now one that has expired, will expire by then or no longer fits keeps its own line and its mark.
+- Should an address whose domain has a symbol in it, such as zoe@☃.example, be refused? Stet's mail library gives such a domain no xn-- spelling, so the app can't tell that zoe@xn--n3h.example is the same mailbox, and each could be invited. For now both are taken, as before.
 
 ## Rules that always hold
 Who may see and do what:
@@ -62,7 +62,7 @@ Answers:
 - A link to an event that I'm not going to, or that's over or doesn't exist, gives my ordinary form. A link to a date, as in the whole club's reminder, gives the form of every detail for that date.
 - An event's overview, sheet and spreadsheet have only those going and the details needed. The overview's date field is labelled "Whole club on", whether or not an event is chosen. A date that's typed there shows the whole club and every detail, even on an event's day. The overview of an event that's over or removed is the whole club's for today, and says so. Its sheet, spreadsheet and reminder are refused.
 - An event's sheet has its name, its dates and the day that it was made. It lists everyone going by name, with their sign-in address quietly beside it, on screen and on paper. A long address wraps, and people whose names read the same are in order of address. Under each, the needed answers that aren't gathered (below) are in full, in the club's order. One that won't be good on the last day is marked "Blank", "No longer fits", "Expired", or "Expires" with the date.
-- On the sheet, answers that were given by the "Nothing to declare" button, and will be good on the last day, have no lines of their own. The person's entry ends with one quiet line of those details' names, in the club's order, as in "Nothing to declare: Medical · Diet". It's left out if there are none. It wraps, and is the same on a phone and on paper. Anything typed keeps its own line, even those very words.
+- On the sheet, answers that were given by the "Nothing to declare" button, and will be good on the last day, have no lines of their own. The person's entry ends with one quiet line of those details' names, in the club's order, as in "Nothing to declare: Medical · Diet". It's left out if there are none. It wraps, and is the same on a phone and on paper. Anything typed keeps its own line, even those very words, and a "Nothing to declare" that won't be good on the last day keeps its line and its mark.
 - Earlier answers aren't shown, so the overview of a date that has passed is today's, and says so.
 - The overview counts secretaries, admins and people who haven't yet accepted their invitation. It and the spreadsheet leave out those who have left.
 - Someone who has left can't sign in. Their answers stay until a secretary erases them, which can't be done to a current member. If they come back after that, their form is blank. One number is kept about the erased answers, so that their old screens are still refused. Erasures from before saved/0002 have no such number.

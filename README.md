@@ -38,7 +38,7 @@ A member's forms (share/freshness.stet, src/entries.stet):
 The overview, the sheet and reminders (src/outlook.stet, src/records.stet, site/src/sheet_screen.stet, src/reminders.stet):
 - The overview lists everyone who hasn't left, each with exactly those details that won't be good on the chosen day. A day that has passed counts as today.
 - An event's overview and sheet have exactly those going who haven't left, and the details needed, judged for its last day.
-- The sheet has each person's own answers. Those that won't be good on the last day are marked, and no others.
+- The sheet has each person's own sign-in address and answers. Answers that won't be good on the last day are marked, and no others.
 - Each needed detail appears once under each person. It joins their "Nothing to declare" line if they pressed that button and the answer will be good. Any other, including anything typed, has a line of its own.
 - Someone is due a reminder if they've joined, haven't left, have something to check and have waited long enough since the last one, and otherwise they aren't. For an event they also have to be going, and only that event's reminders count.
 
@@ -71,8 +71,10 @@ Only an admin gives a role above a member's. That only an admin takes one away i
 
 Whoever gives such a role to someone who hasn't accepted is recorded, and no change is saved that leaves it waiting on the word of someone who has left or is no longer an admin. That doesn't cover a role from before saved/0003, which has no recorded giver. That those end with any admin's removal, and that nobody else's role does, are only tested.
 
+No change is saved that adds a second account for a mailbox, under another spelling of its domain. That check knows a new account by its new name. Which spellings are the same, and that each finds the account, are only tested, and NOTES.md has one kind of domain that's left out.
+
 ## What's only tested
-Everything else on the page, including that it draws the details that are marked for the form, sends back what it showed and asks before removing an event. So is planning an event, which includes checking its dates, merging two secretaries' changes and dropping withdrawn invitations and removed details from its lists. So too are the counts in the offers of an early check, invitations, decisions on the People screen and the spreadsheets. The tests include old screens, simultaneous saves, lost replies, crashes and direct calls by the wrong person. src/model.tests compares the server with a plain model over generated histories of a club and its trips, src/invited_roles.tests does the same for invitations and roles, src/old_typing.tests interrupts a correction in generated ways, and test/large_club.py runs the built server with 1,000 invited members and a trip for them all.
+Everything else on the page, including that it draws the details that are marked for the form, sends back what it showed, and asks before removing an event, before giving a role and before "Nothing to declare" loses words. So is planning an event, which includes checking its dates, merging two secretaries' changes and dropping withdrawn invitations and removed details from its lists. So too are the counts in the offers of an early check, invitations, decisions on the People screen, keeping names to one line, and the spreadsheets. The tests include old screens, simultaneous saves, lost replies, crashes and direct calls by the wrong person. src/model.tests compares the server with a plain model over generated histories of a club and its trips, src/invited_roles.tests does the same for invitations and roles, src/mailboxes.tests for spellings of an address, src/declaring_nothing.tests presses that button over generated answers and typing, src/old_typing.tests interrupts a correction in generated ways, and test/large_club.py runs the built server with 1,000 invited members and a trip for them all.
 
 ## Stet's parts
 The page uses Stet's look, data_table, sortable, dialog, toasts, menus, combobox, avatar and icons. It leaves out tabs, since the overview's date may match none of the events, and tooltips, since many members will be on phones and the dates are written out instead. An event's sheet is a list and not a data_table, since long answers to many details would make a table too wide for paper.
@@ -88,6 +90,8 @@ For a hosting service, run `stet release --verify --target x86_64-linux-gnu` and
 - SMTP is the mail relay's HOST:PORT, and SMTP_LOGIN is user:password@HOST if it needs a login. MAIL_FROM is the sender's address, and SITE_URL is where a mail's links lead.
 
 When you upgrade data from before saved/0003, look under People at everyone who's invited as a secretary or an admin. An admin who was removed before the upgrade may have given those roles, and the upgrade doesn't end them.
+
+An earlier release could give one mailbox two accounts, such as zoe@müller.example and zoe@xn--mller-kva.example. An upgrade keeps both, so look under People, and withdraw the spare one or mark it as left.
 
 Events from before saved/0004 last one day, are for the whole club and need every detail. Once an event has a last day, a chosen list or a reminder, an earlier release won't start on the data.
 
