@@ -27,7 +27,7 @@ fn follow_link(since: Checkpoint, password: Str = "a-password") {
 }
 
 test "the first admin is found by either spelling of her domain, and isn't invited again" {
-  play(admin_email: "zoe@müller.example", () => {
+  scenarios.run(main.main, settings: scene_settings("zoe@müller.example"), () => {
     expect sign_in("zoe@müller.example") is not none
     expect sign_in("zoe@xn--mller-kva.example") is not none
 

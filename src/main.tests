@@ -5,8 +5,8 @@ import ./account { signed_in }
 import ./helpers { club_before_camp, club_in_july, people_named, replan }
 
 // Starts the server and runs a scene.
-pub fn play(admin_email: Str = "admin@example.com", scene: fn()) {
-  scenarios.run(main, settings: scene_settings(admin_email), scene)
+pub fn play(scene: fn()) {
+  scenarios.run(main, settings: scene_settings("admin@example.com"), scene)
 }
 
 pub fn scene_settings(admin_email: Str) -> List<Text> {
