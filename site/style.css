@@ -17,6 +17,7 @@
 h2 { font-family: var(--font-heading); font-size: 1.25rem }
 h1 { font-size: 1.9rem; overflow-wrap: anywhere }
 dialog :is(h2, p) { overflow-wrap: anywhere }
+[role=alertdialog] p { max-height: 35dvh; overflow-y: auto }  /* A long quote leaves its question in view. */
 .with-aside { display: flex; flex-wrap: wrap; align-items: start; gap: 2rem }
 .with-aside > :first-child { flex: 99 1 32rem; min-width: 0 }
 .with-aside > :last-child { flex: 1 1 21rem }

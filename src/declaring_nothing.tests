@@ -116,6 +116,9 @@ test "a double click isn't a yes, and the question about the longest answer fits
     tab.double_click("Nothing to declare: {label}")
     expect saved(ann, label) == "{words}, 2027-03-01" and tab.is_visible("You'll lose “{words}”.")
     expect not tab.overflows_horizontally(css("dialog[open]"))
+    expect not tab.overflows_horizontally(css("dialog p"))
+    (title, button) = (tab.bounding_box(css("dialog h2")), tab.bounding_box(yes))
+    expect title.y >= 0.0 and button.y + button.height <= 740.0
   })
 }
 
