@@ -2,7 +2,7 @@
 
 A club's member details form, which asks each person only about the answers that have grown too old to trust.
 
-A secretary lists the details that the club keeps, gives each a shelf life, and invites the members. Each member gets a short form of whatever is expired, blank or no longer fits its question, and confirms or corrects it. The secretary can enter a date to see whose details will be stale by then, email them a reminder, and download everyone's answers. They can also plan an event, with who's going and what it needs. It then has its own overview, form, reminders and spreadsheet, and a sheet to print. NOTES.md has the rules and the open questions.
+A secretary lists the details that the club keeps, gives each a shelf life, and invites the members. Each member gets a short form of whatever is expired, blank or no longer fits its question, and confirms or corrects it. The secretary can enter a date to see whose details will be stale by then, email them a reminder, and download everyone's answers. They can also plan an event, with who's going and what it needs. It then has its own overview, form, reminders and spreadsheet, and a sheet to print. NOTES.md has the rules.
 
 ## Starting it
     ADMIN_EMAIL=you@example.com ADMIN_PASSWORD=… stet run --watch
@@ -10,6 +10,14 @@ A secretary lists the details that the club keeps, gives each a shelf life, and 
 Open http://127.0.0.1:8081, sign in with those, and go to Setup and then People. `stet run` prints each email in place of sending it. That and `stet test` need Node 22.15 or later. Secretaries and admins can read every answer, and any admin can demote or disable another.
 
 The server is in src/, the page in site/, and what both use in share/. Start reading at share/freshness.stet, src/state.stet and src/answers.stet.
+
+## Limits that a secretary will meet
+- Each member needs an email address of their own. If you invite a second person at an address whose invitation hasn't been accepted, they replace the first. A pasted list skips any address that's already in use, and doesn't say whom it skipped.
+- Mail that the relay refuses still counts as sent. Only the server's log says otherwise.
+- The overview's "Reminded" is the day that a reminder was asked for, even if the relay is down. The mail waits for it, so after an outage a member can get two reminders in a day. After an outage of over three days they get none, and their next automatic one still waits 14 days.
+- An invitation expires after a week, but People still shows it as "Invited". Choose "Invite again" in that person's menu to send a new link.
+- Closing the event editor discards any picks that you haven't saved, and doesn't ask first.
+- An address whose domain has a symbol is taken, but isn't matched with its other spelling. So zoe@☃.example and zoe@xn--n3h.example can each get an account, though they're one mailbox.
 
 ## What's proved
 The proofs are about the server, apart from one about the sheet's lines. They rely on Stet's store and sign-in, and say nothing of a call that panics, which saves nothing. An answer is *good* on a day if it fits its question and hasn't expired by then.
@@ -89,10 +97,10 @@ For a hosting service, run `stet release --verify --target x86_64-linux-gnu` and
 - ADMIN_EMAIL and ADMIN_PASSWORD add an admin. Use an address that's yours, since its mail can reset the password. If no admin can sign in, a new address adds another.
 - SMTP is the mail relay's HOST:PORT, and SMTP_LOGIN is user:password@HOST if it needs a login. MAIL_FROM is the sender's address, and SITE_URL is where a mail's links lead.
 
-When you upgrade data from before saved/0003, look under People at everyone who's invited as a secretary or an admin. An admin who was removed before the upgrade may have given those roles, and the upgrade doesn't end them.
-
-An earlier release could give one mailbox two accounts, such as zoe@müller.example and zoe@xn--mller-kva.example. An upgrade keeps both, so look under People, and withdraw the spare one or mark it as left.
-
-Events from before saved/0004 last one day, are for the whole club and need every detail. Once an event has a last day, a chosen list or a reminder, an earlier release won't start on the data.
-
-The overview's "Reminded" is the day that a reminder was asked for, even if the relay is down. The mail waits for it, so after an outage a member can get two reminders in a day. After one of over three days they get none, though the overview says that they were reminded, and their next automatic one still waits 14 days.
+## Upgrading
+The files in saved/ record each change to the saved data. These notes are for data that an earlier release wrote.
+- **Before saved/0002,** erasing a leaver's answers kept no number, so if they come back, a screen from before that erasure may not be refused.
+- **Before saved/0003,** a role had no recorded giver. Such a role, if it hasn't been accepted, ends when any admin who has joined is next removed. An admin who was removed before the upgrade may have given it, and the upgrade doesn't end it, so look under People at everyone who's invited as a secretary or an admin.
+- **Before saved/0004,** an event had only a name and a date. Those events last one day, are for the whole club and need every detail. Once an event has a last day, a chosen list or a reminder, an earlier release won't start on the data.
+- **A mailbox could get two accounts,** such as zoe@müller.example and zoe@xn--mller-kva.example. Both stay, and each spelling finds its own, so look under People, and withdraw the spare one or mark it as left.
+- **A name or a one-line answer could have a line break or a NUL.** Such a name stays, and doesn't hold up other edits. Such an answer no longer fits, so its member is asked for it again.
