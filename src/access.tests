@@ -5,14 +5,16 @@ import server/two_worlds
 import ../share/freshness { date }
 import ../share/questions { Question }
 import ../share/replies { ReplyText }
-import ./account { UserName, signed_in }
+import ./account { UserName }
 import ./answers
 import ./club { Settings }
 import ./details { ListedDetail }
-import ./events { ListedEvent, Plan, plan_event }
-import ./helpers { answer, entry_for, jump_to, keep, people_named }
+import ./events { ListedEvent, Plan }
+import ./helpers {
+  answer, entry_for, id_of, invited, jump_to, keep, people_named, plan_event, seen_by, signed_in,
+}
 import ./main { play }
-import ./people { id_of, invited, seen_by }
+import ./people
 import ./reminders
 import ./entries
 import ./records

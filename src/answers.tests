@@ -2,12 +2,13 @@ import calls { Edit }
 import tasks
 import server/scenarios { anonymous }
 import ../share/questions { Question }
-import ./account { signed_in }
 import ./club { Settings }
 import ./details { ListedDetail }
-import ./helpers { answer, due_labels, entry_for, jump_to, keep, reconfirm, saved }
+import ./helpers {
+  answer, due_labels, entry_for, invited, jump_to, keep, let_back_in, mark_as_left, reconfirm,
+  saved, signed_in,
+}
 import ./main { play }
-import ./people { invited, seen_by }
 import ./records
 
 with scenarios
@@ -114,9 +115,9 @@ test "a screen from before an erasure stays old, even if I give the same answers
     }
 
     // The second erasure finds nothing, and mustn't forget the first.
-    _ = admin.send(Server.people.set_disabled(seen_by(admin, ann_id), true))
+    mark_as_left(admin, "ann")
     for _ in 0..each(1, 2) { admin.send(Server.records.erase(ann_id)) }
-    _ = admin.send(Server.people.set_disabled(seen_by(admin, ann_id), false))
+    let_back_in(admin, "ann")
 
     returned = signed_in("ann")
     for town in towns {

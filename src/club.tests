@@ -2,10 +2,11 @@ import test_tabs { css }
 import time
 import server/scenarios
 import ../share/freshness { date }
-import ./account { UserName, signed_in }
+import ./account { UserName }
 import ./events { Plan }
+import ./helpers { invited, signed_in }
 import ./main { play }
-import ./people { invited }
+import ./people
 
 test "today is the date where the club is" {
   noon = time.parse("2027-03-01T12:00:00Z") else panic("that's a time")

@@ -2,10 +2,10 @@
 import test_tabs { BrowserTab, css }
 import server/scenarios { wait }
 import ../share/questions { Format, Label, Question }
-import ./account { signed_in }
-import ./helpers { answer, answer_nothing, ask, club_with_little_to_declare, jump_to, saved }
+import ./helpers {
+  answer, answer_nothing, ask, club_with_little_to_declare, invited, jump_to, saved, signed_in,
+}
 import ./main { play }
-import ./people { invited }
 import ../share/replies { ReplyText }
 
 with scenarios, test_tabs

@@ -1,9 +1,8 @@
 import test_tabs { css, role }
 import server/scenarios
 import ../share/replies { Inkless }
-import ./account { signed_in }
+import ./helpers { invited, signed_in }
 import ./main { play }
-import ./people { invited }
 
 with scenarios
 

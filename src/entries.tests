@@ -4,10 +4,8 @@ import test_tabs { BrowserTab, css }
 import server/scenarios { kill, start, wait }
 import ../share/questions { Format }
 import ../share/replies { ReplyText }
-import ./account { sign_in_by_form, signed_in }
-import ./helpers { answer, jump_to, keep, saved }
+import ./helpers { answer, invited, jump_to, keep, saved, sign_in_by_form, signed_in }
 import ./main { play }
-import ./people { invited }
 
 with scenarios, test_tabs
 

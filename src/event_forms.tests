@@ -1,8 +1,7 @@
 // What a member is shown of an event, and asked for it.
 import test_tabs { css }
 import server/scenarios { becomes_true }
-import ./account { signed_in }
-import ./helpers { club_before_camp, details_named, jump_to, people_named, replan }
+import ./helpers { club_before_camp, details_named, jump_to, people_named, replan, signed_in }
 import ./main { play }
 
 with scenarios, test_tabs

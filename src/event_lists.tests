@@ -3,14 +3,14 @@ import calls { Edit, Seen }
 import tasks
 import test_tabs { BrowserTab, css }
 import server/scenarios { wait }
-import ./account { signed_in }
 import ./details
-import ./events { Plan, plan_event }
+import ./events { Plan }
 import ./helpers {
-  club_before_camp, detail_named, details_named, keep, people_named, replan, saved_plan,
+  club_before_camp, detail_named, invited, keep, mark_as_left, people_named, plan_event, replan,
+  saved_plan, signed_in, withdraw_invitation,
 }
 import ./main { play }
-import ./people { id_of, invited, seen_by }
+import ./people
 
 with scenarios, test_tabs
 
@@ -76,9 +76,7 @@ test "an event starts with the whole club and every detail, and an empty list st
 test "someone who has left isn't offered, but keeps their place through an edit" {
   play(() => {
     (camp, admin) = (club_before_camp(), signed_in("admin"))
-    for name in ["ann", "di"] {
-      _ = admin.send(Server.people.set_disabled(seen_by(admin, id_of(admin, name)), true))
-    }
+    for name in ["ann", "di"] { mark_as_left(admin, name) }
 
     tab = edit_camp("admin")
     expect tab.is_visible("Remove: ann (has left)")
@@ -96,7 +94,7 @@ test "a withdrawn invitation and a removed detail drop off, and an old screen ca
   play(() => {
     (camp, admin) = (club_before_camp(), signed_in("admin"))
     as_it_was = saved_plan(camp)
-    admin.send(Server.people.withdraw(seen_by(admin, id_of(admin, "ed"))))
+    withdraw_invitation(admin, "ed")
     admin.send(Server.people.invite("ed", "ed@example.com", :member))
     admin.send(Server.details.remove(Seen.of(detail_named("Contact"))))
     keep("Contact", 6)

@@ -3,20 +3,17 @@ import calls { Seen }
 import test_tabs { BrowserTab, css }
 import server/scenarios { anonymous, becomes_true }
 import ../share/questions { Question }
-import ./account { signed_in }
 import ./details
-import ./events { plan_event }
 import ./helpers {
-  answer, ask, medical, club_before_camp, club_with_little_to_declare, detail_named, details_named,
-  jump_to, keep, people_named, plan_dinner, replan,
+  answer, ask, club_before_camp, club_with_little_to_declare, detail_named, details_named, invited,
+  jump_to, keep, medical, overview_of, people_named, plan_dinner, plan_event, replan, set_has_left,
+  signed_in, withdraw_invitation,
 }
 import ./main { play }
-import ./people { id_of, invited, seen_by }
+import ./people
 import ./outlook
 
 with scenarios, test_tabs
-
-fn overview_of(id: Str) -> BrowserTab { signed_in("admin").open_tab("/overview?event_id={id}") }
 
 fn comes_to_show(tab: BrowserTab, text: Str) -> Bool {
   becomes_true(10s, () => tab.is_visible(text))
@@ -87,11 +84,11 @@ test "it follows departures, withdrawn invitations and removed details" {
     camp = club_before_camp()
     (tab, admin) = (overview_of(camp), signed_in("admin"))
     for (has_left, totals) in [(true, "2 of 3 to chase"), (false, "3 of 4 to chase")] {
-      _ = admin.send(Server.people.set_disabled(seen_by(admin, id_of(admin, "ann")), has_left))
+      set_has_left(admin, "ann", has_left)
       expect comes_to_show(tab, totals)
     }
 
-    admin.send(Server.people.withdraw(seen_by(admin, id_of(admin, "ed"))))
+    withdraw_invitation(admin, "ed")
     admin.send(Server.people.invite("ed", "ed@example.com", :member))
     expect comes_to_show(tab, "2 of 3 to chase")
 

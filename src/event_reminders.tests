@@ -4,13 +4,12 @@ import tasks
 import test_tabs { css }
 import server/scenarios { Checkpoint, checkpoint, kill, last_as_reply, set_peer, start, wait }
 import ../share/freshness { date }
-import ./account { signed_in }
 import ./club { Settings }
 import ./helpers {
-  club_before_camp, details_named, jump_to, people_named, plan_dinner, remove_event, replan,
+  club_before_camp, details_named, invited, jump_to, mark_as_left, people_named, plan_dinner,
+  remove_event, replan, signed_in,
 }
 import ./main { play }
-import ./people { id_of, invited, seen_by }
 import ./reminders
 
 with scenarios, test_tabs
@@ -132,8 +131,7 @@ test "a waiting email isn't sent if its event is removed or over, or its member 
       match change {
         "removed" => remove_event(camp)
         "over" => jump_to("2027-09-04", clock: "00:00")
-        else =>
-          _ = admin.send(Server.people.set_disabled(seen_by(admin, id_of(admin, "ann")), true))
+        else => mark_as_left(admin, "ann")
       }
     })
 

@@ -1,20 +1,19 @@
 // The sheet that a secretary prints for an event.
 import calls { Seen }
-import test_tabs { BrowserTab, css }
+import test_tabs { css }
 import server/scenarios { anonymous }
 import ../share/questions { Question }
 import ../share/replies { ReplyText }
-import ./account { signed_in }
 import ./details
-import ./events { plan_event }
-import ./helpers { answer, ask, club_before_camp, detail_named, jump_to, keep, medical }
+import ./helpers {
+  answer, ask, club_before_camp, detail_named, invited, jump_to, keep, mark_as_left, medical,
+  plan_event, sheet_of, signed_in, withdraw_invitation,
+}
 import ./main { play }
-import ./people { id_of, invited, seen_by }
+import ./people
 import ./records
 
 with scenarios, test_tabs
-
-pub fn sheet_of(id: Str) -> BrowserTab { signed_in("admin").open_tab("/events/{id}/sheet") }
 
 test "it has each needed answer of everyone going, and marks what won't be good on the last day" {
   play(() => {
@@ -45,7 +44,7 @@ test "it has each needed answer of everyone going, and marks what won't be good 
 test "it leaves out whoever has left, and has only names and addresses if nothing is needed" {
   play(() => {
     (camp, admin) = (club_before_camp(), signed_in("admin"))
-    admin.send(Server.people.withdraw(seen_by(admin, id_of(admin, "ed"))))
+    withdraw_invitation(admin, "ed")
     for label in ["Contact", "Medical"] {
       admin.send(Server.details.remove(Seen.of(detail_named(label))))
     }
@@ -55,7 +54,7 @@ test "it leaves out whoever has left, and has only names and addresses if nothin
     expect tab.texts(css(".event-sheet section"))
       == ["ann ann@example.com", "bo bo@example.com", "cy cy@example.com"]
 
-    _ = admin.send(Server.people.set_disabled(seen_by(admin, id_of(admin, "ann")), true))
+    mark_as_left(admin, "ann")
     tab.reload()
     expect tab.texts(css(".event-sheet section")) == ["bo bo@example.com", "cy cy@example.com"]
   })

@@ -3,20 +3,13 @@ import server/saved_state
 import server/scenarios { wait }
 import ../share/freshness { date }
 import ../share/questions { Label, ShelfLife }
-import ./account { signed_in }
 import ./helpers {
-  answer, club_in_july, club_with_little_to_declare, jump_to, keep, people_named, remove_event,
-  replan, saved, saved_plan,
+  answer, club_in_july, club_with_little_to_declare, invited, jump_to, keep, people_named,
+  plan_event, remove_event, replan, saved, saved_plan, signed_in,
 }
 import ./main { play }
-import ./people { invited }
 
 with scenarios, test_tabs
-
-// Returns its id.
-pub fn plan_event(name: EventName, day: Str) -> ignorable Text {
-  signed_in("admin").send(Server.events.add(Plan { name, day: date(day) }))
-}
 
 test "a secretary saves an event, but not in the past, and then moves and removes it" {
   play(() => {

@@ -4,13 +4,13 @@ import test_tabs { css }
 import server/scenarios
 import ../share/questions { Label, Question }
 import ../share/replies { Between, ReplyText }
-import ./account { UserName, signed_in }
+import ./account { UserName }
 import ./club { Settings }
 import ./details
-import ./events { EventName, Plan, plan_event }
-import ./helpers { answer, ask, keep, saved, saved_plan }
+import ./events { EventName, Plan }
+import ./helpers { answer, ask, invited, keep, plan_event, saved, saved_plan, signed_in }
 import ./main { play }
-import ./people { invited }
+import ./people
 import ./state { ClubName }
 
 with scenarios, test_tabs

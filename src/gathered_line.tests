@@ -3,16 +3,13 @@ import test_tabs { BrowserTab, css }
 import server/scenarios
 import ../share/freshness { date }
 import ../share/questions { Label, Question }
-import ./account { signed_in }
 import ./details
-import ./event_sheet { sheet_of }
 import ./events { Plan }
 import ./helpers {
-  answer, answer_nothing, ask, club_with_little_to_declare, detail_named, details_named, jump_to,
-  people_named, reconfirm,
+  answer, answer_nothing, ask, club_with_little_to_declare, detail_named, details_named, invited,
+  jump_to, people_named, reconfirm, sheet_of, signed_in,
 }
 import ./main { play }
-import ./people { invited }
 
 with scenarios, test_tabs
 

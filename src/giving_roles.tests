@@ -2,9 +2,10 @@
 import calls { Edit }
 import test_tabs { BrowserTab, css }
 import server/scenarios { move_clock, wait }
-import ./account { UserName, sign_in_by_form, signed_in }
+import ./account { UserName }
+import ./helpers { invited, mark_as_left, seen_by, sign_in_by_form, signed_in }
 import ./main { play }
-import ./people { Stage, add_bo, invited, open_menu, seen_by }
+import ./people { Stage, add_bo, open_menu }
 import ./roles { Role }
 
 with scenarios, test_tabs
@@ -42,7 +43,7 @@ test "a yes is refused if another admin marks them as left while it's asking" {
     ((_, id), (ann, _)) = (invited("cy"), invited("ann", :admin))
     tab = signed_in("admin").open_tab("/people")
     expect choose(tab, "cy", "Make admin").starts_with("Make “cy” an admin?")
-    _ = ann.send(Server.people.set_disabled(seen_by(ann, id), true))
+    mark_as_left(ann, "cy")
     wait(5s)
     tab.click("Yes, make admin")
     expect role_of(id) is :member and tab.has_text(css("body"), "changed")

@@ -1,17 +1,91 @@
-// Steps that many scenes take. A scene starts on 2027-03-01, just after 09:00 UTC.
+// Every step that more than one file of scenes takes. A scene runs inside `play`, from main.tests,
+// and starts on 2027-03-01, just after 09:00 UTC. Someone called "ann" is ann@example.com.
 import calls { Edit, Seen }
+import test_tabs { BrowserTab }
 import time
-import server/scenarios { TestClient, move_clock }
+import server/scenarios {
+  Checkpoint, TestClient, anonymous, as_user, becomes_true, checkpoint, last_as_reply, move_clock,
+}
 import ../share/freshness { date }
 import ../share/questions { Label, Question, ShelfLife }
 import ../share/replies { ReplyText }
 import ../share/selection { Pick, Selection }
-import ./account { signed_in }
+import ./account
 import ./answers
 import ./details
 import ./entries { Entry }
-import ./events { Plan }
-import ./people { id_of, invited }
+import ./events { EventName, Plan }
+import ./people { Access }
+import ./reset
+import ./roles { Role }
+
+// Time and mail
+
+// A session lasts 30 days, so people have to sign in again after a longer jump.
+pub fn jump_to(date: Str, clock: Str = "09:00") {
+  moment = time.parse("{date}T{clock}:00Z") else panic("that isn't a time")
+  move_clock(moment - Clock.now())
+}
+
+// Returns the code at the end of the newest mail's link. `to` narrows that to one person's mail.
+pub fn mailed_code(since: Checkpoint, to: Str? = none) -> Text {
+  mail: Text = if to is some(name) { "MAIL {name}@example.com" } else { "MAIL" }
+  expect becomes_true(20s, () => not since.outgoing_calls(mail).is_empty())
+  link = copy last_as_reply(since.outgoing_calls(mail)).body.lines()[0]
+  Text(link.cut('#').1 else panic("a link ends in its code"))
+}
+
+// Chooses a password by that link.
+pub fn follow_link(since: Checkpoint, to: Str? = none, password: Str = "a-password") {
+  anonymous().send(Server.reset.set_password(mailed_code(since, to: to), password))
+}
+
+// People
+
+// The settings in `play` add an admin, who is `signed_in("admin")`.
+pub fn signed_in(name: Str) -> TestClient {
+  signing_in = Server.account.sign_in("{name}@example.com", "a-password")
+  as_user(name).with_login(anonymous().post_call(signing_in))
+}
+
+pub fn sign_in_by_form(tab: BrowserTab, name: Str, password: Str) {
+  tab.type("Email", "{name}@example.com")
+  tab.type("Password", password)
+  tab.click("Sign in")
+}
+
+// Returns someone whom the admin has invited and who has joined, and their account's id.
+pub fn invited(name: Str, role: Role = :member) -> (TestClient, Text) {
+  (admin, since) = (signed_in("admin"), checkpoint())
+  admin.send(Server.people.invite(name, "{name}@example.com", role))
+  follow_link(since, to: name)
+  (signed_in(name), id_of(admin, name))
+}
+
+pub fn id_of(staff: TestClient, name: Str) -> Text {
+  everyone = staff.send(Server.people.list())
+  copy (everyone.first_where(it => it.email == "{name}@example.com") else panic("not listed")).id
+}
+
+// Someone's access, as the People screen would show it now.
+pub fn seen_by(staff: TestClient, id: Str) -> Seen<Access> {
+  everyone = staff.send(Server.people.list())
+  Seen.of((everyone.first_where(it => it.id == id) else panic("not listed")).access)
+}
+
+pub fn mark_as_left(staff: TestClient, name: Str) { set_has_left(staff, name, true) }
+
+pub fn let_back_in(staff: TestClient, name: Str) { set_has_left(staff, name, false) }
+
+pub fn set_has_left(staff: TestClient, name: Str, has_left: Bool) {
+  _ = staff.send(Server.people.set_disabled(seen_by(staff, id_of(staff, name)), has_left))
+}
+
+pub fn withdraw_invitation(staff: TestClient, name: Str) {
+  staff.send(Server.people.withdraw(seen_by(staff, id_of(staff, name))))
+}
+
+// Details and answers
 
 // Has the club keep a detail, and returns its id.
 pub fn keep(label: Label, shelf_life: ShelfLife) -> ignorable Text {
@@ -25,6 +99,11 @@ pub fn ask(question: Question) {
     some(kept) => _ = admin.send(Server.details.update(kept.id, Edit.of(kept.question, question)))
     none => _ = admin.send(Server.details.add(question))
   }
+}
+
+pub fn detail_named(label: Str) -> details.ListedDetail {
+  kept = signed_in("admin").send(Server.details.list())
+  kept.first_where(it => it.question.label == label) else panic("it isn't kept")
 }
 
 pub fn entry_for(member: TestClient, label: Str) -> Entry {
@@ -56,11 +135,45 @@ pub fn due_labels(member: TestClient) -> List<Text> {
   due.map(it => Text(it.snapshot.question.label))
 }
 
-// A session lasts 30 days, so people have to sign in again after a longer jump.
-pub fn jump_to(date: Str, clock: Str = "09:00") {
-  moment = time.parse("{date}T{clock}:00Z") else panic("that isn't a time")
-  move_clock(moment - Clock.now())
+// Events
+
+// Returns its id.
+pub fn plan_event(name: EventName, day: Str) -> ignorable Text {
+  signed_in("admin").send(Server.events.add(Plan { name, day: date(day) }))
 }
+
+pub fn people_named(names: [Str]) -> Selection {
+  admin = signed_in("admin")
+  :chosen(names.map(name => Pick { id: id_of(admin, name) }))
+}
+
+pub fn details_named(labels: [Str]) -> Selection {
+  :chosen(labels.map(label => Pick { id: detail_named(label).id }))
+}
+
+pub fn saved_plan(id: Str) -> Plan {
+  listed = signed_in("admin").send(Server.events.list())
+  listed.first_where(it => it.id == id)?.plan else panic("it isn't coming")
+}
+
+// Has the admin edit an event.
+pub fn replan(id: Str, change: fn(edit Plan)) {
+  before = saved_plan(id)
+  var after = copy before
+  change(edit after)
+  _ = signed_in("admin").send(Server.events.update(id, Edit.of(before, after)))
+}
+
+pub fn remove_event(id: Str) {
+  signed_in("admin")
+    .send(Server.events.remove(Seen.of(events.ListedEvent { id, plan: saved_plan(id) })))
+}
+
+pub fn overview_of(id: Str) -> BrowserTab { signed_in("admin").open_tab("/overview?event_id={id}") }
+
+pub fn sheet_of(id: Str) -> BrowserTab { signed_in("admin").open_tab("/events/{id}/sheet") }
+
+// Clubs to start from
 
 // Ends on 2027-07-01. The club keeps a contact for 3 months and an address for 36. The admin has
 // answered neither, and the others' contacts expire on June 1 (Ann), August 1 (Bo) and October 1
@@ -111,6 +224,13 @@ pub fn club_before_camp() -> ignorable Text {
   signed_in("admin").send(Server.events.add(camp))
 }
 
+// Dinner is on Camp's last day, is for Bo and Di, and needs Address. Returns its id.
+pub fn plan_dinner() -> ignorable Text {
+  (going, needs) = (people_named(["bo", "di"]), details_named(["Address"]))
+  signed_in("admin")
+    .send(Server.events.add(Plan { name: "Dinner", day: date("2027-09-03"), going, needs }))
+}
+
 // Ends on 2027-08-02, and returns Camp's id. All four members are going, and it needs every detail.
 // Their answers are from July 1 and last a year, and many are "Nothing to declare".
 pub fn club_with_little_to_declare() -> ignorable Text {
@@ -143,43 +263,4 @@ pub fn club_with_little_to_declare() -> ignorable Text {
   }
 
   signed_in("admin").send(Server.events.add(camp))
-}
-
-pub fn people_named(names: [Str]) -> Selection {
-  admin = signed_in("admin")
-  :chosen(names.map(name => Pick { id: id_of(admin, name) }))
-}
-
-pub fn detail_named(label: Str) -> details.ListedDetail {
-  kept = signed_in("admin").send(Server.details.list())
-  kept.first_where(it => it.question.label == label) else panic("it isn't kept")
-}
-
-pub fn details_named(labels: [Str]) -> Selection {
-  :chosen(labels.map(label => Pick { id: detail_named(label).id }))
-}
-
-pub fn saved_plan(id: Str) -> Plan {
-  listed = signed_in("admin").send(Server.events.list())
-  listed.first_where(it => it.id == id)?.plan else panic("it isn't coming")
-}
-
-// Has the admin edit an event.
-pub fn replan(id: Str, change: fn(edit Plan)) {
-  before = saved_plan(id)
-  var after = copy before
-  change(edit after)
-  _ = signed_in("admin").send(Server.events.update(id, Edit.of(before, after)))
-}
-
-// Dinner is on Camp's last day, is for Bo and Di, and needs Address. Returns its id.
-pub fn plan_dinner() -> ignorable Text {
-  (going, needs) = (people_named(["bo", "di"]), details_named(["Address"]))
-  signed_in("admin")
-    .send(Server.events.add(Plan { name: "Dinner", day: date("2027-09-03"), going, needs }))
-}
-
-pub fn remove_event(id: Str) {
-  signed_in("admin")
-    .send(Server.events.remove(Seen.of(events.ListedEvent { id, plan: saved_plan(id) })))
 }

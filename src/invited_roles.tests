@@ -1,12 +1,12 @@
 // Nobody joins as a secretary or an admin on the word of someone who is no longer an admin.
 import tasks
 import test_tabs { BrowserTab, css }
-import server/scenarios { Checkpoint, TestClient, anonymous, checkpoint, kill, start, wait }
-import ./account { mailed_code, signed_in }
+import server/scenarios { Checkpoint, checkpoint, kill, start, wait }
+import ./account
+import ./helpers { follow_link, id_of, invited, seen_by, signed_in }
 import ./main { play }
 import ./outlook
-import ./people { id_of, invited, press_item, seen_by }
-import ./reset
+import ./people { press_item }
 import ./roles { Role }
 
 with scenarios, test_tabs
@@ -15,10 +15,6 @@ with scenarios, test_tabs
 fn invitees() -> List<Text> {
   waiting = signed_in("admin").send(Server.people.list()).filter(it => it.is_invited)
   waiting.map(it => "{it.name} {it.access.role.name}").sorted()
-}
-
-fn accept(name: Str, since: Checkpoint) {
-  anonymous().send(Server.reset.set_password(mailed_code(name, since), "a-password"))
 }
 
 fn choose(tab: BrowserTab, name: Str, item: Str) {
@@ -33,7 +29,7 @@ fn after_anns_invitations(since: Checkpoint) -> BrowserTab {
   ann.send(Server.people.invite("cy", "cy@example.com", :secretary))
   ann.send(Server.people.invite("di", "di@example.com", :member))
   ann.send(Server.people.invite("ed", "ed@example.com", :secretary))
-  accept("ed", since)
+  follow_link(since, to: "ed")
   signed_in("admin").open_tab("/people")
 }
 
@@ -46,7 +42,7 @@ test "when an admin leaves, those who haven't accepted their roles join as membe
     expect tab.is_visible("2 invitations changed to the role of member.")
     expect signed_in("ed").send(Server.account.me()).is_secretary
 
-    accept("bo", since)
+    follow_link(since, to: "bo")
     choose(tab, "ann", "Let back in")
     expect signed_in("bo").send(Server.outlook.on_day(none)) fails e and e.kind is :forbidden
     expect invitees() == ["cy member", "di member"]
@@ -173,7 +169,7 @@ fn Model.apply(edit self, step: Step) {
     }
     :accept if is_waiting and place.has_link => {
       wait(2s)  // for the newest link
-      accept(to.name, @since)
+      follow_link(@since, to: to.name)
       place.has_joined = true
     }
     :withdraw if not place.has_joined => {

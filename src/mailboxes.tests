@@ -2,10 +2,9 @@
 import tasks
 import server/members
 import server/saved_state
-import server/scenarios {
-  Checkpoint, TestClient, anonymous, as_user, becomes_true, checkpoint, last_as_reply, start,
-}
-import ./account { signed_in }
+import server/scenarios { TestClient, anonymous, as_user, checkpoint, start }
+import ./account
+import ./helpers { follow_link, signed_in }
 import ./main { play, scene_settings }
 import ./state { database }
 import ./people
@@ -16,14 +15,6 @@ with scenarios
 fn sign_in(address: Str, password: Str = "a-password") -> TestClient? {
   reply = anonymous().post_call(Server.account.sign_in(address, password))
   if reply.status() == 200 { as_user("zoe").with_login(reply) } else { none }
-}
-
-// Chooses a password by the last link that was mailed.
-fn follow_link(since: Checkpoint, password: Str = "a-password") {
-  expect becomes_true(20s, () => not since.outgoing_calls("MAIL").is_empty())
-  link = copy last_as_reply(since.outgoing_calls("MAIL")).body.lines()[0]
-  code = link.cut('#').1 else panic("a link ends in its code")
-  anonymous().send(Server.reset.set_password(code, password))
 }
 
 test "the first admin is found by either spelling of her domain, and isn't invited again" {

@@ -1,8 +1,7 @@
 // Scenes run the real main on a simulated network, disk and clock.
 import test_tabs
 import server/scenarios
-import ./account { signed_in }
-import ./helpers { club_before_camp, club_in_july, people_named, replan }
+import ./helpers { club_before_camp, club_in_july, people_named, replan, signed_in }
 
 // Starts the server and runs a scene.
 pub fn play(scene: fn()) {

@@ -7,15 +7,15 @@ import ../share/freshness { date }
 import ../share/questions { Format, Label, Question, ShelfLife }
 import ../share/replies { Reply }
 import ../share/selection { Pick, Selection }
-import ./account { signed_in }
 import ./answers
 import ./details { ListedDetail }
 import ./entries { Snapshot }
-import ./events { Plan, plan_event }
-import ./helpers { entry_for, reconfirm, replan, saved }
+import ./events { Plan }
+import ./helpers {
+  entry_for, invited, plan_event, reconfirm, replan, saved, set_has_left, signed_in,
+}
 import ./main { play }
 import ./outlook
-import ./people { invited, seen_by }
 import ./records
 import ./reminders
 
@@ -252,7 +252,7 @@ fn Model.apply(edit self, step: Step) {
     :leave_or_return(who) => {
       edit account = @accounts[Int(who)]
       account.has_left = not account.has_left
-      _ = @admin.send(Server.people.set_disabled(seen_by(@admin, account.id), account.has_left))
+      set_has_left(@admin, who.name, account.has_left)
       if not account.has_left { account.client = signed_in(who.name) }
     }
     :erase(who) => {

@@ -3,12 +3,12 @@ import calls { Edit }
 import test_tabs { BrowserTab, css }
 import server/scenarios { TestClient }
 import ../share/replies { ReplyText }
-import ./account { UserName, signed_in }
-import ./event_sheet { sheet_of }
-import ./events { plan_event }
-import ./helpers { answer, club_with_little_to_declare, keep }
+import ./account { UserName }
+import ./helpers {
+  answer, club_with_little_to_declare, invited, keep, plan_event, sheet_of, signed_in,
+}
 import ./main { play }
-import ./people { invited }
+import ./people
 
 with scenarios, test_tabs
 

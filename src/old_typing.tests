@@ -3,11 +3,9 @@
 import test_tabs { BrowserTab, css }
 import server/scenarios { move_clock, wait }
 import ../share/questions { Question }
-import ./account { sign_in_by_form, signed_in }
 import ./details
-import ./helpers { answer, ask, entry_for, keep }
+import ./helpers { answer, ask, entry_for, invited, keep, sign_in_by_form, signed_in }
 import ./main { play }
-import ./people { invited }
 
 with scenarios, test_tabs
 

@@ -1,9 +1,8 @@
 import test_tabs { css }
 import server/scenarios { becomes_true }
-import ./account { signed_in }
-import ./helpers { answer, club_in_july, keep }
+import ./helpers { answer, club_in_july, invited, keep, let_back_in, mark_as_left, signed_in }
 import ./main { play }
-import ./people { invited, seen_by }
+import ./people
 import ./roles { Role }
 
 with scenarios, test_tabs
@@ -52,12 +51,12 @@ test "a date that has passed shows today, and a distant one says that it's too e
 test "the overview follows answers, invitations and departures" {
   play(() => {
     keep("Town", 6)
-    (admin, (ann, _), (_, bo_id)) = (signed_in("admin"), invited("ann"), invited("bo"))
+    (admin, (ann, _), _) = (signed_in("admin"), invited("ann"), invited("bo"))
     tab = admin.open_tab("/overview")
     expect tab.is_visible("3 of 3 to chase")
     answer(ann, "Town", "Hull")
     expect becomes_true(10s, () => tab.is_visible("2 of 3 to chase"))
-    _ = admin.send(Server.people.set_disabled(seen_by(admin, bo_id), true))
+    mark_as_left(admin, "bo")
     expect becomes_true(10s, () => tab.is_visible("1 of 2 to chase"))
     admin.send(Server.people.invite("cy", "cy@example.com", :member))
     expect becomes_true(10s, () => tab.is_visible("2 of 3 to chase"))
@@ -69,13 +68,11 @@ test "people of every role are counted, exported and reminded, until they leave"
   play(() => {
     keep("Town", 6)
     role = each(Role.member, Role.secretary, Role.admin)
-    (admin, (_, ann_id)) = (signed_in("admin"), invited("ann", role))
-    (_, bo_id) = invited("bo", role)
+    (admin, _, _) = (signed_in("admin"), invited("ann", role), invited("bo", role))
     admin.send(Server.people.invite("cy", "cy@example.com", role))
-    _ = admin.send(Server.people.set_disabled(seen_by(admin, bo_id), true))
-    for has_left in [true, false] {
-      _ = admin.send(Server.people.set_disabled(seen_by(admin, ann_id), has_left))
-    }
+    mark_as_left(admin, "bo")
+    mark_as_left(admin, "ann")
+    let_back_in(admin, "ann")
 
     tab = admin.open_tab("/overview")
     expect tab.texts(css(".person strong")) == ["Admin", "ann", "cy"]

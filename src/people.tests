@@ -1,31 +1,13 @@
 import test_tabs { BrowserTab, css, open_tab }
-import server/scenarios {
-  Checkpoint, TestClient, anonymous, becomes_true, checkpoint, last_as_reply, wait,
+import server/scenarios { anonymous, checkpoint, wait }
+import ./account
+import ./helpers {
+  follow_link, id_of, invited, mailed_code, mark_as_left, seen_by, signed_in, withdraw_invitation,
 }
-import ./account { mailed_code, signed_in }
 import ./main { play }
 import ./people
 import ./reset
 import ./roles { Role }
-
-// Returns someone whom the admin has invited, and their account's id.
-pub fn invited(name: Str, role: Role = :member) -> (TestClient, Text) {
-  (admin, since) = (signed_in("admin"), checkpoint())
-  admin.send(Server.people.invite(name, "{name}@example.com", role))
-  anonymous().send(Server.reset.set_password(mailed_code(name, since), "a-password"))
-  (signed_in(name), id_of(admin, name))
-}
-
-// Someone's access, as the People screen would show it now.
-pub fn seen_by(staff: TestClient, id: Str) -> Seen<Access> {
-  everyone = staff.send(Server.people.list())
-  Seen.of((everyone.first_where(it => it.id == id) else panic("not listed")).access)
-}
-
-pub fn id_of(staff: TestClient, name: Str) -> Text {
-  everyone = staff.send(Server.people.list())
-  copy (everyone.first_where(it => it.email == "{name}@example.com") else panic("not listed")).id
-}
 
 test "an admin invites someone as a secretary, demotes them, and disables them"
     with scenarios, test_tabs {
@@ -36,7 +18,7 @@ test "an admin invites someone as a secretary, demotes them, and disables them"
     office.type("Their email", "ann@example.com")
     office.type("Their role", "secretary")
     office.click("Invite")
-    anonymous().send(Server.reset.set_password(mailed_code("ann", since), "a-password"))
+    follow_link(since, to: "ann")
 
     ann = signed_in("ann")
     expect ann.send(Server.people.list()).size == 2
@@ -89,11 +71,10 @@ test "someone can't avoid being marked as left by changing their name" with scen
 
 test "an admin can disable another, even the first, but not themselves" with scenarios {
   play(() => {
-    ((ann, ann_id), first) = (invited("ann", :admin), signed_in("admin"))
-    _ = ann.send(Server.people.set_disabled(seen_by(ann, id_of(ann, "admin")), true))
+    ((ann, _), first) = (invited("ann", :admin), signed_in("admin"))
+    mark_as_left(ann, "admin")
     expect first.send(Server.people.list()) fails e and e.kind is :signed_out
-    expect ann.send(Server.people.set_disabled(seen_by(ann, ann_id), true)) fails e
-      and e.kind is :forbidden
+    expect mark_as_left(ann, "ann") fails e and e.kind is :forbidden
   })
 }
 
@@ -119,11 +100,11 @@ test "an invitation can be sent again, and withdrawn" with scenarios, test_tabs 
   play(() => {
     (admin, at_first) = (signed_in("admin"), checkpoint())
     admin.send(Server.people.invite("Bo", "bo@example.com", :member))
-    _ = mailed_code("bo", at_first)
+    _ = mailed_code(at_first, to: "bo")
     (tab, since) = (admin.open_tab("/people"), checkpoint())
     tab.click("Change bo@example.com")
     tab.click("Invite again")
-    code = mailed_code("bo", since)
+    code = mailed_code(since, to: "bo")
     tab.click("Change bo@example.com")
     tab.click("Withdraw invitation")
     expect tab.texts(css(".person strong")) == ["Admin"]
@@ -140,7 +121,7 @@ test "inviting again from an old screen doesn't bring back a withdrawn admin"
     tab.click("Change bo@example.com")
     tab.set_network(:late_request(1s))
     tab.click("Invite again")
-    admin.send(Server.people.withdraw(seen_by(admin, id_of(admin, "bo"))))
+    withdraw_invitation(admin, "bo")
     wait(20s)
     expect admin.send(Server.people.list()).map(it => it.email) == ["admin@example.com"]
   })
@@ -157,9 +138,7 @@ pub fn add_bo(stage: Stage, role: Role) -> ignorable Text {
   }
 
   (_, id) = invited("bo", role)
-  if stage is :left {
-    _ = admin.send(Server.people.set_disabled(seen_by(admin, id), true))
-  }
+  if stage is :left { mark_as_left(admin, "bo") }
 
   id
 }
@@ -236,14 +215,6 @@ test "a pasted list invites every address in it, or else nobody" (pasted: Pasted
   })
 }
 
-// Chooses a password by the last link that was mailed.
-fn accept(since: Checkpoint) {
-  expect becomes_true(20s, () => not since.outgoing_calls("MAIL").is_empty())
-  link = copy last_as_reply(since.outgoing_calls("MAIL")).body.lines()[0]
-  code = link.cut('#').1 else panic("a link ends in its code")
-  anonymous().send(Server.reset.set_password(code, "a-password"))
-}
-
 fn can_sign_in(typed: Str) -> Bool {
   tab = open_tab("/", browser: "home")
   tab.type("Email", typed)
@@ -257,7 +228,7 @@ test "someone from a pasted list can sign in, though their address has an accent
   play(() => {
     (address, since) = (each("zoë@example.com", "zoe@müller.example"), checkpoint())
     _ = signed_in("admin").send(Server.people.invite_list("Zoë, {address}"))
-    accept(since)
+    follow_link(since)
     expect can_sign_in(address)
   })
 }
@@ -283,7 +254,7 @@ test "whoever is invited can sign in, reset their password and isn't invited twi
       office.click("Invite")
     }
 
-    accept(since)
+    follow_link(since)
     expect can_sign_in(typed)
     expect admin.send(Server.people.invite_list("Zoë, {typed}")) == 0
     expect admin.send(Server.people.invite("Zoë", typed.trim(), :member)) fails e
@@ -292,7 +263,7 @@ test "whoever is invited can sign in, reset their password and isn't invited twi
     (tab, forgotten_at) = (open_tab("/forgot-password", browser: "phone"), checkpoint())
     tab.type("Email", typed)
     tab.click("Send a link")
-    accept(forgotten_at)
+    follow_link(forgotten_at)
   })
 }
 

@@ -1,9 +1,7 @@
 import test_tabs { css }
 import server/scenarios { anonymous }
-import ./account { signed_in }
-import ./helpers { answer, club_in_july, keep, saved }
+import ./helpers { answer, club_in_july, invited, keep, mark_as_left, saved, signed_in }
 import ./main { play }
-import ./people { invited, seen_by }
 
 with scenarios, test_tabs
 
@@ -31,12 +29,12 @@ test "a member can't open, download or erase another's answers" {
 test "the spreadsheet has current members' answers and expiries, and runs no formula" {
   play(() => {
     keep("Town", 6)
-    ((cy, _), (ann, _), (bo, bo_id)) = (invited("cy"), invited("ann"), invited("bo"))
+    ((cy, _), (ann, _), (bo, _)) = (invited("cy"), invited("ann"), invited("bo"))
     answer(cy, "Town", "=1+1")
     answer(ann, "Town", "Hull")
     answer(bo, "Town", "York")
     admin = signed_in("admin")
-    _ = admin.send(Server.people.set_disabled(seen_by(admin, bo_id), true))
+    mark_as_left(admin, "bo")
     expect admin.get("/member-details.csv").body.replace("\"", "").lines() == [
       "Name,Email,Town,Town expires",
       "Admin,admin@example.com,,",
@@ -55,7 +53,7 @@ test "someone's answers can be erased only once they've left, and nobody else's 
     expect admin.send(Server.records.erase(ann_id)) fails e
       and e.message == "They're still a member, so their answers stay."
 
-    _ = admin.send(Server.people.set_disabled(seen_by(admin, ann_id), true))
+    mark_as_left(admin, "ann")
     tab = admin.open_tab("/people/{ann_id}")
     tab.click("Erase their answers")
     tab.click("Erase")

@@ -2,10 +2,9 @@ import tasks
 import test_tabs { css }
 import server/scenarios { Checkpoint, checkpoint, kill, last_as_reply, set_peer, start, wait }
 import ../share/freshness { date }
-import ./account { signed_in }
-import ./helpers { club_in_july, jump_to, keep, reconfirm }
+import ./helpers { club_in_july, invited, jump_to, keep, mark_as_left, reconfirm, signed_in }
 import ./main { play }
-import ./people { invited, seen_by }
+import ./people
 
 with scenarios, test_tabs
 
@@ -55,8 +54,8 @@ test "two secretaries who remind at once send one email, and another can go tomo
 test "nobody is reminded who has left or hasn't joined, and a member can't remind anyone" {
   play(() => {
     keep("Town", 6)
-    (admin, (ann, _), (_, bo_id)) = (signed_in("admin"), invited("ann"), invited("bo"))
-    _ = admin.send(Server.people.set_disabled(seen_by(admin, bo_id), true))
+    (admin, (ann, _), _) = (signed_in("admin"), invited("ann"), invited("bo"))
+    mark_as_left(admin, "bo")
     admin.send(Server.people.invite("cy", "cy@example.com", :member))
     wait(20s)
     since = checkpoint()

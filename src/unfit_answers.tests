@@ -2,11 +2,11 @@
 import test_tabs { css }
 import server/scenarios { TestClient, checkpoint, last_as_reply, wait }
 import ../share/questions { Question }
-import ./account { signed_in }
-import ./events { plan_event }
-import ./helpers { answer, answer_nothing, ask, due_labels, jump_to }
+import ./events
+import ./helpers {
+  answer, answer_nothing, ask, due_labels, invited, jump_to, plan_event, signed_in,
+}
 import ./main { play }
-import ./people { invited }
 import ./reminders
 
 with scenarios, test_tabs
