@@ -3,7 +3,8 @@ import test_tabs { BrowserTab, css }
 import server/scenarios { wait }
 import ../share/questions { Format, Label, Question }
 import ./helpers {
-  answer, answer_nothing, ask, club_with_little_to_declare, invited, jump_to, saved, signed_in,
+  answer, answer_nothing, ask, club_with_little_to_declare, invited, jump_to, press_for_question,
+  saved, signed_in,
 }
 import ./main { play }
 import ../share/replies { ReplyText }
@@ -12,10 +13,8 @@ with scenarios, test_tabs
 
 const yes = "Yes, nothing to declare"
 
-// Returns the question that the button asks, or "" if it asks none.
 fn press_nothing(tab: BrowserTab, label: Str) -> Text {
-  tab.click("Nothing to declare: {label}")
-  tab.texts(css("dialog :is(h2, p)")).join(" ")
+  press_for_question(tab, "Nothing to declare: {label}")
 }
 
 fn question_about(label: Str, quoted: Str) -> Text {

@@ -6,8 +6,8 @@ import server/scenarios { wait }
 import ./details
 import ./events { Plan }
 import ./helpers {
-  club_before_camp, detail_named, invited, keep, mark_as_left, people_named, plan_event, replan,
-  saved_plan, signed_in, withdraw_invitation,
+  club_before_camp, detail_named, edit_camp, invited, keep, mark_as_left, people_named, plan_event,
+  replan, saved_plan, signed_in, withdraw_invitation,
 }
 import ./main { play }
 import ./people
@@ -17,13 +17,6 @@ with scenarios, test_tabs
 fn pick(tab: BrowserTab, field: Str, name: Str) {
   tab.type(field, name)
   tab.click(css("[role=option]"))
-}
-
-fn edit_camp(secretary: Str) -> BrowserTab {
-  tab = signed_in(secretary).open_tab("/overview", browser: secretary)
-  tab.click(css(".event"))
-  tab.click("Edit Camp")
-  tab
 }
 
 // Returns the names on both of an event's lists, as in "ann bo; all".
@@ -130,7 +123,7 @@ test "an old screen's save is refused, and a second press keeps both secretaries
 }
 
 // Makes one of the changes that can't be merged with another.
-fn choose(tab: BrowserTab, choice: Str) {
+fn set_going(tab: BrowserTab, choice: Str) {
   tab.type("Who's going", if choice == "whole" { "whole" } else { "chosen" })
   if choice != "whole" { pick(tab, "Find people", choice) }
 }
@@ -148,11 +141,11 @@ test "where two changes to a list can't both be kept, the earlier one stays" {
 
     if starts_whole { replan(camp, plan => plan.going = :whole) }
     (first, second) = (edit_camp("admin"), edit_camp("sam"))
-    choose(second, later)
+    set_going(second, later)
     is_cut_off = each(false, true)
     if is_cut_off { second.set_network(:offline) }
 
-    choose(first, earlier)
+    set_going(first, earlier)
     first.click("Save event")
     wait(5s)
     if is_cut_off { second.set_network(:ok) }

@@ -6,8 +6,8 @@ import server/scenarios { Checkpoint, checkpoint, kill, last_as_reply, set_peer,
 import ../share/freshness { date }
 import ./club { Settings }
 import ./helpers {
-  club_before_camp, details_named, invited, jump_to, mark_as_left, people_named, plan_dinner,
-  remove_event, replan, signed_in,
+  club_before_camp, details_named, invited, jump_to, mail_counts, mark_as_left, people_named,
+  plan_dinner, remove_event, replan, signed_in,
 }
 import ./main { play }
 import ./reminders
@@ -16,12 +16,6 @@ with scenarios, test_tabs
 
 fn remind(event_id: Text?) -> ignorable Int {
   signed_in("admin").send(Server.reminders.send(none, event_id: event_id))
-}
-
-// Returns how many emails Ann, Bo, Cy, Di and Ed have each had.
-fn mail_counts(since: Checkpoint) -> List<Int> {
-  wait(20s)
-  ["ann", "bo", "cy", "di", "ed"].map(name => Int(since.outgoing_calls("MAIL {name}@").size))
 }
 
 // Runs the steps while the relay is down, and returns a checkpoint from when it came back.

@@ -5,10 +5,7 @@ import server/scenarios { anonymous }
 import ../share/questions { Question }
 import ../share/replies { ReplyText }
 import ./details
-import ./helpers {
-  answer, ask, club_before_camp, detail_named, invited, jump_to, keep, mark_as_left, medical,
-  plan_event, sheet_of, signed_in, withdraw_invitation,
-}
+import ./helpers { answer, ask, club_before_camp, detail_named, invited, jump_to, keep, mark_as_left, medical, plan_event, sheet_of, signed_in, withdraw_invitation }
 import ./main { play }
 import ./people
 import ./records

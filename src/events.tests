@@ -1,11 +1,11 @@
-import test_tabs { BrowserTab, css }
+import test_tabs { css }
 import server/saved_state
 import server/scenarios { wait }
 import ../share/freshness { date }
 import ../share/questions { Label, ShelfLife }
 import ./helpers {
-  answer, club_in_july, club_with_little_to_declare, invited, jump_to, keep, people_named,
-  plan_event, remove_event, replan, saved, saved_plan, signed_in,
+  answer, club_in_july, club_with_little_to_declare, edit_camp, invited, jump_to, keep,
+  people_named, plan_event, remove_event, replan, saved, saved_plan, signed_in,
 }
 import ./main { play }
 
@@ -40,16 +40,10 @@ test "a secretary saves an event, but not in the past, and then moves and remove
   })
 }
 
-fn edit_camp(id: Str) -> BrowserTab {
-  tab = signed_in("admin").open_tab("/overview?event_id={id}")
-  tab.click("Edit Camp")
-  tab
-}
-
 test "removing an event asks first by its saved name, and backing out changes nothing" {
   play(() => {
     camp = club_with_little_to_declare()
-    (plan, tab) = (saved_plan(camp), edit_camp(camp))
+    (plan, tab) = (saved_plan(camp), edit_camp("admin"))
     tab.type("Name", "Trek")
     tab.click("Remove event")
     expect tab.is_visible("Remove “Camp”?") and tab.is_focused("Keep it")
@@ -81,7 +75,7 @@ test "a yes doesn't remove an event that another secretary changed while it was 
   set_time_limit(2m)
   play(() => {
     camp = club_with_little_to_declare()
-    tab = edit_camp(camp)
+    tab = edit_camp("admin")
     tab.click("Remove event")
     replan(camp, plan => plan.going = people_named(["ann"]))
     wait(each(0s, 10s, 20m))
@@ -97,7 +91,7 @@ test "a yes doesn't remove an event that another secretary changed while it was 
 test "the question goes if another secretary removes the event first" {
   play(() => {
     camp = club_with_little_to_declare()
-    tab = edit_camp(camp)
+    tab = edit_camp("admin")
     tab.click("Remove event")
     remove_event(camp)
     wait(10s)

@@ -5,10 +5,7 @@ import ../share/freshness { date }
 import ../share/questions { Label, Question }
 import ./details
 import ./events { Plan }
-import ./helpers {
-  answer, answer_nothing, ask, club_with_little_to_declare, detail_named, details_named, invited,
-  jump_to, people_named, reconfirm, sheet_of, signed_in,
-}
+import ./helpers { answer, answer_nothing, ask, club_with_little_to_declare, detail_named, details_named, invited, jump_to, people_named, reconfirm, sheet_of, signed_in }
 import ./main { play }
 
 with scenarios, test_tabs

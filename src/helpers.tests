@@ -1,10 +1,10 @@
 // Every step that more than one file of scenes takes. A scene runs inside `play`, from main.tests,
 // and starts on 2027-03-01, just after 09:00 UTC. Someone called "ann" is ann@example.com.
 import calls { Edit, Seen }
-import test_tabs { BrowserTab }
+import test_tabs { BrowserTab, css }
 import time
 import server/scenarios {
-  Checkpoint, TestClient, anonymous, as_user, becomes_true, checkpoint, last_as_reply, move_clock,
+  Checkpoint, TestClient, anonymous, as_user, becomes_true, checkpoint, last_as_reply, move_clock, wait,
 }
 import ../share/freshness { date }
 import ../share/questions { Label, Question, ShelfLife }
@@ -38,6 +38,12 @@ pub fn mailed_code(since: Checkpoint, to: Str? = none) -> Text {
 // Chooses a password by that link.
 pub fn follow_link(since: Checkpoint, to: Str? = none, password: Str = "a-password") {
   anonymous().send(Server.reset.set_password(mailed_code(since, to: to), password))
+}
+
+// Returns how many emails Ann, Bo, Cy, Di and Ed have each had.
+pub fn mail_counts(since: Checkpoint) -> List<Int> {
+  wait(20s)
+  ["ann", "bo", "cy", "di", "ed"].map(name => Int(since.outgoing_calls("MAIL {name}@example.com").size))
 }
 
 // People
@@ -83,6 +89,24 @@ pub fn set_has_left(staff: TestClient, name: Str, has_left: Bool) {
 
 pub fn withdraw_invitation(staff: TestClient, name: Str) {
   staff.send(Server.people.withdraw(seen_by(staff, id_of(staff, name))))
+}
+
+// Opens someone's menu on the People screen, and returns what it offers.
+pub fn open_menu(tab: BrowserTab, name: Str) -> ignorable List<Text> {
+  tab.click("Change {name}@example.com")
+  tab.texts(css("[role=menuitem]"))
+}
+
+// Presses an item of an open menu, and says yes if it asks.
+pub fn press_and_agree(tab: BrowserTab, item: Str) {
+  tab.click(item)
+  if item is "Make secretary" | "Make admin" { tab.click("Yes, {item.lower_ascii()}") }
+}
+
+// Presses any control, and returns the question that it asks, unanswered. That's "" if there's none.
+pub fn press_for_question(tab: BrowserTab, control: Str) -> ignorable Text {
+  tab.click(control)
+  tab.texts(css("dialog :is(h2, p)")).join(" ")
 }
 
 // Details and answers
@@ -172,6 +196,14 @@ pub fn remove_event(id: Str) {
 pub fn overview_of(id: Str) -> BrowserTab { signed_in("admin").open_tab("/overview?event_id={id}") }
 
 pub fn sheet_of(id: Str) -> BrowserTab { signed_in("admin").open_tab("/events/{id}/sheet") }
+
+// Opens the editor of the club's only event, in this secretary's own browser.
+pub fn edit_camp(secretary: Str) -> BrowserTab {
+  tab = signed_in(secretary).open_tab("/overview", browser: secretary)
+  tab.click(css(".event"))
+  tab.click("Edit Camp")
+  tab
+}
 
 // Clubs to start from
 

@@ -3,10 +3,10 @@ import tasks
 import test_tabs { BrowserTab, css }
 import server/scenarios { Checkpoint, checkpoint, kill, start, wait }
 import ./account
-import ./helpers { follow_link, id_of, invited, seen_by, signed_in }
+import ./helpers { follow_link, id_of, invited, open_menu, press_and_agree, seen_by, signed_in }
 import ./main { play }
 import ./outlook
-import ./people { press_item }
+import ./people
 import ./roles { Role }
 
 with scenarios, test_tabs
@@ -17,9 +17,9 @@ fn invitees() -> List<Text> {
   waiting.map(it => "{it.name} {it.access.role.name}").sorted()
 }
 
-fn choose(tab: BrowserTab, name: Str, item: Str) {
-  tab.click("Change {name}@example.com")
-  press_item(tab, item)
+fn choose_and_agree(tab: BrowserTab, name: Str, item: Str) {
+  open_menu(tab, name)
+  press_and_agree(tab, item)
 }
 
 // Ann is an admin, and only Ed accepts her invitation. Returns the other admin's People screen.
@@ -37,13 +37,13 @@ test "when an admin leaves, those who haven't accepted their roles join as membe
   play(() => {
     since = checkpoint()
     tab = after_anns_invitations(since)
-    choose(tab, "ann", "Mark as left")
+    choose_and_agree(tab, "ann", "Mark as left")
     expect invitees() == ["bo member", "cy member", "di member"]
     expect tab.is_visible("2 invitations changed to the role of member.")
     expect signed_in("ed").send(Server.account.me()).is_secretary
 
     follow_link(since, to: "bo")
-    choose(tab, "ann", "Let back in")
+    choose_and_agree(tab, "ann", "Let back in")
     expect signed_in("bo").send(Server.outlook.on_day(none)) fails e and e.kind is :forbidden
     expect invitees() == ["cy member", "di member"]
   })
@@ -52,9 +52,9 @@ test "when an admin leaves, those who haven't accepted their roles join as membe
 test "a role goes with the admin who last set it, and not one who only invited again" {
   play(() => {
     tab = after_anns_invitations(checkpoint())
-    choose(tab, "cy", "Make admin")
-    choose(tab, "bo", "Invite again")
-    choose(tab, "ann", "Make secretary")
+    choose_and_agree(tab, "cy", "Make admin")
+    choose_and_agree(tab, "bo", "Invite again")
+    choose_and_agree(tab, "ann", "Make secretary")
     expect invitees() == ["bo member", "cy admin", "di member"]
     expect tab.is_visible("1 invitation changed to the role of member.")
   })
@@ -64,12 +64,12 @@ test "a role doesn't go with the secretary who sent the invitation" {
   play(() => {
     ((ann, _), (sam, _)) = (invited("ann", :admin), invited("sam", :secretary))
     sam.send(Server.people.invite("fay", "fay@example.com", :member))
-    choose(ann.open_tab("/people"), "fay", "Make admin")
+    choose_and_agree(ann.open_tab("/people"), "fay", "Make admin")
 
     tab = signed_in("admin").open_tab("/people")
-    choose(tab, "sam", "Mark as left")
+    choose_and_agree(tab, "sam", "Mark as left")
     expect invitees() == ["fay admin"] and not tab.screen().contains("changed")
-    choose(tab, "ann", "Mark as left")
+    choose_and_agree(tab, "ann", "Mark as left")
     expect invitees() == ["fay member"]
   })
 }
@@ -81,7 +81,7 @@ test "the count is shown even if the removed admin's row has left the table" {
       each(("Joined", "Mark as left"), ("Admin", "Make member"), ("Admin", "Make secretary"))
     tab.type(css("input[type=search]"), search)
     wait(2s)
-    choose(tab, "ann", item)
+    choose_and_agree(tab, "ann", item)
     expect not tab.is_visible("Change ann@example.com")
     expect tab.is_visible("2 invitations changed to the role of member.")
   })

@@ -4,9 +4,7 @@ import test_tabs { BrowserTab, css }
 import server/scenarios { TestClient }
 import ../share/replies { ReplyText }
 import ./account { UserName }
-import ./helpers {
-  answer, club_with_little_to_declare, invited, keep, plan_event, sheet_of, signed_in,
-}
+import ./helpers { answer, club_with_little_to_declare, invited, keep, plan_event, sheet_of, signed_in }
 import ./main { play }
 import ./people
 

@@ -1,16 +1,18 @@
 import test_tabs { BrowserTab, css, open_tab }
-import server/scenarios { anonymous, checkpoint, wait }
+import server/scenarios { anonymous, checkpoint, move_clock, wait }
 import ./account
 import ./helpers {
-  follow_link, id_of, invited, mailed_code, mark_as_left, seen_by, signed_in, withdraw_invitation,
+  follow_link, id_of, invited, mailed_code, mark_as_left, open_menu, press_and_agree,
+  press_for_question, seen_by, sign_in_by_form, signed_in, withdraw_invitation,
 }
 import ./main { play }
 import ./people
 import ./reset
 import ./roles { Role }
 
-test "an admin invites someone as a secretary, demotes them, and disables them"
-    with scenarios, test_tabs {
+with scenarios, test_tabs
+
+test "an admin invites someone as a secretary, demotes them, and disables them" {
   play(() => {
     (office, since) = (signed_in("admin").open_tab("/account"), checkpoint())
     office.click("People")
@@ -31,7 +33,7 @@ test "an admin invites someone as a secretary, demotes them, and disables them"
   })
 }
 
-test "a secretary can't give a role, or change their equals or an admin" with scenarios {
+test "a secretary can't give a role, or change their equals or an admin" {
   play(() => {
     ((ann, _), _) = (invited("ann", :secretary), invited("bo", :secretary))
     inviting = Server.people.invite("cy", "cy@example.com", :secretary)
@@ -43,7 +45,7 @@ test "a secretary can't give a role, or change their equals or an admin" with sc
   })
 }
 
-test "a secretary can invite a member again, but can't touch a higher invitation" with scenarios {
+test "a secretary can invite a member again, but can't touch a higher invitation" {
   play(() => {
     (admin, (sam, _)) = (signed_in("admin"), invited("sam", :secretary))
     role = each(Role.all)
@@ -59,7 +61,7 @@ test "a secretary can invite a member again, but can't touch a higher invitation
   })
 }
 
-test "someone can't avoid being marked as left by changing their name" with scenarios {
+test "someone can't avoid being marked as left by changing their name" {
   play(() => {
     (admin, (ann, ann_id)) = (signed_in("admin"), invited("ann"))
     seen = seen_by(admin, ann_id)
@@ -69,7 +71,7 @@ test "someone can't avoid being marked as left by changing their name" with scen
   })
 }
 
-test "an admin can disable another, even the first, but not themselves" with scenarios {
+test "an admin can disable another, even the first, but not themselves" {
   play(() => {
     ((ann, _), first) = (invited("ann", :admin), signed_in("admin"))
     mark_as_left(ann, "admin")
@@ -78,8 +80,7 @@ test "an admin can disable another, even the first, but not themselves" with sce
   })
 }
 
-test "a pasted list invites only newcomers, and nobody if a line is wrong"
-    with scenarios, test_tabs {
+test "a pasted list invites only newcomers, and nobody if a line is wrong" {
   play(() => {
     tab = invited("sam", :secretary).0.open_tab("/people")
     field = "A name and an email on each line"
@@ -96,7 +97,7 @@ test "a pasted list invites only newcomers, and nobody if a line is wrong"
   })
 }
 
-test "an invitation can be sent again, and withdrawn" with scenarios, test_tabs {
+test "an invitation can be sent again, and withdrawn" {
   play(() => {
     (admin, at_first) = (signed_in("admin"), checkpoint())
     admin.send(Server.people.invite("Bo", "bo@example.com", :member))
@@ -112,8 +113,7 @@ test "an invitation can be sent again, and withdrawn" with scenarios, test_tabs 
   })
 }
 
-test "inviting again from an old screen doesn't bring back a withdrawn admin"
-    with scenarios, test_tabs {
+test "inviting again from an old screen doesn't bring back a withdrawn admin" {
   play(() => {
     admin = signed_in("admin")
     admin.send(Server.people.invite("Bo", "bo@example.com", :admin))
@@ -127,10 +127,10 @@ test "inviting again from an old screen doesn't bring back a withdrawn admin"
   })
 }
 
-pub type Stage = invited | joined | left
+type Stage = invited | joined | left
 
 // Returns his id.
-pub fn add_bo(stage: Stage, role: Role) -> ignorable Text {
+fn add_bo(stage: Stage, role: Role) -> ignorable Text {
   admin = signed_in("admin")
   if stage is :invited {
     admin.send(Server.people.invite("bo", "bo@example.com", role))
@@ -143,32 +143,21 @@ pub fn add_bo(stage: Stage, role: Role) -> ignorable Text {
   id
 }
 
-// Opens Bo's menu, and returns what it offers.
-pub fn open_menu(tab: BrowserTab) -> List<Text> {
-  tab.click("Change bo@example.com")
-  tab.texts(css("[role=menuitem]"))
-}
-
-// Presses an item of an open menu, and says yes if it asks.
-pub fn press_item(tab: BrowserTab, item: Str) {
-  tab.click(item)
-  if item is "Make secretary" | "Make admin" { tab.click("Yes, {item.lower_ascii()}") }
-}
-
 // This reads the menu, so it covers an item that's added later.
-test "nothing in a person's menu works once someone else has changed their access"
-    with scenarios, test_tabs {
+test "nothing in a person's menu works once someone else has changed their access" {
   set_time_limit(5m)
   play(() => {
     admin = signed_in("admin")
     add_bo(each(Stage.all), :secretary)
     at_first = admin.send(Server.people.list())
     (slow, quick) = (admin.open_tab("/people"), admin.open_tab("/people", browser: "phone"))
-    slow_item = each(open_menu(slow))
-    quick_item = each(open_menu(quick).filter(it => it != "Invite again"))  // That changes nothing.
+    slow_item = each(open_menu(slow, "bo"))
+
+    // That changes nothing.
+    quick_item = each(open_menu(quick, "bo").filter(it => it != "Invite again"))
     slow.set_network(:late_request(1s))
-    press_item(slow, slow_item)
-    press_item(quick, quick_item)
+    press_and_agree(slow, slow_item)
+    press_and_agree(quick, quick_item)
     changed = admin.send(Server.people.list())
     expect changed != at_first
 
@@ -177,7 +166,7 @@ test "nothing in a person's menu works once someone else has changed their acces
   })
 }
 
-test "a pasted line with two addresses is refused" with scenarios {
+test "a pasted line with two addresses is refused" {
   play(() => {
     inviting = Server.people.invite_list("Ann\tann@example.com\tanns.mum@example.com")
     expect signed_in("admin").send(inviting) fails e
@@ -189,7 +178,7 @@ type Cell = name | address
 type Break = comma | tab | line | carriage_return
 type Pasted = List<(Cell, Break)> where it.size <= 6
 
-test "a pasted list invites every address in it, or else nobody" (pasted: Pasted) with scenarios {
+test "a pasted list invites every address in it, or else nobody" (pasted: Pasted) {
   set_time_limit(2m)
   var lines = "Ann,", addresses = List<Text>()
   for i, (cell, after) in pasted + [(Cell.address, Break.line)] {
@@ -223,8 +212,7 @@ fn can_sign_in(typed: Str) -> Bool {
   tab.is_visible("Sign out")
 }
 
-test "someone from a pasted list can sign in, though their address has an accent"
-    with scenarios, test_tabs {
+test "someone from a pasted list can sign in, though their address has an accent" {
   play(() => {
     (address, since) = (each("zoë@example.com", "zoe@müller.example"), checkpoint())
     _ = signed_in("admin").send(Server.people.invite_list("Zoë, {address}"))
@@ -233,8 +221,7 @@ test "someone from a pasted list can sign in, though their address has an accent
   })
 }
 
-test "whoever is invited can sign in, reset their password and isn't invited twice"
-    with scenarios, test_tabs {
+test "whoever is invited can sign in, reset their password and isn't invited twice" {
   set_time_limit(5m)
   play(() => {
     (invited_as, typed) = each(
@@ -267,14 +254,123 @@ test "whoever is invited can sign in, reset their password and isn't invited twi
   })
 }
 
-test "neither way of inviting takes an address that can't be used, and each says where it is"
-    with scenarios {
+test "neither way of inviting takes an address that can't be used, and each says where it is" {
   play(() => {
     admin = signed_in("admin")
     address = each("ann", "ann@gmail", "ann@[10.0.0.1]", "a%b@example.com", "<ann@example.com>")
     expect admin.send(Server.people.invite("Ann", address, :member)) fails e and e.field == "email"
     expect admin.send(Server.people.invite_list("Bo, bo@example.com\nAnn, {address}")) fails e
       and e.message == "Line 2 needs a name, a comma and an email."
+  })
+}
+
+// Nobody's role is raised from the People menu without a yes to a question that names them.
+
+fn choose_for_question(tab: BrowserTab, name: Str, item: Str) -> ignorable Text {
+  open_menu(tab, name)
+  press_for_question(tab, item)
+}
+
+fn role_of(id: Str) -> Role { seen_by(signed_in("admin"), id).value.role }
+
+test "making a secretary asks first, by name and address, and making a member doesn't" {
+  play(() => {
+    (bo, id) = invited("bo")
+    tab = signed_in("admin").open_tab("/people")
+    asked = choose_for_question(tab, "bo", "Make secretary")
+    expect bo.get("/member-details.csv").status() == 403
+    expect asked
+      == "Make “bo” a secretary? They sign in as bo@example.com, and will be able to read everyone's answers."
+    expect tab.is_focused("Go back")
+    if each(false, true) { tab.press("escape") } else { tab.click("Go back") }
+    expect role_of(id) is :member and bo.get("/member-details.csv").status() == 403
+
+    choose_for_question(tab, "bo", "Make secretary")
+    tab.click("Yes, make secretary")
+    expect role_of(id) is :secretary and bo.get("/member-details.csv").status() == 200
+    expect choose_for_question(tab, "bo", "Make member") == "" and role_of(id) is :member
+  })
+}
+
+test "a yes is refused if another admin marks them as left while it's asking" {
+  play(() => {
+    ((_, id), (ann, _)) = (invited("cy"), invited("ann", :admin))
+    tab = signed_in("admin").open_tab("/people")
+    expect choose_for_question(tab, "cy", "Make admin").starts_with("Make “cy” an admin?")
+    mark_as_left(ann, "cy")
+    wait(5s)
+    tab.click("Yes, make admin")
+    expect role_of(id) is :member and tab.has_text(css("body"), "changed")
+  })
+}
+
+test "a yes is about the person who was named, though the rows move while it's asking" {
+  play(() => {
+    ((bo, id), (_, other_id)) = (invited("bo"), invited("cy"))
+    tab = signed_in("admin").open_tab("/people")
+    choose_for_question(tab, "bo", "Make secretary")
+    _ = bo.send(Server.account.rename(calls.Edit<UserName>.of("bo", "Robert")))
+    wait(5s)
+    tab.click("Yes, make secretary")
+    expect role_of(id) is :secretary and role_of(other_id) is :member
+  })
+}
+
+// This reads the menu, so it covers an item that's added later.
+test "no item in anyone's menu raises their role before a yes to a question that names them" {
+  set_time_limit(5m)
+  play(() => {
+    (admin, role) = (signed_in("admin"), each(Role.all))
+    id = add_bo(each(Stage.all), role)
+    tab = admin.open_tab("/people")
+    item = each(open_menu(tab, "bo"))
+    tab.click(item)
+    wait(5s)
+    everyone = admin.send(Server.people.list())
+    expect everyone.all(it => it.id != id or it.access.role.rank() <= role.rank())
+
+    asked = tab.texts(css("dialog")).join("")
+    expect asked.is_empty() == (item is not "Make secretary" | "Make admin")
+    if asked.is_empty() { return }
+    expect role_of(id) == role and asked.contains("“bo”") and asked.contains("bo@example.com")
+    tab.click(css("dialog button:last-of-type"))
+    expect "Make {role_of(id).name}" == item
+  })
+}
+
+type Meanwhile = unheard | heard | long_pause | session_ends
+
+test "however long the question is open, a yes doesn't outlast a change to their access" {
+  set_time_limit(3m)
+  play(() => {
+    (admin, (_, id)) = (signed_in("admin"), invited("bo"))
+    tab = admin.open_tab("/people")
+    choose_for_question(tab, "bo", "Make admin")
+    seen = seen_by(admin, id)
+    change = each(Server.people.set_disabled(seen, true), Server.people.set_role(seen, :secretary))
+    meanwhile = each(Meanwhile.all)
+    if meanwhile is :unheard { tab.set_network(:offline) }
+    _ = admin.send(change)
+    match meanwhile {
+      :unheard => tab.set_network(:ok)
+      :heard => wait(5s)
+      :long_pause => wait(11m)
+      :session_ends => {
+        move_clock(24h * 31)
+        wait(10s)
+        sign_in_by_form(tab, "admin", "a-password")
+        wait(5s)
+      }
+    }
+
+    tab.click("Yes, make admin")
+    expect role_of(id) is not :admin and tab.has_text(css("body"), "changed")
+
+    // Now that they've been told, they may go ahead.
+    wait(2s)
+    choose_for_question(tab, "bo", "Make admin")
+    tab.click("Yes, make admin")
+    expect role_of(id) is :admin
   })
 }
 

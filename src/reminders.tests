@@ -1,18 +1,14 @@
 import tasks
 import test_tabs { css }
-import server/scenarios { Checkpoint, checkpoint, kill, last_as_reply, set_peer, start, wait }
+import server/scenarios { checkpoint, kill, last_as_reply, set_peer, start, wait }
 import ../share/freshness { date }
-import ./helpers { club_in_july, invited, jump_to, keep, mark_as_left, reconfirm, signed_in }
+import ./helpers {
+  club_in_july, invited, jump_to, keep, mail_counts, mark_as_left, reconfirm, signed_in,
+}
 import ./main { play }
 import ./people
 
 with scenarios, test_tabs
-
-// Returns how many emails Ann, Bo and Cy have each had.
-fn mail_counts(since: Checkpoint) -> List<Int> {
-  wait(20s)
-  ["ann", "bo", "cy"].map(name => Int(since.outgoing_calls("MAIL {name}@example.com").size))
-}
 
 test "a reminder goes to those with something to check, and names it without quoting it" {
   play(() => {
@@ -22,7 +18,7 @@ test "a reminder goes to those with something to check, and names it without quo
     tab.click("Send reminders")
     expect tab.is_visible("Sending 3 reminders.") and tab.is_disabled("Nobody to remind")
     expect tab.texts(css(".person small")) == List.filled(3, Text("Reminded Jul 1, 2027"))
-    expect mail_counts(since) == [1, 1, 0]
+    expect mail_counts(since) == [1, 1, 0, 0, 0]
     expect last_as_reply(since.outgoing_calls("MAIL bo@example.com")).body.lines() == [
       "Hello bo,",
       "",
@@ -43,11 +39,11 @@ test "two secretaries who remind at once send one email, and another can go tomo
     secretaries = [signed_in("admin"), invited("sam", :secretary).0]
     since = checkpoint()
     _ = tasks.map_index(2, i => secretaries[i].post_call(Server.reminders.send(none)))
-    expect mail_counts(since) == [1, 0, 0]
+    expect mail_counts(since) == [1, 0, 0, 0, 0]
     expect last_as_reply(since.outgoing_calls("MAIL ann")).body.lines().has("https://app.example/")
     jump_to("2027-07-02")
     _ = secretaries[0].send(Server.reminders.send(none))
-    expect mail_counts(since) == [2, 0, 0]
+    expect mail_counts(since) == [2, 0, 0, 0, 0]
   })
 }
 
@@ -61,7 +57,7 @@ test "nobody is reminded who has left or hasn't joined, and a member can't remin
     since = checkpoint()
     expect ann.send(Server.reminders.send(none)) fails e and e.kind is :forbidden
     expect admin.send(Server.reminders.send(none)) == 2
-    expect mail_counts(since) == [1, 0, 0]
+    expect mail_counts(since) == [1, 0, 0, 0, 0]
   })
 }
 
@@ -77,7 +73,7 @@ test "a reminder outlasts an outage and a restart, unless it's answered meanwhil
     set_peer("smtp", :ok)
     start([])
     wait(2m)
-    expect mail_counts(since) == [0, 1, 0]
+    expect mail_counts(since) == [0, 1, 0, 0, 0]
   })
 }
 
@@ -86,7 +82,7 @@ test "automatic reminders wait to be switched on, and then repeat every two week
     club_in_july()
     since = checkpoint()
     jump_to("2027-07-02")
-    expect mail_counts(since) == [0, 0, 0]
+    expect mail_counts(since) == [0, 0, 0, 0, 0]
 
     tab = signed_in("admin").open_tab("/setup")
     tab.click("Send reminders automatically")
@@ -94,7 +90,7 @@ test "automatic reminders wait to be switched on, and then repeat every two week
     tab.close()
     for (day, count) in [("2027-07-03", 1), ("2027-07-16", 1), ("2027-07-17", 2)] {
       jump_to(day)
-      expect mail_counts(since) == [count, 0, 0]
+      expect mail_counts(since) == [count, 0, 0, 0, 0]
     }
   })
 }
@@ -104,6 +100,6 @@ test "nobody is reminded about a detail that it's too early to ask for" {
     club_in_july()
     since = checkpoint()
     _ = signed_in("admin").send(Server.reminders.send(date("2028-07-01")))
-    expect mail_counts(since) == [1, 0, 0]
+    expect mail_counts(since) == [1, 0, 0, 0, 0]
   })
 }
