@@ -10,7 +10,9 @@ import ./answers
 import ./club { Settings }
 import ./details { ListedDetail }
 import ./events { ListedEvent, Plan }
-import ./helpers { answer, entry_for, id_of, invited, jump_to, keep, people_named, plan_event, seen_by, signed_in }
+import ./helpers {
+  answer, entry_for, id_of, invited, jump_to, keep, people_named, plan_event, seen_by, signed_in,
+}
 import ./main { play }
 import ./people
 import ./reminders

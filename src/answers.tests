@@ -4,7 +4,10 @@ import server/scenarios { anonymous }
 import ../share/questions { Question }
 import ./club { Settings }
 import ./details { ListedDetail }
-import ./helpers { answer, due_labels, entry_for, invited, jump_to, keep, let_back_in, mark_as_left, reconfirm, saved, signed_in }
+import ./helpers {
+  answer, due_labels, entry_for, invited, jump_to, keep, let_back_in, mark_as_left, reconfirm,
+  saved, signed_in,
+}
 import ./main { play }
 import ./records
 

@@ -4,7 +4,11 @@ import test_tabs { BrowserTab, css }
 import server/scenarios { anonymous, becomes_true }
 import ../share/questions { Question }
 import ./details
-import ./helpers { answer, ask, club_before_camp, club_with_little_to_declare, detail_named, details_named, invited, jump_to, keep, medical, overview_of, people_named, plan_dinner, plan_event, replan, set_has_left, signed_in, withdraw_invitation }
+import ./helpers {
+  answer, ask, club_before_camp, club_with_little_to_declare, detail_named, details_named, invited,
+  jump_to, keep, medical, overview_of, people_named, plan_dinner, plan_event, replan, set_has_left,
+  signed_in, withdraw_invitation,
+}
 import ./main { play }
 import ./people
 import ./outlook

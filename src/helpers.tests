@@ -4,7 +4,8 @@ import calls { Edit, Seen }
 import test_tabs { BrowserTab, css }
 import time
 import server/scenarios {
-  Checkpoint, TestClient, anonymous, as_user, becomes_true, checkpoint, last_as_reply, move_clock, wait,
+  Checkpoint, TestClient, anonymous, as_user, becomes_true, checkpoint, last_as_reply, move_clock,
+  wait,
 }
 import ../share/freshness { date }
 import ../share/questions { Label, Question, ShelfLife }
@@ -43,7 +44,9 @@ pub fn follow_link(since: Checkpoint, to: Str? = none, password: Str = "a-passwo
 // Returns how many emails Ann, Bo, Cy, Di and Ed have each had.
 pub fn mail_counts(since: Checkpoint) -> List<Int> {
   wait(20s)
-  ["ann", "bo", "cy", "di", "ed"].map(name => Int(since.outgoing_calls("MAIL {name}@example.com").size))
+  ["ann", "bo", "cy", "di", "ed"].map(
+    name => Int(since.outgoing_calls("MAIL {name}@example.com").size)
+  )
 }
 
 // People
@@ -103,7 +106,8 @@ pub fn press_and_agree(tab: BrowserTab, item: Str) {
   if item is "Make secretary" | "Make admin" { tab.click("Yes, {item.lower_ascii()}") }
 }
 
-// Presses any control, and returns the question that it asks, unanswered. That's "" if there's none.
+// Presses any control, and returns the question that it asks, unanswered. That's "" if there's
+// none.
 pub fn press_for_question(tab: BrowserTab, control: Str) -> ignorable Text {
   tab.click(control)
   tab.texts(css("dialog :is(h2, p)")).join(" ")
@@ -194,8 +198,6 @@ pub fn remove_event(id: Str) {
 }
 
 pub fn overview_of(id: Str) -> BrowserTab { signed_in("admin").open_tab("/overview?event_id={id}") }
-
-pub fn sheet_of(id: Str) -> BrowserTab { signed_in("admin").open_tab("/events/{id}/sheet") }
 
 // Opens the editor of the club's only event, in this secretary's own browser.
 pub fn edit_camp(secretary: Str) -> BrowserTab {

@@ -11,7 +11,9 @@ import ./answers
 import ./details { ListedDetail }
 import ./entries { Snapshot }
 import ./events { Plan }
-import ./helpers { entry_for, invited, plan_event, reconfirm, replan, saved, set_has_left, signed_in }
+import ./helpers {
+  entry_for, invited, plan_event, reconfirm, replan, saved, set_has_left, signed_in,
+}
 import ./main { play }
 import ./outlook
 import ./records

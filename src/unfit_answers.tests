@@ -3,7 +3,9 @@ import test_tabs { css }
 import server/scenarios { TestClient, checkpoint, last_as_reply, wait }
 import ../share/questions { Question }
 import ./events
-import ./helpers { answer, answer_nothing, ask, due_labels, invited, jump_to, plan_event, signed_in }
+import ./helpers {
+  answer, answer_nothing, ask, due_labels, invited, jump_to, plan_event, signed_in,
+}
 import ./main { play }
 import ./reminders
 
