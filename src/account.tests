@@ -1,8 +1,7 @@
 import test_tabs { open_tab }
-import server/scenarios { anonymous, start }
-import ./helpers { invited, sign_in_by_form, signed_in }
+import server/scenarios
+import ./helpers { invited, sign_in_by_form }
 import ./main { play }
-import ./people
 
 test "signing in takes the right password, which its owner can change" with scenarios, test_tabs {
   play(() => {
@@ -28,23 +27,5 @@ test "someone can change their own name, but not to a blank" with scenarios, tes
     tab.type("Your name", "Ann Lee")
     tab.click("Save name")
     expect ann.send(Server.account.me()).name == "Ann Lee"
-  })
-}
-
-// Otherwise a stranger could tell who is a member by whether they're made to wait.
-test "wrong passwords slow down both spellings of an address, whether or not it's a member's"
-    with scenarios {
-  play(() => {
-    signed_in("admin").send(Server.people.invite("Zoë", "zoe@xn--mller-kva.example", :member))
-    start(["ADMIN_EMAIL=zoë@müller.example"])
-    name = each("zoe", "zoë", "stranger", "strängér")
-    for _ in 0..10 {
-      _ = anonymous()
-        .post_call(Server.account.sign_in("{name}@xn--mller-kva.example", "a-wrong-one"))
-    }
-
-    began = Clock.now()
-    _ = anonymous().post_call(Server.account.sign_in("{name}@müller.example", "a-wrong-one"))
-    expect Clock.now() - began >= 1s
   })
 }

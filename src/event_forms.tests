@@ -1,7 +1,12 @@
 // What a member is shown of an event, and asked for it.
 import test_tabs { css }
 import server/scenarios { becomes_true }
-import ./helpers { club_before_camp, details_named, jump_to, people_named, replan, signed_in }
+import ../share/questions { Label, ShelfLife }
+import ./events
+import ./helpers {
+  answer, club_before_camp, club_in_july, details_named, invited, jump_to, keep, people_named,
+  plan_event, replan, saved, signed_in,
+}
 import ./main { play }
 
 with scenarios, test_tabs
@@ -73,5 +78,55 @@ test "a link to a date still asks about every detail" {
     club_before_camp()
     tab = signed_in("bo").open_tab("/before/2027-09-03")
     expect tab.texts(css(".entry h2")) == ["Contact", "Medical", "Address"]
+  })
+}
+
+test "a member is offered an early check only for an event that it would cover" {
+  play(() => {
+    club_in_july()
+    plan_event("Picnic", "2027-07-31")
+    plan_event("Regatta", "2027-08-14")
+    plan_event("Dinner", "2027-12-18")
+
+    // Ann's contact has expired already, so it's on her ordinary form.
+    expect signed_in("ann").send(Server.events.my_early_checks()).is_empty()
+
+    bo = signed_in("bo")
+    tab = bo.open_tab("/")
+    expect tab.is_visible("You're up to date") and tab.count(css(".entry")) == 0
+    expect tab.texts(css(".early-check strong")) == ["Regatta · Aug 14, 2027"]
+    expect tab.texts(css(".early-check small")) == ["1 detail to confirm before then."]
+
+    tab.click("Check early for Regatta")
+    expect tab.texts(css(".entry h2")) == ["Contact"] and tab.is_visible("Will expire")
+    tab.click("Still correct: Contact")
+    expect tab.is_visible("All done. Thank you!")
+    expect saved(bo, "Address") == "1 Quay St, 2027-05-01"
+    tab.click("To check")
+    expect tab.count(css(".early-check")) == 0
+  })
+}
+
+test "the form before an event adds what would expire by then, unless it would again" {
+  play(() => {
+    keep("Blank", 1)
+    (ann, _) = invited("ann")
+    shelf_lives: List<(Label, ShelfLife)> = [
+      ("Expired", 1), ("Too early", 3), ("Expiring", 5), ("Fresh", 6),
+    ]
+    for (label, months) in shelf_lives {
+      keep(label, months)
+      answer(ann, label, "Yes")
+    }
+
+    jump_to("2027-05-01")
+    tab = signed_in("ann").open_tab("/before/2027-08-01")
+    expect tab.texts(css(".entry h2")) == ["Blank", "Expired", "Expiring"]
+
+    // A day sooner, the three months would just last, and the five haven't quite run out.
+    tab.visit("/before/2027-07-31")
+    expect tab.texts(css(".entry h2")) == ["Blank", "Expired", "Too early"]
+    tab.visit(each("/before/2027-03-02", "/before/9999-12-31"))
+    expect tab.texts(css(".entry h2")) == ["Blank", "Expired"]
   })
 }

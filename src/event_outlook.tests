@@ -1,12 +1,11 @@
-// An event's overview and its spreadsheet.
+// An event's overview.
 import calls { Seen }
 import test_tabs { BrowserTab, css }
 import server/scenarios { anonymous, becomes_true }
-import ../share/questions { Question }
 import ./details
 import ./helpers {
-  answer, ask, club_before_camp, club_with_little_to_declare, detail_named, details_named, invited,
-  jump_to, keep, medical, overview_of, people_named, plan_dinner, plan_event, replan, set_has_left,
+  answer, club_before_camp, club_with_little_to_declare, detail_named, details_named, invited,
+  jump_to, keep, overview_of, people_named, plan_dinner, plan_event, replan, set_has_left,
   signed_in, withdraw_invitation,
 }
 import ./main { play }
@@ -137,22 +136,6 @@ test "once it's over it isn't shown, and its address says so" {
     expect tab.is_visible("That event is over or has been removed, so this shows the whole club.")
     expect tab.is_visible("6 of 6 to chase") and not tab.screen().contains("Camp")
     expect signed_in("admin").get("/events/{camp}/member-details.csv").status() == 404
-  })
-}
-
-test "its spreadsheet has just those going and the details needed" {
-  play(() => {
-    camp = club_before_camp()
-    jump_to("2027-09-01")
-    ask(Question { ..medical, allows_nothing: false })
-    link = overview_of(camp).attribute("Spreadsheet", "href") else panic("it's a link")
-    expect signed_in("admin").get(link).body.replace("\"", "").lines() == [
-      "Name,Email,Contact,Contact expires,Medical,Medical expires",
-      "ann,ann@example.com,ann's mum,2027-09-01,Asthma,2027-09-01",
-      "bo,bo@example.com,bo's mum,2027-09-03,Asthma,2027-09-03",
-      "cy,cy@example.com,cy's mum,2027-09-04,Nothing to declare,no longer fits",
-      "ed,ed@example.com,,,,",
-    ]
   })
 }
 

@@ -2,10 +2,9 @@ import test_tabs { css }
 import server/saved_state
 import server/scenarios { wait }
 import ../share/freshness { date }
-import ../share/questions { Label, ShelfLife }
 import ./helpers {
-  answer, club_in_july, club_with_little_to_declare, edit_camp, invited, jump_to, keep,
-  people_named, plan_event, remove_event, replan, saved, saved_plan, signed_in,
+  club_in_july, club_with_little_to_declare, edit_camp, jump_to, people_named, plan_event,
+  remove_event, replan, saved_plan, signed_in,
 }
 import ./main { play }
 
@@ -157,55 +156,5 @@ test "an event that has begun is listed, and can be edited, until its last day i
     expect admin.send(Server.events.list()).is_empty()
     extended = Edit.of(trek, Plan { ..trek, until: date("2027-03-09") })
     expect admin.send(Server.events.update(id, extended)) fails e and e.kind is :not_found
-  })
-}
-
-test "a member is offered an early check only for an event that it would cover" {
-  play(() => {
-    club_in_july()
-    plan_event("Picnic", "2027-07-31")
-    plan_event("Regatta", "2027-08-14")
-    plan_event("Dinner", "2027-12-18")
-
-    // Ann's contact has expired already, so it's on her ordinary form.
-    expect signed_in("ann").send(Server.events.my_early_checks()).is_empty()
-
-    bo = signed_in("bo")
-    tab = bo.open_tab("/")
-    expect tab.is_visible("You're up to date") and tab.count(css(".entry")) == 0
-    expect tab.texts(css(".early-check strong")) == ["Regatta · Aug 14, 2027"]
-    expect tab.texts(css(".early-check small")) == ["1 detail to confirm before then."]
-
-    tab.click("Check early for Regatta")
-    expect tab.texts(css(".entry h2")) == ["Contact"] and tab.is_visible("Will expire")
-    tab.click("Still correct: Contact")
-    expect tab.is_visible("All done. Thank you!")
-    expect saved(bo, "Address") == "1 Quay St, 2027-05-01"
-    tab.click("To check")
-    expect tab.count(css(".early-check")) == 0
-  })
-}
-
-test "the form before an event adds what would expire by then, unless it would again" {
-  play(() => {
-    keep("Blank", 1)
-    (ann, _) = invited("ann")
-    shelf_lives: List<(Label, ShelfLife)> = [
-      ("Expired", 1), ("Too early", 3), ("Expiring", 5), ("Fresh", 6),
-    ]
-    for (label, months) in shelf_lives {
-      keep(label, months)
-      answer(ann, label, "Yes")
-    }
-
-    jump_to("2027-05-01")
-    tab = signed_in("ann").open_tab("/before/2027-08-01")
-    expect tab.texts(css(".entry h2")) == ["Blank", "Expired", "Expiring"]
-
-    // A day sooner, the three months would just last, and the five haven't quite run out.
-    tab.visit("/before/2027-07-31")
-    expect tab.texts(css(".entry h2")) == ["Blank", "Expired", "Too early"]
-    tab.visit(each("/before/2027-03-02", "/before/9999-12-31"))
-    expect tab.texts(css(".entry h2")) == ["Blank", "Expired"]
   })
 }

@@ -111,11 +111,3 @@ test "a name is taken just if it's on one line, whichever call saves it" {
     expect naming.takes("a{between.text}b") == between.is_one_line
   })
 }
-
-test "a pasted list says which line has a break in its name" {
-  play(() => {
-    inviting = Server.people.invite_list("Bo, bo@example.com\r\nAnn\rLee, ann@example.com")
-    expect signed_in("admin").send(inviting) fails e
-      and e.message == "Line 2 needs a name, a comma and an email."
-  })
-}

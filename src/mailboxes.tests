@@ -1,5 +1,6 @@
-// No mailbox gets a second account through another spelling of its domain.
+// An address has several spellings. Each finds its account, and none gets it a second one.
 import tasks
+import test_tabs { open_tab }
 import server/members
 import server/saved_state
 import server/scenarios { TestClient, anonymous, as_user, checkpoint, start }
@@ -10,11 +11,78 @@ import ./state { database }
 import ./people
 import ./reset
 
-with scenarios
+with scenarios, test_tabs
 
 fn sign_in(address: Str, password: Str = "a-password") -> TestClient? {
   reply = anonymous().post_call(Server.account.sign_in(address, password))
   if reply.status() == 200 { as_user("zoe").with_login(reply) } else { none }
+}
+
+fn can_sign_in_by_form(typed: Str) -> Bool {
+  tab = open_tab("/", browser: "home")
+  tab.type("Email", typed)
+  tab.type("Password", "a-password")
+  tab.click("Sign in")
+  tab.is_visible("Sign out")
+}
+
+test "someone from a pasted list can sign in, though their address has an accent" {
+  play(() => {
+    (address, since) = (each("zoë@example.com", "zoe@müller.example"), checkpoint())
+    _ = signed_in("admin").send(Server.people.invite_list("Zoë, {address}"))
+    follow_link(since)
+    expect can_sign_in_by_form(address)
+  })
+}
+
+test "whoever is invited can sign in, reset their password and isn't invited twice" {
+  set_time_limit(5m)
+  play(() => {
+    (invited_as, typed) = each(
+      ("Z.O'Neil+club@example.com", "z.o'neil+club@example.com "),
+      ("zoë@example.com", "Zoë@example.com"),
+      ("zoe@müller.example", "zoe@müller.example"),
+      ("zoe@xn--mller-kva.example", "zoe@müller.example"),  // as a browser may spell it
+    )
+
+    (admin, since) = (signed_in("admin"), checkpoint())
+    if each("list", "form") == "list" {
+      expect admin.send(Server.people.invite_list("Zoë, {invited_as}")) == 1
+    } else {
+      office = admin.open_tab("/people")
+      office.type("Their name", "Zoë")
+      office.type("Their email", "{invited_as} ")
+      office.click("Invite")
+    }
+
+    follow_link(since)
+    expect can_sign_in_by_form(typed)
+    expect admin.send(Server.people.invite_list("Zoë, {typed}")) == 0
+    expect admin.send(Server.people.invite("Zoë", typed.trim(), :member)) fails e
+      and e.code == "taken"
+
+    (tab, forgotten_at) = (open_tab("/forgot-password", browser: "phone"), checkpoint())
+    tab.type("Email", typed)
+    tab.click("Send a link")
+    follow_link(forgotten_at)
+  })
+}
+
+// Otherwise a stranger could tell who is a member by whether they're made to wait.
+test "wrong passwords slow down both spellings of an address, whether or not it's a member's" {
+  play(() => {
+    signed_in("admin").send(Server.people.invite("Zoë", "zoe@xn--mller-kva.example", :member))
+    start(["ADMIN_EMAIL=zoë@müller.example"])
+    name = each("zoe", "zoë", "stranger", "strängér")
+    for _ in 0..10 {
+      _ = anonymous()
+        .post_call(Server.account.sign_in("{name}@xn--mller-kva.example", "a-wrong-one"))
+    }
+
+    began = Clock.now()
+    _ = anonymous().post_call(Server.account.sign_in("{name}@müller.example", "a-wrong-one"))
+    expect Clock.now() - began >= 1s
+  })
 }
 
 test "the first admin is found by either spelling of her domain, and isn't invited again" {

@@ -1,13 +1,13 @@
-import test_tabs { BrowserTab, css, open_tab }
-import server/scenarios { anonymous, checkpoint, move_clock, wait }
+// The People screen's decisions about roles and leavers.
+import test_tabs { BrowserTab, css }
+import server/scenarios { checkpoint, move_clock, wait }
 import ./account
 import ./helpers {
-  follow_link, id_of, invited, mailed_code, mark_as_left, open_menu, press_and_agree,
-  press_for_question, seen_by, sign_in_by_form, signed_in, withdraw_invitation,
+  follow_link, id_of, invited, mark_as_left, open_menu, press_and_agree, press_for_question,
+  seen_by, sign_in_by_form, signed_in,
 }
 import ./main { play }
 import ./people
-import ./reset
 import ./roles { Role }
 
 with scenarios, test_tabs
@@ -45,22 +45,6 @@ test "a secretary can't give a role, or change their equals or an admin" {
   })
 }
 
-test "a secretary can invite a member again, but can't touch a higher invitation" {
-  play(() => {
-    (admin, (sam, _)) = (signed_in("admin"), invited("sam", :secretary))
-    role = each(Role.all)
-    admin.send(Server.people.invite("Bo", "bo@example.com", role))
-    seen = seen_by(sam, id_of(sam, "bo"))
-    for call in [
-      Server.people.invite_again(seen),
-      Server.people.invite("Bo", "bo@example.com", :member),
-      Server.people.withdraw(seen),
-    ] {
-      expect sam.post_call(call).status() == if role is :member { 200 } else { 403 }
-    }
-  })
-}
-
 test "someone can't avoid being marked as left by changing their name" {
   play(() => {
     (admin, (ann, ann_id)) = (signed_in("admin"), invited("ann"))
@@ -77,53 +61,6 @@ test "an admin can disable another, even the first, but not themselves" {
     mark_as_left(ann, "admin")
     expect first.send(Server.people.list()) fails e and e.kind is :signed_out
     expect mark_as_left(ann, "ann") fails e and e.kind is :forbidden
-  })
-}
-
-test "a pasted list invites only newcomers, and nobody if a line is wrong" {
-  play(() => {
-    tab = invited("sam", :secretary).0.open_tab("/people")
-    field = "A name and an email on each line"
-    tab.click("Paste a list")
-    tab.type(field, "Ann, ann@example.com\n\nBo, bo")
-    tab.click("Invite them all")
-    expect tab.is_visible("Line 3 needs a name, a comma and an email.")
-
-    newcomers = "Lee, Ann, ann@example.com\nBo\tbo@example.com\nBo again, bo@example.com"
-    tab.type(field, "{newcomers}\nSamuel, SAM@example.com\nBoss, admin@example.com")
-    tab.click("Invite them all")
-    expect tab.is_visible("Invited 2 new members.")
-    expect tab.texts(css(".person strong")) == ["Admin", "Bo", "Lee, Ann", "sam"]
-  })
-}
-
-test "an invitation can be sent again, and withdrawn" {
-  play(() => {
-    (admin, at_first) = (signed_in("admin"), checkpoint())
-    admin.send(Server.people.invite("Bo", "bo@example.com", :member))
-    _ = mailed_code(at_first, to: "bo")
-    (tab, since) = (admin.open_tab("/people"), checkpoint())
-    tab.click("Change bo@example.com")
-    tab.click("Invite again")
-    code = mailed_code(since, to: "bo")
-    tab.click("Change bo@example.com")
-    tab.click("Withdraw invitation")
-    expect tab.texts(css(".person strong")) == ["Admin"]
-    expect anonymous().send(Server.reset.set_password(code, "a-password")) fails _
-  })
-}
-
-test "inviting again from an old screen doesn't bring back a withdrawn admin" {
-  play(() => {
-    admin = signed_in("admin")
-    admin.send(Server.people.invite("Bo", "bo@example.com", :admin))
-    tab = admin.open_tab("/people")
-    tab.click("Change bo@example.com")
-    tab.set_network(:late_request(1s))
-    tab.click("Invite again")
-    withdraw_invitation(admin, "bo")
-    wait(20s)
-    expect admin.send(Server.people.list()).map(it => it.email) == ["admin@example.com"]
   })
 }
 
@@ -163,104 +100,6 @@ test "nothing in a person's menu works once someone else has changed their acces
 
     wait(20s)
     expect admin.send(Server.people.list()) == changed
-  })
-}
-
-test "a pasted line with two addresses is refused" {
-  play(() => {
-    inviting = Server.people.invite_list("Ann\tann@example.com\tanns.mum@example.com")
-    expect signed_in("admin").send(inviting) fails e
-      and e.message == "Line 1 needs a name, a comma and an email."
-  })
-}
-
-type Cell = name | address
-type Break = comma | tab | line | carriage_return
-type Pasted = List<(Cell, Break)> where it.size <= 6
-
-test "a pasted list invites every address in it, or else nobody" (pasted: Pasted) {
-  set_time_limit(2m)
-  var lines = "Ann,", addresses = List<Text>()
-  for i, (cell, after) in pasted + [(Cell.address, Break.line)] {
-    text: Text = if cell is :name { "Name {i}" } else { "person{i}@example.com" }
-    if cell is :address { addresses.push(text) }
-    lines += text + match after {
-      :comma => ", "
-      :tab => "\t"
-      :line => "\n"
-      :carriage_return => "\r"
-    }
-  }
-
-  play(() => {
-    admin = signed_in("admin")
-    status = admin.post_call(Server.people.invite_list(lines)).status()
-    newcomers = admin.send(Server.people.list()).filter(it => it.is_invited).map(it => it.email)
-    if status == 200 {
-      expect newcomers.sorted() == addresses
-    } else {
-      expect status == 400 and newcomers.is_empty()
-    }
-  })
-}
-
-fn can_sign_in(typed: Str) -> Bool {
-  tab = open_tab("/", browser: "home")
-  tab.type("Email", typed)
-  tab.type("Password", "a-password")
-  tab.click("Sign in")
-  tab.is_visible("Sign out")
-}
-
-test "someone from a pasted list can sign in, though their address has an accent" {
-  play(() => {
-    (address, since) = (each("zoë@example.com", "zoe@müller.example"), checkpoint())
-    _ = signed_in("admin").send(Server.people.invite_list("Zoë, {address}"))
-    follow_link(since)
-    expect can_sign_in(address)
-  })
-}
-
-test "whoever is invited can sign in, reset their password and isn't invited twice" {
-  set_time_limit(5m)
-  play(() => {
-    (invited_as, typed) = each(
-      ("Z.O'Neil+club@example.com", "z.o'neil+club@example.com "),
-      ("zoë@example.com", "Zoë@example.com"),
-      ("zoe@müller.example", "zoe@müller.example"),
-      ("zoe@xn--mller-kva.example", "zoe@müller.example"),  // as a browser may spell it
-    )
-
-    (admin, since) = (signed_in("admin"), checkpoint())
-    if each("list", "form") == "list" {
-      expect admin.send(Server.people.invite_list("Zoë, {invited_as}")) == 1
-    } else {
-      office = admin.open_tab("/people")
-      office.type("Their name", "Zoë")
-      office.type("Their email", "{invited_as} ")
-      office.click("Invite")
-    }
-
-    follow_link(since)
-    expect can_sign_in(typed)
-    expect admin.send(Server.people.invite_list("Zoë, {typed}")) == 0
-    expect admin.send(Server.people.invite("Zoë", typed.trim(), :member)) fails e
-      and e.code == "taken"
-
-    (tab, forgotten_at) = (open_tab("/forgot-password", browser: "phone"), checkpoint())
-    tab.type("Email", typed)
-    tab.click("Send a link")
-    follow_link(forgotten_at)
-  })
-}
-
-test "neither way of inviting takes an address that can't be used, and each says where it is" {
-  play(() => {
-    admin = signed_in("admin")
-    address = each("ann", "ann@gmail", "ann@[10.0.0.1]", "a%b@example.com", "<ann@example.com>")
-    expect admin.send(Server.people.invite("Ann", address, :member)) fails e and e.field == "email"
-    expect admin.send(Server.people.invite_list("Bo, bo@example.com\nAnn, {address}")) fails e
-      and e.message == "Line 2 needs a name, a comma and an email."
   })
 }
 

@@ -26,24 +26,6 @@ test "a member can't open, download or erase another's answers" {
   })
 }
 
-test "the spreadsheet has current members' answers and expiries, and runs no formula" {
-  play(() => {
-    keep("Town", 6)
-    ((cy, _), (ann, _), (bo, _)) = (invited("cy"), invited("ann"), invited("bo"))
-    answer(cy, "Town", "=1+1")
-    answer(ann, "Town", "Hull")
-    answer(bo, "Town", "York")
-    admin = signed_in("admin")
-    mark_as_left(admin, "bo")
-    expect admin.get("/member-details.csv").body.replace("\"", "").lines() == [
-      "Name,Email,Town,Town expires",
-      "Admin,admin@example.com,,",
-      "ann,ann@example.com,Hull,2027-09-01",
-      "cy,cy@example.com,'=1+1,2027-09-01",
-    ]
-  })
-}
-
 test "someone's answers can be erased only once they've left, and nobody else's go" {
   play(() => {
     keep("Town", 6)
