@@ -63,6 +63,25 @@ test "it asks before dropping what has been typed, and backing out keeps that" {
   })
 }
 
+test "it quotes the same words once, and doesn't need a choice, though Save does" {
+  play(() => {
+    club_with_little_to_declare()
+    ann = signed_in("ann")
+    tab = ann.open_tab("/my-details")
+    tab.click("Change Allergies")
+    tab.type("Allergies", " Nuts ")
+    expect press_nothing(tab, "Allergies") == question_about("Allergies", "“Nuts”")
+    tab.click("Go back")
+
+    ask(Question { label: "Boat", format: :choice("Canoe\nKayak"), allows_nothing: true })
+    wait(5s)
+    tab.click("Save Boat")
+    expect tab.texts(css(".field-error")) == ["This is required."]
+    expect press_nothing(tab, "Boat") == ""
+    expect saved(ann, "Boat") == "Nothing to declare, 2027-08-02"
+  })
+}
+
 test "a yes doesn't replace a correction that was made while it was asking" {
   play(() => {
     club_with_little_to_declare()

@@ -4,7 +4,7 @@ import test_tabs { BrowserTab, css }
 import server/scenarios { kill, start, wait }
 import ../share/questions { Format }
 import ../share/replies { ReplyText }
-import ./helpers { answer, invited, jump_to, keep, saved, sign_in_by_form, signed_in }
+import ./helpers { answer, ask, invited, jump_to, keep, saved, sign_in_by_form, signed_in }
 import ./main { play }
 
 with scenarios, test_tabs
@@ -75,6 +75,19 @@ test "a new member picks an option, declares nothing, and is told of a mistake" 
     tab.click("Save Mobile")
     expect tab.is_visible("Enter a whole phone number.") and tab.value("Mobile") == "077"
     expect tab.texts(css(".reply")) == ["Kayak", "Nothing to declare"]
+  })
+}
+
+test "an answer that's blank or too long is refused at its field, which gets the focus" {
+  play(() => {
+    ask(Question { label: "Town", format: each(Format.line, Format.paragraph) })
+    (ann, _) = invited("ann")
+    tab = ann.open_tab("/")
+    typed: Text = each("", " ", "\u{a0}", "x".repeat(1_001))
+    tab.type("Town", typed)
+    tab.click("Save Town")
+    expect tab.texts(css(".field-error")) == ["Enter an answer of up to 1,000 characters."]
+    expect tab.is_focused("Town") and tab.value("Town") == typed and saved(ann, "Town") == "blank"
   })
 }
 

@@ -1,11 +1,12 @@
 // What a member is shown of an event, and asked for it.
 import test_tabs { css }
 import server/scenarios { becomes_true }
-import ../share/questions { Label, ShelfLife }
-import ./events
+import ../share/freshness { date }
+import ../share/questions { Label, Question, ShelfLife }
+import ./events { Plan }
 import ./helpers {
-  answer, club_before_camp, club_in_july, details_named, invited, jump_to, keep, people_named,
-  plan_event, replan, saved, signed_in,
+  answer, ask, club_before_camp, club_in_july, club_with_little_to_declare, details_named,
+  due_labels, invited, jump_to, keep, people_named, plan_event, replan, saved, signed_in,
 }
 import ./main { play }
 
@@ -104,6 +105,32 @@ test "a member is offered an early check only for an event that it would cover" 
     expect saved(bo, "Address") == "1 Quay St, 2027-05-01"
     tab.click("To check")
     expect tab.count(css(".early-check")) == 0
+  })
+}
+
+// Returns each of Ann's offers, as its event's name and its number of details.
+fn anns_offers() -> List<(Text, Int)> {
+  signed_in("ann").send(Server.events.my_early_checks()).map(it => (it.event.name, it.count))
+}
+
+test "offers go by first day, and leave out whatever is on the ordinary form" {
+  play(() => {
+    club_with_little_to_declare()
+    plan_event("Regatta", "2028-07-05")
+    tour = Plan { name: "Tour", day: date("2028-06-25"), until: date("2028-07-10") }
+    _ = signed_in("admin").send(Server.events.add(tour))
+    expect anns_offers() == [("Tour", 4), ("Regatta", 4)]
+
+    ask(Question { label: "Diet", allows_nothing: false })
+    expect anns_offers() == [("Tour", 3), ("Regatta", 3)]
+    expect due_labels(signed_in("ann")) == ["Diet"]
+
+    jump_to("2028-06-30")
+    expect anns_offers() == [("Tour", 3), ("Regatta", 3)]
+
+    jump_to("2028-07-01")
+    expect anns_offers().is_empty()
+    expect due_labels(signed_in("ann")) == ["Contact", "Medical", "Allergies", "Diet"]
   })
 }
 

@@ -49,6 +49,14 @@ pub fn mail_counts(since: Checkpoint) -> List<Int> {
   )
 }
 
+// Has the admin switch on automatic reminders, under Setup.
+pub fn remind_automatically() {
+  tab = signed_in("admin").open_tab("/setup")
+  tab.click("Send reminders automatically")
+  tab.click("Save club")
+  tab.close()
+}
+
 // People
 
 // The settings in `play` add an admin, who is `signed_in("admin")`.
@@ -92,6 +100,12 @@ pub fn set_has_left(staff: TestClient, name: Str, has_left: Bool) {
 
 pub fn withdraw_invitation(staff: TestClient, name: Str) {
   staff.send(Server.people.withdraw(seen_by(staff, id_of(staff, name))))
+}
+
+// Everyone who hasn't accepted, as in "bo admin".
+pub fn invitees() -> List<Text> {
+  waiting = signed_in("admin").send(Server.people.list()).filter(it => it.is_invited)
+  waiting.map(it => "{it.name} {it.access.role.name}").sorted()
 }
 
 // Opens someone's menu on the People screen, and returns what it offers.

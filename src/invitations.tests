@@ -1,7 +1,10 @@
 // Inviting one person or a pasted list, inviting again, and withdrawing an invitation.
 import test_tabs { css }
 import server/scenarios { anonymous, checkpoint, wait }
-import ./helpers { id_of, invited, mailed_code, seen_by, signed_in, withdraw_invitation }
+import ./helpers {
+  club_with_little_to_declare, id_of, invited, invitees, mailed_code, mark_as_left, seen_by,
+  signed_in, withdraw_invitation,
+}
 import ./main { play }
 import ./people
 import ./reset
@@ -125,5 +128,37 @@ test "a pasted list invites every address in it, or else nobody" (pasted: Pasted
     } else {
       expect status == 400 and newcomers.is_empty()
     }
+  })
+}
+
+test "a leaver's address stays taken, and a name that's too long stops the whole list" {
+  play(() => {
+    club_with_little_to_declare()
+    admin = signed_in("admin")
+    mark_as_left(admin, "bo")
+    lines = "Robert, BO@example.com\r\n\r\nEd, ed@example.com\r\n"
+    expect admin.send(Server.people.invite_list(lines)) == 1
+    listed = admin.send(Server.people.list())
+    expect listed.filter(it => it.access.is_disabled).map(it => it.name) == ["bo"]
+    expect listed.filter(it => it.is_invited).map(it => it.name) == ["Ed"]
+
+    expect admin.send(Server.people.invite("Robert", "bo@example.com", :member)) fails e
+      and e.code == "taken"
+    too_long = "Fay, fay@example.com\n{"G".repeat(101)}, gus@example.com"
+    expect admin.send(Server.people.invite_list(too_long)) fails e
+      and e.message == "Line 2 needs a name, a comma and an email."
+    expect admin.send(Server.people.list()) == listed
+  })
+}
+
+test "a pasted list skips an address that's only invited, and a single invitation replaces it" {
+  play(() => {
+    club_with_little_to_declare()
+    admin = signed_in("admin")
+    admin.send(Server.people.invite("Sue", "family@example.com", :secretary))
+    expect admin.send(Server.people.invite_list("Tom, family@example.com")) == 0
+    expect invitees() == ["Sue secretary"]
+    admin.send(Server.people.invite("Tom", "family@example.com", :member))
+    expect invitees() == ["Tom member"]
   })
 }

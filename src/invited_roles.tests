@@ -3,19 +3,15 @@ import tasks
 import test_tabs { BrowserTab, css }
 import server/scenarios { Checkpoint, checkpoint, kill, start, wait }
 import ./account
-import ./helpers { follow_link, id_of, invited, open_menu, press_and_agree, seen_by, signed_in }
+import ./helpers {
+  follow_link, id_of, invited, invitees, open_menu, press_and_agree, seen_by, signed_in,
+}
 import ./main { play }
 import ./outlook
 import ./people
 import ./roles { Role }
 
 with scenarios, test_tabs
-
-// Everyone who hasn't accepted, as in "bo admin".
-fn invitees() -> List<Text> {
-  waiting = signed_in("admin").send(Server.people.list()).filter(it => it.is_invited)
-  waiting.map(it => "{it.name} {it.access.role.name}").sorted()
-}
 
 fn choose_and_agree(tab: BrowserTab, name: Str, item: Str) {
   open_menu(tab, name)

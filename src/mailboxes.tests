@@ -159,6 +159,13 @@ test "a pasted list that has both spellings invites one, and two invitations at 
   })
 }
 
+test "a domain with a symbol is taken, and is the one kind that can get a second account" {
+  play(() => {
+    lines = "Zoe, zoe@☃.example\nZoe, zoe@xn--n3h.example"
+    expect signed_in("admin").send(Server.people.invite_list(lines)) == 2
+  })
+}
+
 // `domain` is the one that the spelling stands for.
 table Spelling | typed: Str              | domain: Str {
   accented     | "müller.example"        | "müller"

@@ -1,13 +1,59 @@
 // The server refuses a snapshot that's old. These scenes check that the page doesn't pass off old
 // typing as new, whatever happens between opening a field and saving it.
 import test_tabs { BrowserTab, css }
-import server/scenarios { move_clock, wait }
+import server/scenarios { becomes_true, move_clock, wait }
 import ../share/questions { Question }
+import ../share/replies { ReplyText }
 import ./details
-import ./helpers { answer, ask, entry_for, invited, keep, sign_in_by_form, signed_in }
+import ./helpers {
+  answer, ask, club_with_little_to_declare, entry_for, invited, keep, press_for_question, saved,
+  sign_in_by_form, signed_in,
+}
 import ./main { play }
 
 with scenarios, test_tabs
+
+test "Cancel drops what was typed, and the field opens afresh on the latest answer" {
+  play(() => {
+    club_with_little_to_declare()
+    ann = signed_in("ann")
+    tab = ann.open_tab("/my-details")
+    tab.click("Change Allergies")
+    tab.type("Allergies", "Sesame")
+    tab.click("Cancel")
+    expect saved(ann, "Allergies") == "Nuts, 2027-07-01"
+    tab.click("Change Allergies")
+    expect tab.value("Allergies") == "Nuts"
+
+    answer(ann, "Allergies", "Wasps")
+    expect becomes_true(10s, () => tab.is_visible("Wasps"))
+    tab.click("Cancel")
+    tab.click("Change Allergies")
+    expect tab.value("Allergies") == "Wasps"
+    tab.type("Allergies", "Bees")
+    tab.click("Save Allergies")
+    expect saved(ann, "Allergies") == "Bees, 2027-08-02"
+  })
+}
+
+test "an edit to the question stops one save, and the field keeps what was typed" {
+  play(() => {
+    club_with_little_to_declare()
+    ann = signed_in("ann")
+    tab = ann.open_tab("/my-details")
+    tab.click("Change Allergies")
+    tab.type("Allergies", "Sesame")
+    ask(Question { label: "Allergies", hint: "Include medicines.", allows_nothing: true })
+    wait(each(0s, 5s))
+    tab.click("Save Allergies")
+    expect tab.has_text(css("body"), "has changed since")
+    expect saved(ann, "Allergies") == "Nuts, 2027-07-01" and tab.value("Allergies") == "Sesame"
+
+    wait(2s)
+    tab.click("Save Allergies")
+    expect saved(ann, "Allergies") == "Sesame, 2027-08-02"
+  })
+}
 
 type Interruption = glance_away | long_pause | other_card | hidden_tab | offline | session_ends
 type Interruptions = List<Interruption> where it.size <= 3
@@ -118,5 +164,29 @@ test "a yes to “Nothing to declare” is stopped too, whatever happens while i
     laptop.click("Yes, nothing to declare")
     expect saved_town() == "York"
     expect laptop.has_text(css("body"), "has changed since") and laptop.is_visible("York")
+  })
+}
+
+test "each new correction stops one more press, whichever button was stopped before" {
+  set_time_limit(2m)
+  play(() => {
+    ask(Question { label: "Town", allows_nothing: true })
+    (ann, _) = invited("ann")
+    answer(ann, "Town", "Hull")
+    tab = ann.open_tab("/my-details")
+    tab.click("Change Town")
+    tab.type("Town", "Bath")
+    corrections: List<ReplyText> = ["York", "Leeds"]
+    for town in corrections {
+      answer(ann, "Town", town)
+      wait(5s)
+      expect press_for_question(tab, each(Press.all).button) == "" and saved_town() == Text(town)
+      expect tab.texts(css(".form-error"))
+        == ["This has changed since you saw it, so nothing was saved. Take another look."]
+    }
+
+    wait(2s)
+    tab.click("Save Town")
+    expect saved_town() == "Bath"
   })
 }

@@ -3,7 +3,8 @@ import test_tabs { css }
 import server/scenarios { checkpoint, kill, last_as_reply, set_peer, start, wait }
 import ../share/freshness { date }
 import ./helpers {
-  club_in_july, invited, jump_to, keep, mail_counts, mark_as_left, reconfirm, signed_in,
+  club_in_july, club_with_little_to_declare, invited, jump_to, keep, mail_counts, mark_as_left,
+  reconfirm, remind_automatically, signed_in,
 }
 import ./main { play }
 import ./people
@@ -84,14 +85,29 @@ test "automatic reminders wait to be switched on, and then repeat every two week
     jump_to("2027-07-02")
     expect mail_counts(since) == [0, 0, 0, 0, 0]
 
-    tab = signed_in("admin").open_tab("/setup")
-    tab.click("Send reminders automatically")
-    tab.click("Save club")
-    tab.close()
+    remind_automatically()
     for (day, count) in [("2027-07-03", 1), ("2027-07-16", 1), ("2027-07-17", 2)] {
       jump_to(day)
       expect mail_counts(since) == [count, 0, 0, 0, 0]
     }
+  })
+}
+
+test "an automatic reminder waits two weeks after a secretary's" {
+  play(() => {
+    club_with_little_to_declare()
+    (admin, since) = (signed_in("admin"), checkpoint())
+    expect admin.send(Server.reminders.send(none)) == 2
+    expect mail_counts(since) == [0, 0, 0, 1, 0] and since.outgoing_calls("MAIL admin@").size == 1
+
+    remind_automatically()
+    for day in 3..=16 {
+      jump_to("2027-08-{day.zero_pad(2)}")
+      expect mail_counts(since) == [0, 0, 0, if day < 16 { 1 } else { 2 }, 0]
+    }
+
+    expect last_as_reply(since.outgoing_calls("MAIL di@")).body.lines()[2..7]
+      == ["Please check 3 details:", "- Contact", "- Allergies", "- Diet", ""]
   })
 }
 

@@ -3,8 +3,8 @@ import test_tabs
 import server/scenarios
 import ../share/questions { Question }
 import ./helpers {
-  answer, ask, club_before_camp, invited, jump_to, keep, mark_as_left, medical, overview_of,
-  signed_in,
+  answer, ask, club_before_camp, club_with_little_to_declare, invited, jump_to, keep, mark_as_left,
+  medical, overview_of, signed_in,
 }
 import ./main { play }
 
@@ -41,5 +41,17 @@ test "an event's has just those going and the details needed" {
       "cy,cy@example.com,cy's mum,2027-09-04,Nothing to declare,no longer fits",
       "ed,ed@example.com,,,,",
     ]
+  })
+}
+
+test "an answer's lines and quotes stay in one cell, and the file is named for today" {
+  play(() => {
+    camp = club_with_little_to_declare()
+    ask(Question { label: "Diet", format: :paragraph, allows_nothing: true })
+    answer(signed_in("cy"), "Diet", "No \"meat\",\nor fish")
+    address: Text = each("/member-details.csv", "/events/{camp}/member-details.csv")
+    file = signed_in("admin").get(address)
+    expect file.body.contains(",\"No \"\"meat\"\",\nor fish\",\"2028-08-02\"\r\n")
+    expect file.header("content-disposition").contains("\"member-details-2027-08-02.csv\"")
   })
 }

@@ -4,7 +4,8 @@ import server/scenarios { TestClient, checkpoint, last_as_reply, wait }
 import ../share/questions { Question }
 import ./events
 import ./helpers {
-  answer, answer_nothing, ask, due_labels, invited, jump_to, plan_event, signed_in,
+  answer, answer_nothing, ask, due_labels, invited, jump_to, plan_event, remind_automatically,
+  signed_in,
 }
 import ./main { play }
 import ./reminders
@@ -126,10 +127,8 @@ test "it's never too early to ask for, and isn't called expired when its shelf l
 test "an automatic reminder names its detail, and doesn't quote it" {
   play(() => {
     drop_canoes()
-    (tab, since) = (signed_in("admin").open_tab("/setup"), checkpoint())
-    tab.click("Send reminders automatically")
-    tab.click("Save club")
-    tab.close()
+    since = checkpoint()
+    remind_automatically()
     jump_to("2027-03-02")
     wait(20s)
 
