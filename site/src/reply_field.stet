@@ -1,6 +1,6 @@
 // The field that suits a question. Its form reads it as `text`.
 import unicode
-import ../../share/questions { Question, options_in }
+import ../../share/questions { Format, Question, options_in }
 import ../../share/replies { Reply }
 import ../../share/visible
 
@@ -40,6 +40,13 @@ pub view ReplyField(question: Question, saved: Reply?, autofocus: Bool) {
       }
     }
   </fieldset>
+}
+
+// What Save says of a field that's left blank. The field can't be `required`, since that would stop
+// "Nothing to declare" too. The second message is ReplyText's, which can't be given a name.
+pub table blank_message(format: Format) -> Str {
+  :choice(_) => "This is required."
+  else       => "Enter an answer of up to 1,000 characters."
 }
 
 view Line(...input) {<input name="text" autocomplete="off" .../>}
