@@ -57,7 +57,7 @@ Privacy (src/privacy.stet, src/access.stet, src/main.stet):
 - A reminder never quotes an answer. What an answer says affects it only through whether the answer fits.
 - Server code can read an answer only for its member or a secretary. Otherwise it can learn only whether the answer fits a question, or equals an exact guess.
 
-The compiler also checks that the app uses none of Stet's ways to sign up, to set someone else's password or address, or to act on someone of a higher rank, and that only src/people.stet invites (package.stet).
+The compiler also checks that the app uses none of Stet's ways to sign up, to set someone else's password or address, or to act on someone of a higher rank, and that only src/people.stet and its part, src/invitations.stet, invite (package.stet).
 
 ### Where the proofs stop
 These parts of the rules above are only tested:

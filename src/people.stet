@@ -4,20 +4,16 @@
 //
 // Nothing here sets a password or an address, since whoever can do that can sign in as anyone, and
 // read what's private to them. People choose their own passwords, by a link that's mailed to them.
+
+// Inviting is a part and not a module, since a call's address is made from its module's name.
+part invitations
+
 import calls { Seen }
-import unicode
-import server/backend { After, Staff, Tx }
+import server/backend { Staff, Tx }
 import server/members { Member }
-import server/password_reset
-import ../share/visible
-import ./account
 import ./account { UserName }
-import ./account_mail
-import ./addresses
-import ./roles
 import ./roles { Role }
-import ./state { database, State }
-import ./events
+import ./state { State, database }
 
 // If the role went to whoever joined first, a stranger could take over a new server. If no admin
 // can sign in, a new ADMIN_EMAIL adds another, who can then disable the old ones. `State.rules`
@@ -61,110 +57,12 @@ export query list(staff: Staff) -> List<Person> {
   })
 }
 
-// Adds a member, and mails them a link. Until they've used it, inviting them again sends a new one.
-// Checking the mail settings needs a port, which a transaction can't use. So this returns `After`,
-// and Invitation's `save` is the transaction.
-export mutation invite(_: Staff, name: UserName, email: Text, role: Role) -> After<Invitation, ()> {
-  account_mail.check_can_send()
-  After(Invitation { name, email, role })
-}
-
-data Invitation { name: UserName, email: Text, role: Role }
-
-Invitation is backend.Change {
-  fn save(self, staff: Staff, edit db: State, edit tx: Tx) {
-    @send_to(addresses.as_saved(tx.members, @email), staff, edit db, edit tx)
-  }
-}
-
-// `address` is its email, spelled as the account has it or will.
-fn Invitation.send_to(self, address: Str, staff: Staff, edit db: State, edit tx: Tx) {
-  if @role is not :member { roles.check_at_least(staff.role, :admin) }
-  visible.check_name(@name, field: "name")
-  if not addresses.is_usable(address) {
-    fail calls.invalid("Enter an email address, such as ann@example.com.", field: "email")
-  }
-
-  member = password_reset.invite(edit tx, address, members.as_staff(staff), database)
-  give_role(staff, edit db, edit tx, member.id, @role)
-  db.names.put(member.id, @name)
-}
-
-// Invites everyone in a pasted list who has no account yet, and returns how many that was. If any
-// line can't be read, nobody is invited.
-export mutation invite_list(_: Staff, lines: Text) -> After<Invitations, Int> {
-  account_mail.check_can_send()
-  var wanted = List<Invitation>()
-  for index, line in lines.lines() {
-    if line.is_blank() { continue }
-    invitation = parse_invitation(line) else fail calls.invalid(
-      "Line {index + 1} needs a name, a comma and an email.",
-      field: "lines",
-    )
-
-    wanted.push(invitation)
-  }
-
-  After(Invitations { wanted })
-}
-
-// The address is last, since a name may have a comma in it.
-fn parse_invitation(line: Str) -> Invitation? {
-  with_commas = unicode.trim(line).replace("\t", ",")
-  (before, after) = with_commas.cut_last(',')
-  if before.has('@') { return none }  // There's no telling which of two addresses is meant.
-  email = unicode.trim(try after)
-  name = try UserName.of(unicode.trim(before))
-  if visible.is_blank(name) or not visible.is_one_line(name) { return none }
-  if not addresses.is_usable(email) { return none }
-  Invitation { name, email, role: :member }
-}
-
-data Invitations { wanted: List<Invitation> }
-
-Invitations is backend.Change {
-  fn save(self, staff: Staff, edit db: State, edit tx: Tx) -> Int {
-    var taken = Set.of(tx.members.list().items.map(it => addresses.mailbox(it.name))), count = 0
-    for invitation in @wanted {
-      if not taken.add(addresses.mailbox(invitation.email)) { continue }
-      invitation.send_to(addresses.in_ascii(invitation.email), staff, edit db, edit tx)
-      count += 1
-    }
-
-    count
-  }
-}
-
 // Returns whom a decision is about, and refuses it if their access has changed since it was seen.
 fn unchanged_member(tx: Tx, seen: Seen<Access>) -> Member {
   member =
     tx.members.get(seen.value.id) else fail calls.not_found("Their invitation was withdrawn.")
   seen.check_unchanged(access_of(member))
   member
-}
-
-// Mails a new link to someone who hasn't accepted, and changes nothing else about them.
-export mutation invite_again(_: Staff, seen: Seen<Access>) -> After<NewLink, ()> {
-  account_mail.check_can_send()
-  After(NewLink { seen })
-}
-
-data NewLink { seen: Seen<Access> }
-
-NewLink is backend.Change {
-  fn save(self, staff: Staff, edit _db: State, edit tx: Tx) {
-    member = unchanged_member(tx, @seen)
-    _ = password_reset.invite(edit tx, member.name, members.as_staff(staff), database)
-  }
-}
-
-// Removes someone who hasn't accepted, which ends their link and frees their address.
-export mutation withdraw(staff: Staff, edit db: State, edit tx: Tx, seen: Seen<Access>) {
-  member = unchanged_member(tx, seen)
-  members.withdraw_invitation(edit tx, member.id, members.as_staff(staff), database)
-  db.names.remove(member.id)
-  db.role_givers.remove(member.id)
-  events.drop_from_lists(edit db.events, member.id)
 }
 
 // Returns how many other people's invitations this changed.
