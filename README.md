@@ -43,7 +43,7 @@ A member's forms (share/freshness.stet, src/entries.stet):
 - An event's form is the form for its last day, with only the details that it needs. You get it only if you're going and it isn't over.
 - An answer that you couldn't confirm is never called up to date. It's marked "No longer fits", whatever its date.
 
-The overview, the sheet and reminders (src/outlook.stet, src/records.stet, site/src/sheet_screen.stet, src/reminders.stet):
+The overview, the sheet and reminders (src/outlook.stet, src/event_sheet.stet, site/src/sheet_screen.stet, src/reminders.stet):
 - The overview lists everyone who hasn't left, each with exactly those details that won't be good on the chosen day. A day that has passed counts as today.
 - An event's overview and sheet have exactly those going who haven't left, and the details needed, judged for its last day.
 - The sheet has each person's own sign-in address and answers. Answers that won't be good on the last day are marked, and no others.

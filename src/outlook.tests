@@ -77,8 +77,8 @@ test "people of every role are counted, exported and reminded, until they leave"
     tab = admin.open_tab("/overview")
     expect tab.texts(css(".person strong")) == ["Admin", "ann", "cy"]
     expect tab.is_visible("3 of 3 to chase")
-    sheet = admin.get("/member-details.csv").body.replace("\"", "")
-    expect sheet.lines().map(line => Text(line.cut(',').0)) == ["Name", "Admin", "ann", "cy"]
+    file = admin.get("/member-details.csv").body.replace("\"", "")
+    expect file.lines().map(line => Text(line.cut(',').0)) == ["Name", "Admin", "ann", "cy"]
     expect admin.send(Server.reminders.send(none)) == 2  // Cy hasn't joined.
   })
 }

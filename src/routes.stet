@@ -16,6 +16,7 @@ import ./records
 import ./reminder_mail
 import ./reminders
 import ./reset
+import ./spreadsheet
 import ./state { database }
 
 pub fn config() -> http.Config {
@@ -37,8 +38,8 @@ pub fn add(edit router: backend.Router) {
   records.add_routes(edit router)
   reminders.add_routes(edit router)
   reset.add_routes(edit router)
-  router.read("GET /member-details.csv", records.download)
-  router.read("GET /events/:id/member-details.csv", records.download_for_event)
+  router.read("GET /member-details.csv", spreadsheet.download)
+  router.read("GET /events/:id/member-details.csv", spreadsheet.download_for_event)
   backend.add_sign_out(edit router, database)
   router.background(() => account_mail.send_links(database))
   router.background(() => reminder_mail.send_queued())

@@ -68,11 +68,11 @@ with server():
 with server():
     stale_counts = [len(member["stale"]) for member in call("outlook/on_day")["members"]]
     assert stale_counts == [0] + [DETAILS] * MEMBERS
-    sheet = browser.open(f"{URL}/member-details.csv", timeout=60).read().decode()
-    assert sheet.startswith("\ufeff"), "Excel needs a byte-order mark to read accents."
-    assert len(sheet.splitlines()) == MEMBERS + 2 and sheet.count("é") == DETAILS * 1000
+    spreadsheet = browser.open(f"{URL}/member-details.csv", timeout=60).read().decode()
+    assert spreadsheet.startswith("\ufeff"), "Excel needs a byte-order mark to read accents."
+    assert len(spreadsheet.splitlines()) == MEMBERS + 2 and spreadsheet.count("é") == DETAILS * 1000
 
-    assert browser.open(f"{URL}/events/{trip}/member-details.csv", timeout=60).read().decode() == sheet
+    assert browser.open(f"{URL}/events/{trip}/member-details.csv", timeout=60).read().decode() == spreadsheet
     going = call("outlook/on_day", event_id=trip)["members"]
     assert [len(member["stale"]) for member in going] == [DETAILS] * (MEMBERS + 1)
     printed = call("records/event_sheet", id=trip)["people"]
