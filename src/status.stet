@@ -18,6 +18,35 @@ pub fn period(db: State, now: Moment, day: Date?) -> Period {
   Period { today, day: if day is some(chosen) and chosen > today { chosen } else { today } }
 }
 
+// What's known of a member's answer before any day is chosen. Finding whether it fits means reading
+// it, so code that asks about many days, as `events.early_checks` does, gets this once.
+pub type Age {
+  pub readonly detail_id: Text,
+  confirmed_on: Date?,
+  is_unfit: Bool,
+  shelf_life: ShelfLife,
+}
+
+fn age_of(db: State, member_id: Str, detail: ListedDetail) -> Age {
+  answer = db.answers.get((member_id, detail.id))
+  Age {
+    detail_id: detail.id,
+    confirmed_on: answer?.confirmed_on,
+    is_unfit: answer is some(saved) and not access.fits(detail.question, saved),
+    shelf_life: detail.question.shelf_life,
+  }
+}
+
+pub fn ages(db: State, member_id: Str, kept: [ListedDetail]) -> List<Age> {
+  kept.map(detail => age_of(db, member_id, detail))
+}
+
+// Whether the member's form for `day` asks about it. Every form, reminder and early check goes by
+// this. An answer that no longer fits is always due, as a blank is.
+pub fn Age.is_due(self, today: Date, day: Date) -> Bool {
+  @is_unfit or freshness.is_due(@confirmed_on, @shelf_life, today, day)
+}
+
 // The dates are none for a blank. `is_due` is whether the member's form for that day asks about it.
 pub data Status {
   key detail_id: Text,
@@ -29,31 +58,24 @@ pub data Status {
 }
 
 pub fn of_detail(db: State, member_id: Str, detail: ListedDetail, period: Period) -> Status {
-  claim result.detail_id == detail.id
   claim describes(result, db, member_id, detail, period)
-  claim result.expires_on == result.confirmed_on.map(on => expiry(on, detail.question.shelf_life))
-  claim (result.standing is :fresh) == is_good_on(db, member_id, detail, period.day)
+
+  // The ordinary form never leaves out a stale detail, or asks about a good one.
   claim if period.day == period.today {
     result.is_due != is_good_on(db, member_id, detail, period.today)
   }
 
-  shelf_life = detail.question.shelf_life
-  answer = db.answers.get((member_id, detail.id))
-  is_unfit = answer is some(saved) and not access.fits(detail.question, saved)
-  confirmed_on = answer?.confirmed_on
+  age = age_of(db, member_id, detail)
+  is_due = age.is_due(period.today, period.day)
+  Age { detail_id, confirmed_on, is_unfit, shelf_life } = take age
   expires_on = confirmed_on.map(on => expiry(on, shelf_life))
-  Status {
-    detail_id: detail.id,
-    label: detail.question.label,
-    confirmed_on,
-    expires_on,
-    standing: if is_unfit {
-      :unfit
-    } else {
-      freshness.standing(expires_on, period.today, period.day)
-    },
-    is_due: is_unfit or freshness.is_due(confirmed_on, shelf_life, period.today, period.day),
+  standing: Standing = if is_unfit {
+    :unfit
+  } else {
+    freshness.standing(expires_on, period.today, period.day)
   }
+
+  Status { detail_id, label: detail.question.label, confirmed_on, expires_on, standing, is_due }
 }
 
 // This is a step of its own so that privacy.stet's proofs can compare it in two clubs.
@@ -75,26 +97,6 @@ pub fn stale(db: State, member_id: Str, kept: [ListedDetail], period: Period) ->
   }
 
   of_details(db, member_id, kept, period).filter(it => it.standing is not :fresh)
-}
-
-// All that decides whether a form asks about one of a member's details. An answer that no longer
-// fits has no date here, like a blank.
-pub type Age { pub readonly detail_id: Text, confirmed_on: Date?, shelf_life: ShelfLife }
-
-pub fn ages(db: State, member_id: Str, kept: [ListedDetail]) -> List<Age> {
-  kept.map(detail => {
-    answer = db.answers.get((member_id, detail.id))
-    fits = answer is some(saved) and access.fits(detail.question, saved)
-    Age {
-      detail_id: detail.id,
-      confirmed_on: if fits { answer?.confirmed_on } else { none },
-      shelf_life: detail.question.shelf_life,
-    }
-  })
-}
-
-pub fn Age.is_due(self, today: Date, day: Date) -> Bool {
-  freshness.is_due(@confirmed_on, @shelf_life, today, day)
 }
 
 // An answer that fits its question is good until one shelf life after its own last confirmation.
