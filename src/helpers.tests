@@ -1,5 +1,6 @@
 // Every step that more than one file of scenes takes. A scene runs inside `play`, from main.tests,
 // and starts on 2027-03-01, just after 09:00 UTC. Someone called "ann" is ann@example.com.
+// `date` is in share/freshness.tests, since the tests in share/ use it too.
 import calls { Edit, Seen }
 import test_tabs { BrowserTab, css }
 import time

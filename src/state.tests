@@ -4,7 +4,7 @@
 fn detail(label: questions.Label) -> Detail { Detail { question: Question { label }, position: 1 } }
 
 // `day` is counted from today.
-fn answer(owner: Str, text: replies.ReplyText, day: Int = 0, revision: Int = 1) -> Answer {
+fn answer_row(owner: Str, text: replies.ReplyText, day: Int = 0, revision: Int = 1) -> Answer {
   confirmed_on = time.date(Moment.epoch()).plus_days(day) else panic("that's too far off")
   Answer { reply: Private(owner, Reply.given(text)), confirmed_on, revision }
 }
@@ -28,8 +28,8 @@ fn is_allowed(user_id: Str, make_edit: fn(edit State)) -> Bool {
   var before = State {}
   before.details.insert("phone", detail("Phone"))
   before.details.insert("town", detail("Town"))
-  before.answers.insert(("ann", "phone"), answer("ann", "01482", day: -7))
-  before.answers.insert(("ann", "town"), answer("ann", "Hull", day: -7))
+  before.answers.insert(("ann", "phone"), answer_row("ann", "01482", day: -7))
+  before.answers.insert(("ann", "town"), answer_row("ann", "Hull", day: -7))
   before.blank_revisions.insert("cy", 3)
   var tx = change_by(user_id)
   passes_rules(before, edit tx, make_edit)
@@ -66,7 +66,7 @@ fn may_erase(user_id: Str, has_left: Bool = true, revision: Int = 2) -> Bool {
   }
 
   before.details.insert("town", detail("Town"))
-  before.answers.insert((di, "town"), answer(di, "Hull"))
+  before.answers.insert((di, "town"), answer_row(di, "Hull"))
   passes_rules(before, edit tx, db => {
     db.answers.remove((di, "town"))
     db.blank_revisions.put(di, revision)
@@ -143,7 +143,7 @@ test "only a secretary sets up the club" {
 
 test "only I save my answers, and only a secretary erases any" {
   who = each("ann", "bo", "sam")
-  expect is_allowed(who, db => db.answers.put(("ann", "town"), answer("ann", "Hull")))
+  expect is_allowed(who, db => db.answers.put(("ann", "town"), answer_row("ann", "Hull")))
     == (who == "ann")
   expect may_erase(who) == (who == "sam")
   expect not may_erase("di")
@@ -169,14 +169,14 @@ test "only a leaver's or a removed detail's answers go" {
 }
 
 test "an answer is dated the day that it's saved" {
-  misdated = answer("ann", "York", day: each(-7, -1, 1), revision: 2)
+  misdated = answer_row("ann", "York", day: each(-7, -1, 1), revision: 2)
   expect not is_allowed("ann", db => db.answers.put(("ann", "town"), misdated))
 }
 
 test "saving one answer never touches another" {
   expect not is_allowed("ann", db => {
-    db.answers.put(("ann", "town"), answer("ann", "Hull"))
-    db.answers.put(("ann", "phone"), answer("ann", "01482"))
+    db.answers.put(("ann", "town"), answer_row("ann", "Hull"))
+    db.answers.put(("ann", "phone"), answer_row("ann", "01482"))
   })
 }
 
@@ -184,7 +184,7 @@ test "editing a question never changes its answers" {
   (edits_question, saves_answer) = (each(false, true), each(false, true))
   is_saved = is_allowed("sam", db => {
     if edits_question { db.details.put("town", detail("City")) }
-    if saves_answer { db.answers.put(("sam", "town"), answer("sam", "York")) }
+    if saves_answer { db.answers.put(("sam", "town"), answer_row("sam", "York")) }
   })
 
   expect is_saved != (edits_question and saves_answer)
@@ -197,7 +197,7 @@ test "planning an event never changes an answer" {
       db.events.put("race", Event { name: "Race", day: time.date(Moment.epoch()) })
     }
 
-    if saves_answer { db.answers.put(("sam", "town"), answer("sam", "York")) }
+    if saves_answer { db.answers.put(("sam", "town"), answer_row("sam", "York")) }
   })
 
   expect is_saved != (plans_event and saves_answer)
@@ -205,14 +205,14 @@ test "planning an event never changes an answer" {
 
 test "each correction or erasure gets a higher revision" {
   revision = each(0, 1, 2)
-  corrected = answer("ann", "York", revision: revision)
+  corrected = answer_row("ann", "York", revision: revision)
   expect is_allowed("ann", db => db.answers.put(("ann", "town"), corrected)) == (revision == 2)
   expect may_erase("sam", revision: revision) == (revision == 2)
 }
 
 test "a first answer gets a higher revision than the blank had" {
   revision = each(1, 3, 4)
-  first = answer("cy", "York", revision: revision)
+  first = answer_row("cy", "York", revision: revision)
   expect is_allowed("cy", db => db.answers.put(("cy", "town"), first)) == (revision == 4)
 }
 
@@ -222,9 +222,9 @@ test "a blank's revision never goes back" {
 }
 
 test "an answer is its member's, for a detail that's kept" {
-  expect is_allowed("bo", db => db.answers.put(("bo", "town"), answer("bo", "York")))
-  expect not is_allowed("bo", db => db.answers.put(("bo", "town"), answer("ann", "York")))
-  expect not is_allowed("bo", db => db.answers.put(("bo", "diet"), answer("bo", "Vegan")))
+  expect is_allowed("bo", db => db.answers.put(("bo", "town"), answer_row("bo", "York")))
+  expect not is_allowed("bo", db => db.answers.put(("bo", "town"), answer_row("ann", "York")))
+  expect not is_allowed("bo", db => db.answers.put(("bo", "diet"), answer_row("bo", "Vegan")))
 }
 
 test "a detail's answers are erased with it" {
