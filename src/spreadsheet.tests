@@ -10,7 +10,7 @@ import ./main { play }
 
 with scenarios, test_tabs
 
-test "the club's has current members' answers and expiries, and runs no formula" {
+test "the club's spreadsheet has current members' answers and expiries, and runs no formula" {
   play(() => {
     keep("Town", 6)
     ((cy, _), (ann, _), (bo, _)) = (invited("cy"), invited("ann"), invited("bo"))
@@ -28,7 +28,7 @@ test "the club's has current members' answers and expiries, and runs no formula"
   })
 }
 
-test "an event's has just those going and the details needed" {
+test "an event's spreadsheet has just those going and the details needed" {
   play(() => {
     camp = club_before_camp()
     jump_to("2027-09-01")
